@@ -1,0 +1,2 @@
+# punctuate
+A Stet package that adds commas, periods and question marks to a stream of bare words.
