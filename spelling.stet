@@ -1,0 +1,79 @@
+// Reads what a word's spelling says: which word it is, and what punctuation it already has.
+// Samples and streams are both read this way, so that their words match.
+import unicode
+import ./marks { Mark }
+
+// The punctuation at the end of a word.
+pub type Ending =
+  | bare         // There is none, so a mark may be added.
+  | given(Mark)  // It counts as this mark. A hyphen counts as `nothing`.
+  | dots         // An abbreviation's period or an ellipsis, which may or may not end the sentence.
+
+// The key is the word without its case or the punctuation around it.
+pub data Spelling { key: Text, ending: Ending }
+
+// `abbreviations` holds the keys of words such as "Dr.".
+pub fn spelling_of(word: Str, abbreviations: Set<Text>) -> Spelling {
+  (head, tail) = unicode.split_suffix_where(word, is_around_word)
+  (_, core) = unicode.split_prefix_where(head, is_around_word)
+  key = key_of(core)
+  ending: Ending = match ending_of(tail, is_alone: core.is_empty()) {
+    :given(:period) if is_one_period(tail) and (abbreviations.has(key) or is_initials(core)) =>
+      :dots
+    other => other
+  }
+
+  Spelling { key, ending }
+}
+
+// Whether this is a mark that was sent as a word of its own, and so belongs to the word before.
+pub fn Spelling.is_lone_mark(self) -> Bool {
+  @key.is_empty() and @ending != :bare and @ending != :given(:nothing)
+}
+
+fn key_of(core: Str) -> Text {
+  if core.is_ascii() { core.lower_ascii() } else { unicode.name_key(core.replace("’", "'")) }
+}
+
+fn is_around_word(c: Char) -> Bool { c.is_space() or unicode.category(c).label.starts_with("P") }
+
+// The last mark counts, even if a quote or a bracket follows it. `is_alone` says that the tail is
+// the whole word.
+fn ending_of(tail: Str, is_alone: Bool) -> Ending {
+  if is_alone and tail.chars.all(c => c.is_space()) { return :given(:nothing) }
+
+  var ending = Ending.bare, previous = ' '
+  for c in tail.chars {
+    ending = match c {
+      '.' if previous == '.' => :dots
+      '…' => :dots
+      '!' | '！' if ending == :given(:question) => ending
+      '.' | '!' | '。' | '．' | '！' | '‼' | '।' | '॥' | '۔' | '։' | '።' => :given(:period)
+      '?' | '？' | '؟' | '‽' | '⁇' | '⁈' | '⁉' | '\u{37e}' => :given(:question)
+      ',' | ';' | ':' | '，' | '、' | '；' | '：' | '،' | '؛' | '–' | '—' | '―' => :given(:comma)
+      '-' if is_alone or previous == '-' => :given(:comma)
+      '-' | '‐' | '(' | '[' | '{' | '¿' | '¡' if ending == :bare => :given(:nothing)
+      ')' | ']' | '}' if ending == :given(:nothing) => :bare
+      else => ending
+    }
+
+    previous = c
+  }
+
+  ending
+}
+
+// Whether a period comes straight after the word, and nothing that would end a sentence follows it.
+fn is_one_period(tail: Str) -> Bool {
+  tail.strip_prefix(".") is some(rest) and ending_of(rest, is_alone: false) == :bare
+}
+
+// Whether this looks like "J", "p.m" or "Ph.D". Many more sentences end with "I" than names have
+// it.
+fn is_initials(core: Str) -> Bool {
+  if not core.has('.') {
+    return core.char_count() == 1 and core != "I" and core.chars.all(unicode.is_upper)
+  }
+
+  core.split('.').all(part => 1 <= part.char_count() <= 2 and part.chars.all(unicode.is_letter))
+}
