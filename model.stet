@@ -1,0 +1,151 @@
+// Counts where the samples put their marks, and scores a gap by those counts.
+import unicode
+import ./marks { Mark, Scores }
+import ./odds { Odds, Tally }
+import ./spelling { Ending, spelling_of }
+
+pub const english_abbreviations: List<Text> = [
+  "mr", "mrs", "ms", "messrs", "dr", "prof", "rev", "hon", "capt", "lt", "sgt", "st", "mt", "jr",
+  "sr", "vs", "cf", "viz", "etc",
+]
+
+// How many observations a broader estimate is worth, against the counts for a narrower one.
+const word_weight = 3.0
+const overall_weight = 20.0
+
+// The best sequence has fewer marks than a writer uses, since a mark that's nearly as likely as
+// not always loses. This makes up for it.
+const mark_bonus = Scores { comma: 400, period: 400, question: 400 }
+
+// The samples' words are numbered from 1. This stands for a word that isn't in them, or isn't
+// there.
+pub const no_word: WordId = WordId(0)
+
+pub type WordId = distinct Int
+
+// A situation in which marks are counted.
+type Cue =
+  | anywhere
+  | after(WordId)
+  | after_two(WordId, WordId)
+  | before(WordId)
+  | before_two(WordId, WordId)
+  | between(WordId, WordId)
+
+// The words around a gap, which lies between `word` and `next`.
+pub data Nearby { previous: WordId, word: WordId, next: WordId, second_next: WordId }
+
+// A word as the model sees it.
+pub data Token { id: WordId, ending: Ending, is_lone_mark: Bool }
+
+// What has been learned from samples. A copy shares the counts until either one learns more.
+pub type Model { counts: Frozen<Counts> }
+
+type Counts {
+  abbreviations: Set<Text>,
+  ids: Map<Text, WordId>,
+  tallies: Map<Cue, Tally>,
+  last_ending: Mark = :period,
+}
+
+// Returns a model that has learned nothing. The period after one of the `abbreviations` isn't
+// taken for the end of a sentence.
+pub fn Model.new(abbreviations: [Text] = english_abbreviations) -> Model {
+  keys = Set.of(abbreviations.map(word => spelling_of(word, Set()).key))
+  Model { counts: Frozen.of(Counts { abbreviations: keys, ids: Map(), tallies: Map() }) }
+}
+
+// Learns from punctuated text, which may be one sentence or a whole book. It should begin where a
+// sentence does.
+pub fn Model.learn(edit self, sample: Str) {
+  @counts.edit_value(counts => {
+    words = counts.read_sample(sample)
+    counts.count_gaps(words)
+  })
+}
+
+internal fn Model.token(self, word: Str) -> Token {
+  spelled = spelling_of(word, @counts.abbreviations)
+  Token {
+    id: @counts.ids.get(spelled.key) else no_word,
+    ending: spelled.ending,
+    is_lone_mark: spelled.is_lone_mark(),
+  }
+}
+
+// Scores a gap by the words around it. Each side gives an estimate from its nearest word, and then
+// from two, and the pair across the gap has the last say.
+internal fn Model.nearby_scores(self, nearby: Nearby) -> Scores {
+  Nearby { previous, word, next, second_next } = nearby
+  base = @overall_odds()
+  left = @refined(@refined(base, :after(word)), :after_two(previous, word))
+  right = @refined(@refined(base, :before(next)), :before_two(next, second_next))
+  @refined(left.combined(right, base), :between(word, next)).scores().plus(mark_bonus)
+}
+
+fn Model.overall_odds(self) -> Odds { @refined(Odds.of_typical_prose(), :anywhere, overall_weight) }
+
+fn Model.refined(self, odds: Odds, cue: Cue, weight: F64 = word_weight) -> Odds {
+  if @counts.tallies.get(cue) is some(tally) { odds.updated(tally, weight) } else { odds }
+}
+
+// A sample's word, and the mark after it.
+data Marked { id: WordId, mark: Mark }
+
+fn Counts.read_sample(edit self, sample: Str) -> List<Marked> {
+  var words = List<Marked>()
+  for word in unicode.words(sample) {
+    spelled = spelling_of(word, @abbreviations)
+    mark: Mark = if spelled.ending is :given(given) { given } else { :nothing }
+    if not spelled.is_lone_mark() {
+      words.push(Marked { id: @ids.get_or_insert(spelled.key, WordId(@ids.size + 1)), mark })
+    } else if edit words.last() is some(last) and not last.mark.ends_sentence and mark != :nothing {
+      last.mark = mark
+    }
+  }
+
+  words
+}
+
+fn Counts.count_gaps(edit self, words: [Marked]) {
+  last = words.last() else return
+
+  // The first words are counted as following the last sample's ending. Otherwise samples of one
+  // sentence each would never show which words come after one.
+  ids = words.map(word => word.id)
+  @count_before(ids[0], ids.get(1) else no_word, @last_ending)
+  if last.mark.ends_sentence { @last_ending = last.mark }
+
+  // If the sample just stops, there's no telling what belongs after its last word.
+  known = if last.mark == :nothing { words[..words.size - 1] } else { words }
+  for at, word in known {
+    nearby = Nearby {
+      previous: ids.get(at - 1) else no_word,
+      word: word.id,
+      next: ids.get(at + 1) else no_word,
+      second_next: ids.get(at + 2) else no_word,
+    }
+
+    @count_nearby(nearby, word.mark)
+  }
+}
+
+fn Counts.count_nearby(edit self, nearby: Nearby, mark: Mark) {
+  Nearby { previous, word, next, second_next } = nearby
+  @count(:anywhere, mark)
+  @count(:after(word), mark)
+  if previous != no_word { @count(:after_two(previous, word), mark) }
+  if next != no_word {
+    @count(:between(word, next), mark)
+    @count_before(next, second_next, mark)
+  }
+}
+
+fn Counts.count_before(edit self, next: WordId, second_next: WordId, mark: Mark) {
+  @count(:before(next), mark)
+  if second_next != no_word { @count(:before_two(next, second_next), mark) }
+}
+
+fn Counts.count(edit self, cue: Cue, mark: Mark) {
+  @tallies.get_or_insert(cue, Tally.new()).add(mark)
+}

@@ -1,0 +1,67 @@
+fn trained(samples: [Str]) -> Model {
+  var model = Model.new()
+  for sample in samples { model.learn(sample) }
+  model
+}
+
+// Scores the gap in the middle of four words.
+fn Model.scores_in(self, words: Str) -> Scores {
+  [previous, word, next, second_next] =
+    words.words().map(each => @token(each).id) else panic("four words")
+  @nearby_scores(Nearby { previous, word, next, second_next })
+}
+
+fn Model.mark_in(self, words: Str) -> Mark {
+  scores = @scores_in(words)
+  Mark.all.max_by(mark => scores.of(mark)) else panic("there are marks")
+}
+
+test "with no samples, a gap is left empty" {
+  expect trained(["", " ", ", ?"]).mark_in("a b c d") == :nothing
+}
+
+test "the word on either side of a gap is evidence" {
+  model = trained([
+    "We tried it, but it broke. It was late, but we ran. We saw it, but it hid. ".repeat(3),
+  ])
+  expect model.mark_in("x x but x") == :comma
+  expect model.mark_in("x broke x x") == :period
+  expect model.mark_in("x but x x") == :nothing
+}
+
+test "the second word on either side tells uses of the nearest apart" {
+  model = trained(["I thank you. So you know that, as if we do it as well then. ".repeat(5)])
+  expect model.mark_in("thank you x x") == :period and model.mark_in("so you x x") == :nothing
+  expect model.mark_in("x x as if") == :comma and model.mark_in("x x as well") == :nothing
+}
+
+test "samples of one sentence each teach which words follow an ending" {
+  model = trained(["We ran home.", "We sat down.", "We ate it.", "We got up."])
+  expect model.mark_in("x x we x") == :period
+}
+
+test "a mark that's spaced out counts for the word before it" {
+  spaced = trained(["Well , is it ? It is ... fine . - Yes ."])
+  expect spaced.counts.tallies == trained(["Well, is it? It is... fine. Yes."]).counts.tallies
+}
+
+test "an abbreviation doesn't teach an ending" {
+  expect trained(["Ask Dr. Lee now. ".repeat(5)]).mark_in("ask dr lee now") == :nothing
+
+  var german = Model.new(["Hr."])
+  german.learn("Frag Hr. Lee jetzt. ".repeat(5))
+  expect german.mark_in("frag hr lee jetzt") == :nothing
+}
+
+test "nothing is learned about the gap where a sample stops short" {
+  model = trained(["It ends here"])
+  expect model.scores_in("ends here x x") == model.scores_in("x x x x")
+}
+
+test "a copy doesn't see what's learned later" {
+  var model = Model.new()
+  before = model
+  model.learn("Stop. Stop. Stop.")
+  expect before.mark_in("stop stop stop stop") == :nothing
+  expect model.mark_in("stop stop stop stop") == :period
+}

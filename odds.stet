@@ -1,0 +1,50 @@
+// Turns counts of marks into scores.
+import arrays
+import ./marks { Mark, Scores }
+
+// How often each mark was seen in some situation.
+pub type Tally { counts: [Int; 4] }
+
+pub fn Tally.new() -> Tally { Tally { counts: [0; 4] } }
+
+pub fn Tally.add(edit self, mark: Mark) { @counts[Int(mark)] += 1 }
+
+// The probability of each mark. None is ever zero.
+pub type Odds { shares: [F64; 4] }
+
+// What's assumed before any sample has been seen.
+pub fn Odds.of_typical_prose() -> Odds { Odds { shares: [0.88, 0.06, 0.05, 0.01] } }
+
+// Moves the odds toward a tally. They hold their own against it like `weight` observations, so a
+// situation that was seen once or twice moves them only part of the way.
+pub fn Odds.updated(self, tally: Tally, weight: F64) -> Odds {
+  require weight > 0.0
+
+  var seen = Odds { shares: @shares }
+  for i in 0..4 { seen.shares[i] = F64(tally.counts[i]) + weight * @shares[i] }
+  seen.normalized()
+}
+
+// Combines two estimates that both started from `base`, as if their evidence were independent.
+pub fn Odds.combined(self, other: Odds, base: Odds) -> Odds {
+  var both = Odds { shares: @shares }
+  for i in 0..4 { both.shares[i] *= other.shares[i] / base.shares[i] }
+  both.normalized()
+}
+
+fn Odds.normalized(self) -> Odds {
+  total = @shares[0] + @shares[1] + @shares[2] + @shares[3]
+  Odds { shares: arrays.map(@shares, share => share / total) }
+}
+
+pub fn Odds.scores(self) -> Scores {
+  Scores { comma: @score(:comma), period: @score(:period), question: @score(:question) }
+}
+
+fn Odds.score(self, mark: Mark) -> Int { score_of(@share(mark) / @share(:nothing)) }
+
+fn Odds.share(self, mark: Mark) -> F64 { @shares[Int(mark)] }
+
+fn score_of(ratio: F64) -> Int {
+  (1000.0 * ratio.ln()).round().to_int() else panic("a mark's probability is never zero")
+}

@@ -1,0 +1,34 @@
+import arrays
+
+fn tally_of(seen: [Mark]) -> Tally {
+  var tally = Tally.new()
+  for mark in seen { tally.add(mark) }
+  tally
+}
+
+const even = Odds { shares: [0.25; 4] }
+
+test "a score is the log of a mark's odds against no mark" {
+  // With one of each from the weight, that's 2 of nothing, 4 commas, 2 periods and 1 question.
+  odds = even.updated(tally_of([:nothing, :comma, :comma, :comma, :period]), 4.0)
+  expect odds.scores() == Scores { comma: 693, period: 0, question: -693 }
+}
+
+test "an empty tally changes nothing" {
+  prose = Odds.of_typical_prose()
+  expect prose.updated(Tally.new(), 3.0).scores() == prose.scores()
+}
+
+test "combining adds up what each estimate gained on the base" {
+  base = even.updated(tally_of([:comma]), 4.0)
+  estimate = even.updated(tally_of([:comma, :comma, :comma]), 4.0)
+  expect estimate.combined(estimate, base).scores() == Scores { comma: 2079 }
+}
+
+test "even huge and lopsided counts give scores" (counts: [Size; 4]) {
+  tally = Tally { counts: arrays.map(counts, count => Int(count)) }
+  base = Odds.of_typical_prose().updated(tally, 1.0)
+  estimate = base.updated(tally, 1.0).updated(tally, 1.0)
+  scores = estimate.combined(estimate, base).updated(tally, 1.0).scores()
+  expect Mark.all.all(mark => scores.of(mark).abs() < 300_000)
+}
