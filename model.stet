@@ -2,6 +2,7 @@
 import unicode
 import ./marks { Mark, Scores }
 import ./odds { Odds, Tally }
+import ./sentence { LengthScores, Opening, early_words, long_sentence }
 import ./spelling { Ending, spelling_of }
 
 pub const english_abbreviations: List<Text> = [
@@ -12,6 +13,9 @@ pub const english_abbreviations: List<Text> = [
 // How many observations a broader estimate is worth, against the counts for a narrower one.
 const word_weight = 3.0
 const overall_weight = 20.0
+const length_weight = 100.0
+const early_weight = 8.0
+const opening_weight = 2.0
 
 // The best sequence has fewer marks than a writer uses, since a mark that's nearly as likely as
 // not always loses. This makes up for it.
@@ -31,6 +35,10 @@ type Cue =
   | before(WordId)
   | before_two(WordId, WordId)
   | between(WordId, WordId)
+  | at_length(group: Int)
+  | early(first: WordId, length: Int)
+  | ending_after(first: WordId)
+  | ending_after_two(first: WordId, second: WordId)
 
 // The words around a gap, which lies between `word` and `next`.
 pub data Nearby { previous: WordId, word: WordId, next: WordId, second_next: WordId }
@@ -83,6 +91,51 @@ internal fn Model.nearby_scores(self, nearby: Nearby) -> Scores {
   @refined(left.combined(right, base), :between(word, next)).scores().plus(mark_bonus)
 }
 
+// Scores a sentence that begins with these two words. Like `length_scores`, it gives only what they
+// add to the overall odds, which `nearby_scores` already has.
+internal fn Model.opening(self, first: WordId, second: WordId) -> Opening {
+  base = @overall_odds()
+  by_first = @refined(base.given_ending(), :ending_after(first), opening_weight)
+  by_both = @refined(by_first, :ending_after_two(first, second), opening_weight)
+  Scores { period, question, .. } = by_both.ending_scores().minus(base.ending_scores())
+
+  var early = [Scores {}; early_words]
+  for length in 1..=early_words {
+    by_length = @length_odds(base, length)
+    by_word = @refined(by_length, :early(first, length), early_weight)
+
+    // What the length says about endings is left to `length_scores`.
+    known = Scores { ..by_length.scores(), comma: base.scores().comma }
+    early[length - 1] = by_word.scores().minus(known)
+  }
+
+  Opening { early, period, question }
+}
+
+internal fn Model.length_scores(self) -> LengthScores {
+  base = @overall_odds()
+  var scores = [0; long_sentence]
+  for length in 1..=long_sentence {
+    scores[length - 1] = @length_odds(base, length).any_ending_score() - base.any_ending_score()
+  }
+
+  scores
+}
+
+fn Model.length_odds(self, base: Odds, length: Int) -> Odds {
+  @refined(base, :at_length(length_group(length)), length_weight)
+}
+
+// Longer sentences are rarer, so their lengths are counted in groups, each named by its shortest.
+fn length_group(length: Int) -> Int {
+  match length {
+    5..=6 => 5
+    7..=9 => 7
+    10..=14 => 10
+    else => if length >= long_sentence { long_sentence } else { min(length, 15) }
+  }
+}
+
 fn Model.overall_odds(self) -> Odds { @refined(Odds.of_typical_prose(), :anywhere, overall_weight) }
 
 fn Model.refined(self, odds: Odds, cue: Cue, weight: F64 = word_weight) -> Odds {
@@ -118,6 +171,7 @@ fn Counts.count_gaps(edit self, words: [Marked]) {
 
   // If the sample just stops, there's no telling what belongs after its last word.
   known = if last.mark == :nothing { words[..words.size - 1] } else { words }
+  var start = 0
   for at, word in known {
     nearby = Nearby {
       previous: ids.get(at - 1) else no_word,
@@ -127,6 +181,8 @@ fn Counts.count_gaps(edit self, words: [Marked]) {
     }
 
     @count_nearby(nearby, word.mark)
+    @count_in_sentence(ids[start..=at], word.mark)
+    if word.mark.ends_sentence { start = at + 1 }
   }
 }
 
@@ -144,6 +200,16 @@ fn Counts.count_nearby(edit self, nearby: Nearby, mark: Mark) {
 fn Counts.count_before(edit self, next: WordId, second_next: WordId, mark: Mark) {
   @count(:before(next), mark)
   if second_next != no_word { @count(:before_two(next, second_next), mark) }
+}
+
+// Counts the mark after the words of a sentence so far.
+fn Counts.count_in_sentence(edit self, ids: [WordId], mark: Mark) {
+  @count(:at_length(length_group(ids.size)), mark)
+  if ids.size <= early_words { @count(:early(ids[0], ids.size), mark) }
+  if mark.ends_sentence {
+    @count(:ending_after(ids[0]), mark)
+    if ids.size > 1 { @count(:ending_after_two(ids[0], ids[1]), mark) }
+  }
 }
 
 fn Counts.count(edit self, cue: Cue, mark: Mark) {

@@ -9,7 +9,7 @@ pub fn Tally.new() -> Tally { Tally { counts: [0; 4] } }
 
 pub fn Tally.add(edit self, mark: Mark) { @counts[Int(mark)] += 1 }
 
-// The probability of each mark. None is ever zero.
+// The probability of each mark.
 pub type Odds { shares: [F64; 4] }
 
 // What's assumed before any sample has been seen.
@@ -41,10 +41,29 @@ pub fn Odds.scores(self) -> Scores {
   Scores { comma: @score(:comma), period: @score(:period), question: @score(:question) }
 }
 
+// Scores just the choice between the two ways to end a sentence.
+pub fn Odds.ending_scores(self) -> Scores {
+  ending = @share(:period) + @share(:question)
+  Scores {
+    period: score_of(@share(:period) / ending),
+    question: score_of(@share(:question) / ending),
+  }
+}
+
+// Scores ending a sentence in either way.
+pub fn Odds.any_ending_score(self) -> Int {
+  score_of((@share(:period) + @share(:question)) / @share(:nothing))
+}
+
+// The odds at a gap where a sentence is known to end.
+pub fn Odds.given_ending(self) -> Odds {
+  Odds { shares: [0.0, 0.0, @share(:period), @share(:question)] }.normalized()
+}
+
 fn Odds.score(self, mark: Mark) -> Int { score_of(@share(mark) / @share(:nothing)) }
 
 fn Odds.share(self, mark: Mark) -> F64 { @shares[Int(mark)] }
 
 fn score_of(ratio: F64) -> Int {
-  (1000.0 * ratio.ln()).round().to_int() else panic("a mark's probability is never zero")
+  (1000.0 * ratio.ln()).round().to_int() else panic("a mark that's scored is never impossible")
 }

@@ -1,0 +1,35 @@
+// How a sentence's opening and its length so far score the gaps in it.
+import ./marks { Scores }
+
+// The opening scores every mark after this many first words, as in "Yes," or "For example,". Later
+// it scores only endings. That limits how far one sentence can gain on another, and without a limit
+// no ending could be settled early.
+pub const early_words = 3
+
+// Sentences of this many words or more are all scored alike.
+pub const long_sentence = 24
+
+pub type Length = Int where 0 <= it <= long_sentence
+
+// For each length from 1, the score for ending there.
+pub type LengthScores = [Int; long_sentence]
+
+// What a sentence's first words say about it. `period` and `question` score how it ends.
+pub data Opening { early: [Scores; early_words], period: Int, question: Int }
+
+// A sentence that's under way, and the number of words that it has so far.
+pub data Sentence { opening: Opening, length: Length = 0 }
+
+pub fn Sentence.extended(self) -> Sentence {
+  Sentence { ..self, length: min(@length + 1, long_sentence) }
+}
+
+// Scores the gap after the sentence's nth word from now.
+pub fn Sentence.scores_ahead(self, n: Int, lengths: LengthScores) -> Scores {
+  require 1 <= n <= long_sentence
+
+  length = min(@length + n, long_sentence)
+  ending = lengths[length - 1]
+  scores = Scores { period: ending + @opening.period, question: ending + @opening.question }
+  if length <= early_words { scores.plus(@opening.early[length - 1]) } else { scores }
+}

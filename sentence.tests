@@ -1,0 +1,25 @@
+const yes = Opening {
+  early: [Scores { comma: 7, period: 5 }, Scores {}, Scores { comma: -2 }],
+  period: 10,
+  question: -10,
+}
+
+fn rising() -> LengthScores {
+  var lengths = [0; long_sentence]
+  for i in 0..long_sentence { lengths[i] = 100 * (i + 1) }
+  lengths
+}
+
+test "the opening scores commas only in the first few gaps, and endings in all" {
+  sentence = Sentence { opening: yes }
+  expect sentence.scores_ahead(1, rising()) == Scores { comma: 7, period: 115, question: 90 }
+  expect sentence.extended().scores_ahead(2, rising())
+    == Scores { comma: -2, period: 310, question: 290 }
+  expect sentence.scores_ahead(4, rising()) == Scores { period: 410, question: 390 }
+}
+
+test "a sentence can grow without limit" {
+  var sentence = Sentence { opening: yes }
+  for _ in 0..100 { sentence = sentence.extended() }
+  expect sentence.scores_ahead(1, rising()) == Scores { period: 2410, question: 2390 }
+}
