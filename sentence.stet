@@ -33,3 +33,16 @@ pub fn Sentence.scores_ahead(self, n: Int, lengths: LengthScores) -> Scores {
   scores = Scores { period: ending + @opening.period, question: ending + @opening.question }
   if length <= early_words { scores.plus(@opening.early[length - 1]) } else { scores }
 }
+
+// Whether this sentence could score `needed` or more above a rival, if both were given the same
+// words and marks from here on. After an ending they'd be in the same sentence, and score alike.
+pub fn Sentence.can_gain(self, rival: Sentence, needed: Int, lengths: LengthScores) -> Bool {
+  var gained = 0
+  for n in 1..=long_sentence {
+    gain = @scores_ahead(n, lengths).minus(rival.scores_ahead(n, lengths))
+    if gained + max(max(gain.period, gain.question), max(gain.comma, 0)) >= needed { return true }
+    gained += max(gain.comma, 0)
+  }
+
+  false
+}

@@ -23,3 +23,11 @@ test "a sentence can grow without limit" {
   for _ in 0..100 { sentence = sentence.extended() }
   expect sentence.scores_ahead(1, rising()) == Scores { period: 2410, question: 2390 }
 }
+
+test "a sentence can gain by its best commas and then its best ending, and no more" {
+  plain = Sentence { opening: Opening { early: [Scores {}; early_words], period: 0, question: 0 } }
+  sentence = Sentence { opening: yes }
+  expect sentence.can_gain(plain, 17, rising()) and not sentence.can_gain(plain, 18, rising())
+  expect plain.can_gain(sentence, 12, rising()) and not plain.can_gain(sentence, 13, rising())
+  expect plain.can_gain(plain, 0, rising()) and not plain.can_gain(plain, 1, rising())
+}

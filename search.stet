@@ -1,0 +1,162 @@
+// Finds the best-scoring marks for a run of gaps that arrive one at a time.
+//
+// A gap's score depends on where its sentence began, so the search keeps the best reading for each
+// such place (Viterbi's algorithm). It drops a reading only when nothing that follows could make it
+// the best. So the marks that all the readings share are settled, and waiting wouldn't change them.
+import ./marks { Mark, Scores }
+import ./sentence { LengthScores, Opening, Sentence }
+
+// The marks that a gap may have.
+pub type Choices = any_mark | any_ending | period_or_nothing | only(Mark)
+
+fn Choices.allows(self, mark: Mark) -> Bool {
+  match self {
+    :any_mark => true
+    :any_ending => mark.ends_sentence
+    :period_or_nothing => mark is :period | :nothing
+    :only(given) => mark == given
+  }
+}
+
+// `next_opening` is the opening of the sentence that would begin after this gap.
+pub data Gap { choices: Choices, scores: Scores, next_opening: Opening }
+
+// One way to mark every gap, and the sentence that it leaves under way.
+type Reading { marks: List<Mark>, score: Int, sentence: Sentence }
+
+// `origin` is the sentence that's under way before the first of the gaps.
+pub type Search {
+  lengths: LengthScores,
+  origin: Sentence,
+  gaps: List<Gap>,
+  readings: List<Reading>,
+}
+
+pub fn Search.new(opening: Opening, lengths: LengthScores) -> Search {
+  origin = Sentence { opening }
+  Search {
+    lengths,
+    origin,
+    gaps: [],
+    readings: [Reading { marks: [], score: 0, sentence: origin }],
+  }
+}
+
+pub fn Search.gap_count(self) -> Size { @gaps.size }
+
+pub fn Search.add(edit self, gap: Gap) {
+  @gaps.push(gap)
+  advance(edit @readings, gap, @lengths)
+}
+
+// The best marks for all the gaps, if no more were to come.
+pub fn Search.best_marks(self) -> [Mark] {
+  var best = 0
+  for at, reading in @readings {
+    if reading.is_ahead_of(@readings[best]) { best = at }
+  }
+
+  @readings[best].marks
+}
+
+// The marks for the first gaps, as far as no later gap can change them.
+pub fn Search.settled_marks(self) -> [Mark] {
+  first = @readings[0].marks[..]
+  var size = 0
+  while size < first.size and @readings.all(reading => reading.marks[size] == first[size]) {
+    size += 1
+  }
+
+  first[..size]
+}
+
+// Settles the first gap by the best reading so far.
+pub fn Search.settle_first(edit self) {
+  require @gap_count() > 0
+
+  mark = @best_marks()[0]
+  if @readings.all(reading => reading.marks[0] == mark) { return }
+
+  // It isn't enough to drop the readings that disagree, since they may have pushed out others that
+  // would now be the best.
+  @gaps[0].choices = :only(mark)
+  @readings = [Reading { marks: [], score: 0, sentence: @origin }]
+  for gap in @gaps { advance(edit @readings, gap, @lengths) }
+}
+
+// Forgets the first gaps, which have to be settled.
+pub fn Search.drop_first(edit self, count: Size) {
+  for at, mark in @readings[0].marks[..count] { @origin = sentence_after(@origin, @gaps[at], mark) }
+  @gaps.remove_range(0, count)
+  for edit reading in @readings { reading.marks.remove_range(0, count) }
+}
+
+fn sentence_after(sentence: Sentence, gap: Gap, mark: Mark) -> Sentence {
+  if mark.ends_sentence { Sentence { opening: gap.next_opening } } else { sentence.extended() }
+}
+
+// Ties go to the reading that has the weaker mark where they first differ.
+fn Reading.is_ahead_of(self, other: Reading) -> Bool {
+  @score > other.score or (@score == other.score and @has_weaker_marks(other))
+}
+
+fn Reading.has_weaker_marks(self, other: Reading) -> Bool {
+  for at, mark in @marks {
+    if mark != other.marks[at] { return Int(mark) < Int(other.marks[at]) }
+  }
+
+  false
+}
+
+// A mark for a gap, and what it scores.
+data Step { mark: Mark, score: Int }
+
+// The best of the marks that end the sentence, or the best of those that don't.
+fn best_step(sentence: Sentence, gap: Gap, lengths: LengthScores, ends_sentence: Bool) -> Step? {
+  scores = gap.scores.plus(sentence.scores_ahead(1, lengths))
+  var best: Step? = none
+  for mark in Mark.all {
+    if mark.ends_sentence != ends_sentence or not gap.choices.allows(mark) { continue }
+    if best is some(step) and step.score >= scores.of(mark) { continue }
+    best = Step { mark, score: scores.of(mark) }
+  }
+
+  best
+}
+
+fn Reading.follow(edit self, gap: Gap, step: Step) {
+  @marks.push(step.mark)
+  @score += step.score
+  @sentence = sentence_after(@sentence, gap, step.mark)
+}
+
+// Each reading goes on with its sentence. Those that end here would all share the next one, so only
+// the best of them is kept.
+fn advance(edit readings: List<Reading>, gap: Gap, lengths: LengthScores) {
+  var next = List<Reading>(), ended: Reading? = none
+  for reading in take replace(edit readings, []) {
+    if best_step(reading.sentence, gap, lengths, ends_sentence: true) is some(step) {
+      var candidate = copy reading
+      candidate.follow(gap, step)
+      if not (ended is some(best) and best.is_ahead_of(candidate)) { ended = candidate }
+    }
+
+    if best_step(reading.sentence, gap, lengths, ends_sentence: false) is some(step) {
+      var continued = reading
+      continued.follow(gap, step)
+      next.push(continued)
+    }
+  }
+
+  if ended is some(best) { next.push(best) }
+  is_beaten = next.map(reading => next.any(rival => rival.stays_ahead_of(reading, lengths)))
+  for at, reading in take next {
+    if not is_beaten[at] { readings.push(reading) }
+  }
+}
+
+fn Reading.stays_ahead_of(self, other: Reading, lengths: LengthScores) -> Bool {
+  if not @is_ahead_of(other) { return false }
+  to_overtake = @score - other.score + Int(@has_weaker_marks(other))
+  not other.sentence.can_gain(@sentence, to_overtake, lengths)
+}

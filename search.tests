@@ -1,0 +1,145 @@
+import random
+import ./sentence { early_words, long_sentence }
+
+const no_opening = Opening { early: [Scores {}; early_words], period: 0, question: 0 }
+const no_lengths: LengthScores = [0; long_sentence]
+
+fn gap_with(scores: Scores, next_opening: Opening = no_opening) -> Gap {
+  Gap { choices: :any_mark, scores, next_opening }
+}
+
+const unlikely = Scores { comma: -50, period: -50, question: -50 }
+
+test "a later gap can overturn an ending that isn't settled" {
+  var search = Search.new(no_opening, no_lengths)
+  asks = Opening { ..no_opening, period: -10, question: 10 }
+  search.add(gap_with(Scores { ..unlikely, period: -3 }, asks))
+  expect search.best_marks() == [:nothing] and search.settled_marks().is_empty()
+  search.add(gap_with(Scores { ..unlikely, question: 0 }))
+  expect search.best_marks() == [:period, :question]
+
+  // The question mark isn't settled, since a later one would score the same and win the tie.
+  expect search.settled_marks() == [:period]
+}
+
+test "an ending is settled once its lead can't be made up" {
+  lead = each(10, 11)
+  var search = Search.new(Opening { ..no_opening, question: 10 }, no_lengths)
+  search.add(gap_with(Scores { ..unlikely, period: lead }))
+  expect search.settled_marks().size == Int(lead > 10)
+}
+
+// The rest compares the search with trying every sequence. Scores are small, so ties are common.
+
+fn draw_scores(edit rng: random.Rng, spread: Int) -> Scores {
+  Scores {
+    comma: rng.below(spread) - spread / 2,
+    period: rng.below(spread) - spread / 2,
+    question: rng.below(spread) - spread / 2,
+  }
+}
+
+fn draw_opening(edit rng: random.Rng) -> Opening {
+  ending = draw_scores(edit rng, 7)
+  early = [draw_scores(edit rng, 5), draw_scores(edit rng, 5), draw_scores(edit rng, 5)]
+  Opening { early, period: ending.period, question: ending.question }
+}
+
+data Puzzle { opening: Opening, lengths: LengthScores, gaps: List<Gap> }
+
+// With `ending_cost`, sentences get long.
+fn draw_puzzle(seed: Int, size: Int, ending_cost: Int) -> Puzzle {
+  var rng = random.new(seed), lengths = no_lengths, gaps = List<Gap>()
+  for edit score in lengths { score = rng.below(7) - 3 - ending_cost }
+  for _ in 0..size {
+    choices: Choices = match rng.below(30) {
+      0 => :period_or_nothing
+      1 => :only(:comma)
+      2 => :only(:nothing)
+      3 if ending_cost == 0 => :any_ending
+      else => :any_mark
+    }
+
+    gaps.push(Gap {
+      choices,
+      scores: draw_scores(edit rng, 15),
+      next_opening: draw_opening(edit rng),
+    })
+  }
+
+  Puzzle { opening: draw_opening(edit rng), lengths, gaps }
+}
+
+fn Puzzle.total(self, marks: [Mark]) -> Int? {
+  var total = 0, opening = @opening, length = 0
+  for at, mark in marks {
+    gap = @gaps[at]
+    is_allowed = match gap.choices {
+      :any_mark => true
+      :any_ending => mark == :period or mark == :question
+      :period_or_nothing => mark == :period or mark == :nothing
+      :only(given) => mark == given
+    }
+
+    if not is_allowed { return none }
+    length += 1
+    total += gap.scores.of(mark)
+    if length <= early_words { total += opening.early[length - 1].of(mark) }
+    if mark.ends_sentence {
+      total += @lengths[min(length, long_sentence) - 1]
+      total += if mark == :period { opening.period } else { opening.question }
+      (opening, length) = (gap.next_opening, 0)
+    }
+  }
+
+  total
+}
+
+// The best marks for `size` gaps that begin with `fixed`. Weaker marks are tried first, and win
+// ties.
+fn Puzzle.best(self, fixed: [Mark], size: Int) -> List<Mark> {
+  free = size - fixed.size
+  var best = List<Mark>(), best_total = Int.min_value(), marks = copy fixed
+  marks.grow_by(free, :nothing)
+  for code in 0..1 << (2 * free) {
+    for at in 0..free { marks[size - 1 - at] = Mark.all[(code >> (2 * at)) & 3] }
+    if @total(marks) is some(total) and total > best_total {
+      (best, best_total) = (copy marks, total)
+    }
+  }
+
+  best
+}
+
+test "it finds the best sequence, and what it settles is in every later one" (seed: Int) {
+  puzzle = draw_puzzle(seed, 6, ending_cost: 0)
+  var search = Search.new(puzzle.opening, puzzle.lengths), settled = List<Mark>()
+  for at, gap in puzzle.gaps {
+    search.add(gap)
+    best = puzzle.best([], at + 1)
+    expect search.best_marks() == best and best[..settled.size] == settled
+    settled = copy search.settled_marks()
+  }
+}
+
+type Window = Int where 1 <= it <= 4
+
+test "after a gap is forced, it finds the best sequence that follows from it" (
+  seed: Int,
+  window: Window,
+  has_long_sentences: Bool,
+) {
+  puzzle = draw_puzzle(seed, 40, ending_cost: if has_long_sentences { 8 } else { 0 })
+  var search = Search.new(puzzle.opening, puzzle.lengths), fixed = List<Mark>()
+  for at, gap in puzzle.gaps {
+    search.add(gap)
+    best = puzzle.best(fixed, at + 1)
+    expect fixed + search.best_marks() == best
+    if search.gap_count() == window {
+      search.settle_first()
+      expect search.settled_marks().first() == best[fixed.size]
+      fixed.push(best[fixed.size])
+      search.drop_first(1)
+    }
+  }
+}
