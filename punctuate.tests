@@ -1,0 +1,76 @@
+const sample = """
+  Good morning. Did you sleep well? Yes, I slept well. The train was late, but we got home.
+  Did you see the train? No, I was asleep. The rain was heavy, but we got dry. Thank you.
+  """
+
+fn trained_model() -> Model {
+  var trained = Model.new()
+  for _ in 0..3 { trained.learn(sample) }
+  trained
+}
+
+fn texts(passages: [Passage]) -> List<Text> { passages.map(passage => passage.text()) }
+
+test "it adds all three marks to sentences that it hasn't seen" {
+  expect text(trained_model(), "did you see the rain yes I was late but we got home")
+    == "did you see the rain? yes, I was late, but we got home."
+}
+
+test "the opening decides how the same last words end" {
+  expect text(trained_model(), "did you get wet") == "did you get wet?"
+  expect text(trained_model(), "the dogs get wet") == "the dogs get wet."
+}
+
+test "no words give no text" {
+  expect text(trained_model(), each("", " \n")) == ""
+  var stream = Stream.new(Model.new())
+  expect stream.push_all([]).is_empty() and stream.finish().is_empty()
+}
+
+test "words keep their spelling" {
+  expect text(trained_model(), "DID You (sleep) “well”") == "DID You (sleep) “well”?"
+}
+
+test "punctuation that's there is kept, even against the samples" {
+  given = each(
+    "did you sleep well.",
+    "the train was late; but we got home!",
+    "thank you,",
+    "did you sleep well ?",
+    "the train was late — but we got home…",
+  )
+  expect text(trained_model(), given) == given
+}
+
+test "a word that ends its own sentence releases it at once" {
+  var stream = Stream.new(trained_model())
+  expect texts(stream.push_all(words_of("yes I slept well!"))) == ["yes, I slept well!"]
+  expect stream.waiting() == 0
+}
+
+test "an abbreviation ends a sentence only if the words around it say so" {
+  var stream = Stream.new(trained_model())
+  passages =
+    stream.push_all(words_of("I saw Dr. Lee at 9 a.m. did you sleep well")) + stream.finish()
+  expect texts(passages) == ["I saw Dr. Lee at 9 a.m.", "did you sleep well?"]
+}
+
+test "a clear ending is released long before the lookahead" {
+  var stream = Stream.new(trained_model())
+  expect stream.push_all(words_of("good morning did")).is_empty()
+  expect texts(stream.push(Word { text: "you" })) == ["good morning."]
+}
+
+test "a sentence that outlasts the lookahead comes in parts, with no false ending" {
+  var stream = Stream.new(trained_model(), Options { lookahead: 4 })
+  passages = stream.push_all(words_of("the train was late but we got home")) + stream.finish()
+  expect texts(passages).join(" ") == "the train was late, but we got home."
+  expect passages.map(passage => passage.ends_sentence) == [false, false, true]
+}
+
+test "a stream can be used again after it's finished" {
+  var stream = Stream.new(trained_model())
+  for _ in 0..2 {
+    expect texts(stream.push_all(words_of("did you sleep")) + stream.finish()) == ["did you sleep?"]
+  }
+}
