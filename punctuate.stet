@@ -6,12 +6,14 @@
 pub module
 
 import unicode
-import ./marks
+import ./marks { Scores }
 import ./model { Nearby, Token, WordId, no_word }
+import ./pauses { pause_scores }
 import ./search { Choices, Gap, Search }
 
 pub type Mark = marks.Mark
 pub type Model = model.Model
+pub type SentencePause = pauses.SentencePause
 
 // A mark can't be chosen until the next word shows that the stream goes on, so the least is 1.
 pub type Lookahead = Int where it >= 1
@@ -19,9 +21,14 @@ pub type Lookahead = Int where it >= 1
 pub data Options {
   // A word is released, at the latest, when this many more have been pushed.
   lookahead: Lookahead = 64,
+
+  // How long this speaker usually pauses between sentences. About a third of it suggests a comma.
+  sentence_pause: SentencePause = 700ms,
 }
 
-pub data Word { text: Text }
+// `pause_before` is the silence since the last word. Leave it out if it wasn't measured, since a
+// pause of zero is evidence against a mark.
+pub data Word { text: Text, pause_before: Duration? = none }
 
 // Splits text into words at whitespace.
 pub fn words_of(text: Str) -> List<Word> { unicode.words(text).map(word => Word { text: word }) }
@@ -129,9 +136,14 @@ fn Stream.gap_after(self, at: Int) -> Gap {
 
   Gap {
     choices: choices_between(@held[at].token, @held.get(at + 1)?.token),
-    scores: @model.nearby_scores(nearby),
+    scores: @model.nearby_scores(nearby).plus(@pause_scores_before(at + 1)),
     next_opening: @model.opening(nearby.next, nearby.second_next),
   }
+}
+
+fn Stream.pause_scores_before(self, at: Int) -> Scores {
+  pause = @held.get(at)?.word.pause_before else return Scores {}
+  pause_scores(pause, @options.sentence_pause)
 }
 
 fn Stream.id_at(self, at: Int) -> WordId { @held.get(at)?.token.id else no_word }

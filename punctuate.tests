@@ -74,3 +74,51 @@ test "a stream can be used again after it's finished" {
     expect texts(stream.push_all(words_of("did you sleep")) + stream.finish()) == ["did you sleep?"]
   }
 }
+
+// Words with pauses between them in milliseconds, as in "yes 250 we can". The other pauses are
+// zero.
+fn spoken(script: Str) -> List<Word> {
+  var words = List<Word>(), pause = 0s
+  for part in script.words() {
+    if part.to_int() is some(ms) {
+      pause = Duration.from_ms(ms)
+    } else {
+      words.push(Word { text: part, pause_before: replace(edit pause, 0s) })
+    }
+  }
+
+  words
+}
+
+fn heard(trained: Model, script: Str, options: Options = Options {}) -> List<Text> {
+  var stream = Stream.new(trained, options)
+  texts(stream.push_all(spoken(script)) + stream.finish())
+}
+
+test "pauses alone are enough to punctuate" {
+  expect heard(Model.new(), "900 well 250 it works 40 now 800 try it")
+    == ["well, it works now.", "try it."]
+}
+
+test "a pause decides what the words leave open" {
+  expect heard(trained_model(), "we left 800 then it rained") == ["we left.", "then it rained."]
+  expect heard(trained_model(), "we left then 800 it rained") == ["we left then.", "it rained."]
+}
+
+test "the words can outweigh a hesitation" {
+  expect heard(trained_model(), "did you see the 300 train") == ["did you see the train?"]
+}
+
+test "a slow speaker's pauses count for less" {
+  expect heard(Model.new(), "well 800 it works", Options { sentence_pause: 2s })
+    == ["well, it works."]
+}
+
+test "a long pause settles an ending two words later" {
+  var stream = Stream.new(trained_model())
+  expect texts(stream.push_all(spoken("did it snow 2000 nobody knows"))) == ["did it snow?"]
+}
+
+test "no pause overrides punctuation that's there" {
+  expect heard(trained_model(), "well, 9000 stop. go 9000 !") == ["well, stop.", "go !"]
+}
