@@ -1,0 +1,221 @@
+// Tries the rules in NOTES.md on generated streams, and compares the marks with those of a plain
+// version that has no early release, drops no reading, and starts afresh for every word.
+import random
+import ./marks { Mark, Scores }
+import ./model { Model, Nearby, WordId, no_word }
+import ./pauses { pause_scores }
+import ./punctuate { Options, Passage, Stream, Word }
+import ./sentence { early_words, long_sentence }
+
+const bare: List<Text> = ["did", "we", "go", "yes", "but", "home"]
+const odd: List<Text> = ["so,", "end.", "why?", "Dr.", "wh-", ",", "...", "", "Zoë"]
+
+type Lookahead = Int where 1 <= it <= 30
+
+data Trial { model: Model, options: Options, words: List<Word> }
+
+// Marks are rare in some trials, so that sentences outgrow the lookahead and `long_sentence`.
+fn draw_trial(seed: Int, lookahead: Lookahead) -> Trial {
+  var rng = random.new(seed), sample = "", words = List<Word>()
+  rarity = [4, 10, 60][rng.below(3)]
+  for _ in 0..rng.below(200) {
+    sample.add(bare[rng.below(bare.size)])
+    sample.add([", ", ". ", "? "].get(rng.below(rarity)) else " ")
+  }
+
+  has_pauses = rng.below(2) == 0
+  for _ in 0..rng.below(60) {
+    text = if rng.below(rarity * 2) == 0 {
+      odd[rng.below(odd.size)]
+    } else {
+      bare[rng.below(bare.size)]
+    }
+
+    is_measured = has_pauses and rng.below(4) == 0
+    words.push(Word {
+      text,
+      pause_before: if is_measured { Duration.from_ms(rng.below(900) - 50) } else { none },
+    })
+  }
+
+  var trained = Model.new()
+  trained.learn(sample)
+  Trial { model: trained, options: Options { lookahead }, words }
+}
+
+fn Trial.passages(self) -> List<Passage> {
+  var stream = Stream.new(@model, @options)
+  stream.push_all(@words) + stream.finish()
+}
+
+test "words come back unchanged and in order, within the lookahead" (
+  seed: Int,
+  lookahead: Lookahead,
+) {
+  trial = draw_trial(seed, lookahead)
+  var stream = Stream.new(trial.model, trial.options), released = List<Text>()
+  for at, word in trial.words {
+    for passage in stream.push(word) {
+      expect not passage.words.is_empty()
+
+      // Part of a sentence comes out only when its first word can wait no longer.
+      expect passage.ends_sentence or at - released.size == lookahead
+      released.append(passage.words.map(each => each.text))
+    }
+
+    expect stream.waiting() == at + 1 - released.size and stream.waiting() <= lookahead
+  }
+
+  for passage in stream.finish() { released.append(passage.words.map(each => each.text)) }
+  expect released == trial.words.map(word => word.text)
+}
+
+test "any text at all survives, as a sample and as words" (
+  sample: Text,
+  texts: List<Text>,
+  lookahead: Lookahead,
+) {
+  var trained = Model.new()
+  trained.learn(sample)
+  trial = Trial {
+    model: trained,
+    options: Options { lookahead },
+    words: texts.map(text => Word { text }),
+  }
+
+  expect trial.passages().flat_map(passage => passage.words.map(word => word.text)) == texts
+}
+
+test "batches make no difference" (seed: Int, lookahead: Lookahead, sizes: List<u8>) {
+  trial = draw_trial(seed, lookahead)
+  var stream = Stream.new(trial.model, trial.options), passages = List<Passage>(), at = 0
+  for size in sizes {
+    batch = trial.words[at..].first_items(size % 8)
+    passages.append(stream.push_all(batch))
+    at += batch.size
+  }
+
+  expect passages + stream.push_all(trial.words[at..]) + stream.finish() == trial.passages()
+}
+
+test "the marks and the sentences are those of the plain version" (
+  seed: Int,
+  lookahead: Lookahead,
+) {
+  trial = draw_trial(seed, lookahead)
+  var actual = "", expected = ""
+  for passage in trial.passages() {
+    actual.add(passage.text() + if passage.ends_sentence { "\n" } else { " " })
+  }
+
+  for run in runs_of(trial.words) {
+    for at, mark in (Trial { ..trial, words: run }).plain_marks() {
+      word = run[at].text
+      expected.add(if is_bare(word) { word + mark.symbol } else { word })
+      expected.add(if mark.ends_sentence or at == run.size - 1 { "\n" } else { " " })
+    }
+  }
+
+  expect actual == expected
+}
+
+// The plain version. It takes its scores from the package, and nothing else.
+
+fn is_bare(word: Text) -> Bool { word == "Zoë" or bare.has(word) }
+
+// Nothing is carried past a word that ends its own sentence.
+fn runs_of(words: [Word]) -> List<List<Word>> {
+  var runs: List<List<Word>> = [[]]
+  for word in words {
+    runs[runs.size - 1].push(word)
+    if word.text is "end." | "why?" { runs.push([]) }
+  }
+
+  runs
+}
+
+// The marks that may follow a word, weakest first.
+fn Trial.allowed(self, at: Int) -> List<Mark> {
+  is_last = at == @words.size - 1
+  match @words[at].text {
+    "so," | "," => [:comma]
+    "end." => [:period]
+    "why?" => [:question]
+    "wh-" | "" => [:nothing]
+    else => if not is_last and @words[at + 1].text is "," | "..." {
+      [:nothing]
+    } else if is_bare(@words[at].text) {
+      if is_last { [:period, :question] } else { [:nothing, :comma, :period, :question] }
+    } else {
+      if is_last { [:period] } else { [:nothing, :period] }
+    }
+  }
+}
+
+// The scores of each gap, for each word at which its sentence might have begun.
+fn Trial.score_table(self, reach: Int) -> List<List<Scores>> {
+  ids = @words.map(word => @model.token(word.text).id)
+  lengths = @model.length_scores()
+  openings = List.filled_by(
+    ids.size,
+    at => @model.opening(ids[at], seen(ids, at + 1, at - 1 + reach + Int(at == 0))),
+  )
+  List.filled_by(ids.size, at => {
+    var local = @model.nearby_scores(Nearby {
+      previous: seen(ids, at - 1, at),
+      word: ids[at],
+      next: seen(ids, at + 1, at + reach),
+      second_next: seen(ids, at + 2, at + reach),
+    })
+
+    if @words.get(at + 1)?.pause_before is some(pause) {
+      local = local.plus(pause_scores(pause, @options.sentence_pause))
+    }
+
+    List.filled_by(at + 1, start => {
+      (opening, length) = (openings[start], at + 1 - start)
+      ending = lengths[min(length, long_sentence) - 1]
+      scores =
+        local.plus(Scores { period: ending + opening.period, question: ending + opening.question })
+      if length <= early_words { scores.plus(opening.early[length - 1]) } else { scores }
+    })
+  })
+}
+
+fn seen(ids: [WordId], at: Int, newest: Int) -> WordId {
+  if 0 <= at <= newest and at < ids.size { ids[at] } else { no_word }
+}
+
+// Each mark is the first of the best sequence for the gaps that can be scored when its word is due.
+fn Trial.plain_marks(self) -> List<Mark> {
+  reach = min(2, @options.lookahead)
+  scores = @score_table(reach)
+  allowed = List.filled_by(@words.size, at => @allowed(at))
+  var chosen = List<Mark>(), start = 0
+  for at in 0..@words.size {
+    newest = at + @options.lookahead
+    is_in_sight = newest >= @words.size or @words[newest].text is "end." | "why?"
+    end = if is_in_sight { @words.size } else { newest - reach + 1 }
+
+    // Going backward, `rest` has the most that the later gaps can score, by where the sentence
+    // began.
+    var rest = List.filled(end + 1, 0)
+    for gap in reverse at + 1..end {
+      rest = List.filled_by(
+        gap + 1,
+        began => allowed[gap].map(mark => total(scores, rest, gap, began, mark)).max()
+          else panic("no mark"),
+      )
+    }
+
+    mark = allowed[at].min_by(each => -total(scores, rest, at, start, each)) else panic("no mark")
+    chosen.push(mark)
+    if mark.ends_sentence { start = at + 1 }
+  }
+
+  chosen
+}
+
+fn total(scores: [List<Scores>], rest: [Int], gap: Int, began: Int, mark: Mark) -> Int {
+  scores[gap][began].of(mark) + rest[if mark.ends_sentence { gap + 1 } else { began }]
+}
