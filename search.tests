@@ -29,6 +29,13 @@ test "an ending is settled once its lead can't be made up" {
   expect search.settled_marks().size == Int(lead > 10)
 }
 
+test "a rival that could only draw level is dropped if it would lose the tie" {
+  lead = each(9, 10)
+  var search = Search.new(no_opening, no_lengths)
+  search.add(gap_with(Scores { ..unlikely, period: -lead }, Opening { ..no_opening, question: 10 }))
+  expect search.settled_marks().size == Int(lead == 10)
+}
+
 // The rest compares the search with trying every sequence. Scores are small, so ties are common.
 
 fn draw_scores(edit rng: random.Rng, spread: Int) -> Scores {

@@ -31,3 +31,13 @@ test "a sentence can gain by its best commas and then its best ending, and no mo
   expect plain.can_gain(sentence, 12, rising()) and not plain.can_gain(sentence, 13, rising())
   expect plain.can_gain(plain, 0, rising()) and not plain.can_gain(plain, 1, rising())
 }
+
+test "a gain is found however far off it is" {
+  var lengths = [0; long_sentence]
+  lengths[long_sentence - 1] = 5
+  younger = Sentence {
+    opening: Opening { early: [Scores {}; early_words], period: 0, question: 0 },
+  }
+
+  expect younger.extended().can_gain(younger, 5, lengths)
+}
