@@ -1,0 +1,28 @@
+// Runs a million words through the package, as a program that imports it would.
+import punctuate { Model, Options, Stream, Word }
+
+const sample: [u8] = embed "../demo/sample.txt"
+
+fn main() {
+  var model = Model.new()
+  model.learn(sample.utf8_lossy())
+
+  actual = punctuate.text(model, "did you pack the key yes it is in the blue bag ".repeat(84_000))
+  expected = "did you pack the key? yes, it is in the blue bag. ".repeat(84_000)
+  if actual != expected.trim_end() { panic("a long text was punctuated wrongly") }
+
+  // Nothing here suggests an ending, so the lookahead has to push every word out.
+  var stream = Stream.new(model, Options { lookahead: 200 }), released = 0
+  for pushed in 1..=1_000_000 {
+    for passage in stream.push(Word { text: "unheard" }) {
+      if passage.ends_sentence { panic("an endless sentence was cut off") }
+      released += passage.words.size
+    }
+
+    if pushed - released > 200 { panic("a word waited too long") }
+  }
+
+  if released + stream.finish().sum(passage => passage.words.size) != 1_000_000 {
+    panic("words were lost")
+  }
+}
