@@ -63,6 +63,7 @@ pub type Stream {
   search: Search? = none,
   previous: WordId = no_word,
 }
+  claim if @search is some(found) { found.gap_count() <= @held.size }
 
 // The stream keeps the model as it is now, and doesn't see what it learns later.
 pub fn Stream.new(trained: Model, options: Options = Options {}) -> Stream {
@@ -74,6 +75,10 @@ pub fn Stream.waiting(self) -> Size { @held.size }
 
 // Takes the next word, and returns the passages that this releases.
 pub fn Stream.push(edit self, take word: Word) -> List<Passage> {
+  claim texts_in(result) + @waiting_texts() == (old self).waiting_texts() + [old word.text]
+  claim if (old self).waiting() <= @options.lookahead { @waiting() <= @options.lookahead }
+  claim @options == old @options
+
   token = @model.token(word.text)
   @held.push(Held { word, token })
   if token.ending is :given(mark) and mark.ends_sentence { return @finish() }
@@ -108,6 +113,9 @@ pub fn Stream.push_all(edit self, words: [Word]) -> List<Passage> {
 
 // Ends the sentence that's under way, and releases every word. The stream is then as good as new.
 pub fn Stream.finish(edit self) -> List<Passage> {
+  claim texts_in(result) == (old self).waiting_texts() and @waiting() == 0
+  claim @options == old @options
+
   @score_gaps(@held.size)
   found = @search.take() else return []
   @previous = no_word
@@ -164,8 +172,15 @@ fn choices_between(word: Token, next: Token?) -> Choices {
 
 // Takes a word for each mark, and splits them into passages at the ends of sentences.
 fn release(edit held: List<Held>, chosen: [Mark], is_last: Bool) -> List<Passage> {
+  require chosen.size <= held.size
+  claim held == (old held)[chosen.size..]
+  claim texts_in(result) == (old held)[..chosen.size].map(each => each.word.text)
+
   var passages = List<Passage>(), words = List<MarkedWord>()
   for at, mark in chosen {
+    invariant texts_in(passages) + words.map(word => word.text)
+      == held[..at].map(each => each.word.text)
+
     added: Mark = if held[at].token.ending == :bare { mark } else { :nothing }
     words.push(MarkedWord { text: held[at].word.text, added })
     if mark.ends_sentence {
@@ -177,3 +192,11 @@ fn release(edit held: List<Held>, chosen: [Mark], is_last: Bool) -> List<Passage
   held.remove_range(0, chosen.size)
   passages
 }
+
+// The claims are written in these terms.
+
+pub spec fn texts_in(passages: [Passage]) -> [Text] {
+  passages.flat_map(passage => passage.words.map(word => word.text))
+}
+
+pub spec fn Stream.waiting_texts(self) -> [Text] { @held.map(each => each.word.text) }

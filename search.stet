@@ -31,8 +31,11 @@ pub type Search {
   gaps: List<Gap>,
   readings: List<Reading>,
 }
+  claim every reading in @readings { reading.marks.size == @gaps.size }
 
 pub fn Search.new(opening: Opening, lengths: LengthScores) -> Search {
+  claim result.gap_count() == 0
+
   origin = Sentence { opening }
   Search {
     lengths,
@@ -45,12 +48,16 @@ pub fn Search.new(opening: Opening, lengths: LengthScores) -> Search {
 pub fn Search.gap_count(self) -> Size { @gaps.size }
 
 pub fn Search.add(edit self, gap: Gap) {
+  claim @gap_count() == (old self).gap_count() + 1
+
   @gaps.push(gap)
   advance(edit @readings, gap, @lengths)
 }
 
 // The best marks for all the gaps, if no more were to come.
 pub fn Search.best_marks(self) -> [Mark] {
+  claim result.size == @gap_count()
+
   var best = 0
   for at, reading in @readings {
     if reading.is_ahead_of(@readings[best]) { best = at }
@@ -61,6 +68,9 @@ pub fn Search.best_marks(self) -> [Mark] {
 
 // The marks for the first gaps, as far as no later gap can change them.
 pub fn Search.settled_marks(self) -> [Mark] {
+  claim result.size <= @gap_count()
+  claim if @is_first_settled() { result.size > 0 }
+
   first = @readings[0].marks[..]
   var size = 0
   while size < first.size and @readings.all(reading => reading.marks[size] == first[size]) {
@@ -73,6 +83,7 @@ pub fn Search.settled_marks(self) -> [Mark] {
 // Settles the first gap by the best reading so far.
 pub fn Search.settle_first(edit self) {
   require @gap_count() > 0
+  claim @is_first_settled() and @gap_count() == (old self).gap_count()
 
   mark = @best_marks()[0]
   if @readings.all(reading => reading.marks[0] == mark) { return }
@@ -81,11 +92,23 @@ pub fn Search.settle_first(edit self) {
   // would now be the best.
   @gaps[0].choices = :only(mark)
   @readings = [Reading { marks: [], score: 0, sentence: @origin }]
-  for gap in @gaps { advance(edit @readings, gap, @lengths) }
+  for at, gap in @gaps {
+    invariant every reading in @readings {
+      reading.marks.size == at and (at == 0 or reading.marks[0] == mark)
+    }
+
+    advance(edit @readings, gap, @lengths)
+  }
+}
+
+pub spec fn Search.is_first_settled(self) -> Bool {
+  @gaps.size > 0 and every reading in @readings { reading.marks[0] == @readings[0].marks[0] }
 }
 
 // Forgets the first gaps, which have to be settled.
 pub fn Search.drop_first(edit self, count: Size) {
+  claim @gap_count() == (old self).gap_count() - count
+
   for at, mark in @readings[0].marks[..count] { @origin = sentence_after(@origin, @gaps[at], mark) }
   @gaps.remove_range(0, count)
   for edit reading in @readings { reading.marks.remove_range(0, count) }
@@ -113,6 +136,8 @@ data Step { mark: Mark, score: Int }
 
 // The best of the marks that end the sentence, or the best of those that don't.
 fn best_step(sentence: Sentence, gap: Gap, lengths: LengthScores, ends_sentence: Bool) -> Step? {
+  claim if result is some(step) { gap.choices.allows(step.mark) }
+
   scores = gap.scores.plus(sentence.scores_ahead(1, lengths))
   var best: Step? = none
   for mark in Mark.all {
@@ -133,6 +158,8 @@ fn Reading.follow(edit self, gap: Gap, step: Step) {
 // Each reading goes on with its sentence. Those that end here would all share the next one, so only
 // the best of them is kept.
 fn advance(edit readings: List<Reading>, gap: Gap, lengths: LengthScores) {
+  claim every reading in readings { reading.continues(old readings, gap) }
+
   var next = List<Reading>(), ended: Reading? = none
   for reading in take replace(edit readings, []) {
     if best_step(reading.sentence, gap, lengths, ends_sentence: true) is some(step) {
@@ -153,6 +180,13 @@ fn advance(edit readings: List<Reading>, gap: Gap, lengths: LengthScores) {
   for at, reading in take next {
     if not is_beaten[at] { readings.push(reading) }
   }
+}
+
+// Whether this is one of the earlier readings, and then a mark that the gap allows.
+spec fn Reading.continues(self, earlier: [Reading], gap: Gap) -> Bool {
+  @marks.last() is some(mark)
+    and gap.choices.allows(mark)
+    and any before in earlier { @marks == before.marks + [mark] }
 }
 
 fn Reading.stays_ahead_of(self, other: Reading, lengths: LengthScores) -> Bool {
