@@ -64,6 +64,7 @@ pub type Stream {
   previous: WordId = no_word,
 }
   claim if @search is some(found) { found.gap_count() <= @held.size }
+  claim every each in @held { each.token == @model.token(each.word.text) }
 
 // The stream keeps the model as it is now, and doesn't see what it learns later.
 pub fn Stream.new(trained: Model, options: Options = Options {}) -> Stream {
@@ -76,8 +77,9 @@ pub fn Stream.waiting(self) -> Size { @held.size }
 // Takes the next word, and returns the passages that this releases.
 pub fn Stream.push(edit self, take word: Word) -> List<Passage> {
   claim texts_in(result) + @waiting_texts() == (old self).waiting_texts() + [old word.text]
+  claim adds_only_to_bare_words(result, @model)
   claim if (old self).waiting() <= @options.lookahead { @waiting() <= @options.lookahead }
-  claim @options == old @options
+  claim @options == old @options and identical(@model, old @model)
 
   token = @model.token(word.text)
   @held.push(Held { word, token })
@@ -106,6 +108,12 @@ pub fn Stream.push(edit self, take word: Word) -> List<Passage> {
 
 // Pushes each word in turn.
 pub fn Stream.push_all(edit self, words: [Word]) -> List<Passage> {
+  claim texts_in(result) + @waiting_texts()
+    == (old self).waiting_texts() + words.map(word => word.text)
+  claim adds_only_to_bare_words(result, @model)
+  claim if (old self).waiting() <= @options.lookahead { @waiting() <= @options.lookahead }
+  claim @options == old @options and identical(@model, old @model)
+
   var passages = List<Passage>()
   for word in words { passages.append(@push(word)) }
   passages
@@ -114,7 +122,8 @@ pub fn Stream.push_all(edit self, words: [Word]) -> List<Passage> {
 // Ends the sentence that's under way, and releases every word. The stream is then as good as new.
 pub fn Stream.finish(edit self) -> List<Passage> {
   claim texts_in(result) == (old self).waiting_texts() and @waiting() == 0
-  claim @options == old @options
+  claim adds_only_to_bare_words(result, @model)
+  claim @options == old @options and identical(@model, old @model)
 
   @score_gaps(@held.size)
   found = @search.take() else return []
@@ -174,6 +183,10 @@ fn choices_between(word: Token, next: Token?) -> Choices {
 fn release(edit held: List<Held>, chosen: [Mark], is_last: Bool) -> List<Passage> {
   require chosen.size <= held.size
   claim held == (old held)[chosen.size..]
+  claim every passage in result {
+    every word in passage.words { word.added == :nothing or has_bare(old held, word.text) }
+  }
+
   claim texts_in(result) == (old held)[..chosen.size].map(each => each.word.text)
 
   var passages = List<Passage>(), words = List<MarkedWord>()
@@ -200,3 +213,15 @@ pub spec fn texts_in(passages: [Passage]) -> [Text] {
 }
 
 pub spec fn Stream.waiting_texts(self) -> [Text] { @held.map(each => each.word.text) }
+
+spec fn adds_only_to_bare_words(passages: [Passage], trained: Model) -> Bool {
+  every passage in passages {
+    every word in passage.words {
+      if trained.token(word.text) returns token { word.added == :nothing or token.ending == :bare }
+    }
+  }
+}
+
+spec fn has_bare(held: [Held], spelled: Str) -> Bool {
+  any each in held { each.word.text == spelled and each.token.ending == :bare }
+}
