@@ -1,5 +1,5 @@
 // Laws about several calls. This file is only here for its proofs, and users can't import it.
-import ./punctuate { Model, Options, Passage, Stream, Word, texts_in }
+import ./punctuate { Model, Options, Passage, Stream, Word, one_by_one, texts_in }
 
 // Whatever the batches, a new stream gives back all the words, and is never more than the lookahead
 // behind.
@@ -16,4 +16,28 @@ pub fn whole_run(trained: Model, options: Options, batches: [List<Word>]) -> Lis
   }
 
   passages + stream.finish()
+}
+
+// Cutting a batch in two changes neither the passages nor the stream that's left. So no number of
+// cuts does.
+pub fn cut_changes_nothing(stream: Stream, words: [Word], cut: Size) -> ProofOnly<Bool> {
+  require cut <= words.size
+  claim result
+
+  var whole = copy stream, split = copy stream
+  at_once = whole.push_all(words)
+  first = split.push_all(words[..cut])
+  rest = split.push_all(words[cut..])
+  proof runs_join(stream, words[..cut], words[cut..])
+  proof_only(at_once == first + rest and identical(whole, split))
+}
+
+proof fn runs_join(stream: Stream, first: [Word], rest: [Word]) {
+  claim if one_by_one(stream, first) is some(a) and one_by_one(a.stream, rest) is some(b) {
+    one_by_one(stream, first + rest) is some(both)
+      and identical(both.stream, b.stream)
+      and both.passages == a.passages + b.passages
+  }
+
+  if rest.size > 0 { runs_join(stream, first, rest[..rest.size - 1]) }
 }

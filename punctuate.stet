@@ -113,9 +113,19 @@ pub fn Stream.push_all(edit self, words: [Word]) -> List<Passage> {
   claim adds_only_to_bare_words(result, @model)
   claim if (old self).waiting() <= @options.lookahead { @waiting() <= @options.lookahead }
   claim @options == old @options and identical(@model, old @model)
+  claim one_by_one(old self, words) is some(run)
+    and identical(run.stream, self)
+    and run.passages == result
 
   var passages = List<Passage>()
-  for word in words { passages.append(@push(word)) }
+  for at, word in words {
+    invariant one_by_one(old self, words[..at]) is some(run)
+      and identical(run.stream, self)
+      and run.passages == passages
+
+    passages.append(@push(word))
+  }
+
   passages
 }
 
@@ -224,4 +234,20 @@ spec fn adds_only_to_bare_words(passages: [Passage], trained: Model) -> Bool {
 
 spec fn has_bare(held: [Held], spelled: Str) -> Bool {
   any each in held { each.word.text == spelled and each.token.ending == :bare }
+}
+
+internal spec data Run { stream: Stream, passages: List<Passage> }
+
+// What comes of pushing words one at a time. It's none if a push doesn't return.
+internal spec fn one_by_one(stream: Stream, words: [Word]) -> Run? {
+  last = words.last() else return Run { stream, passages: [] }
+  before = try one_by_one(stream, words[..words.size - 1])
+  (after, passages) = try pushed(before.stream, last)
+  Run { stream: after, passages: before.passages + passages }
+}
+
+fn pushed(stream: Stream, word: Word) -> (Stream, List<Passage>)? {
+  var after = copy stream
+  passages = after.push(word)
+  (after, passages)
 }
