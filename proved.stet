@@ -10,6 +10,8 @@ pub fn whole_run(trained: Model, options: Options, batches: [List<Word>]) -> Lis
   for at, batch in batches {
     invariant texts_in(passages) + stream.waiting_texts()
       == batches[..at].flat_map(each => each.map(word => word.text))
+
+    // This is the law's second half, though the claim above doesn't need it.
     invariant stream.waiting() <= options.lookahead
 
     passages.append(stream.push_all(batch))
