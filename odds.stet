@@ -1,5 +1,4 @@
 // Turns counts of marks into scores.
-import arrays
 import ./marks { Mark, Scores }
 
 // How often each mark was seen in some situation.
@@ -34,7 +33,9 @@ pub fn Odds.combined(self, other: Odds, base: Odds) -> Odds {
 
 fn Odds.normalized(self) -> Odds {
   total = @shares[0] + @shares[1] + @shares[2] + @shares[3]
-  Odds { shares: arrays.map(@shares, share => share / total) }
+  var shares = @shares
+  for edit share in shares { share /= total }
+  Odds { shares }
 }
 
 pub fn Odds.scores(self) -> Scores {

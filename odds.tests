@@ -1,5 +1,3 @@
-import arrays
-
 fn tally_of(seen: [Mark]) -> Tally {
   var tally = Tally.new()
   for mark in seen { tally.add(mark) }
@@ -26,7 +24,8 @@ test "combining adds up what each estimate gained on the base" {
 }
 
 test "even huge and lopsided counts give scores" (counts: [Size; 4]) {
-  tally = Tally { counts: arrays.map(counts, count => Int(count)) }
+  var tally = Tally.new()
+  for i, count in counts { tally.counts[i] = count }
   base = Odds.of_typical_prose().updated(tally, 1.0)
   estimate = base.updated(tally, 1.0).updated(tally, 1.0)
   scores = estimate.combined(estimate, base).updated(tally, 1.0).scores()
