@@ -15,6 +15,9 @@ pub type Mark = marks.Mark
 pub type Model = model.Model
 pub type SentencePause = pauses.SentencePause
 
+// What `Model.new` takes for abbreviations, unless it's given a list.
+pub const english_abbreviations: List<Text> = model.english_abbreviations
+
 // A mark can't be chosen until the next word shows that the stream goes on, so the least is 1.
 pub type Lookahead = Int where it >= 1
 

@@ -122,3 +122,9 @@ test "a long pause settles an ending two words later" {
 test "no pause overrides punctuation that's there" {
   expect heard(trained_model(), "well, 9000 stop. go 9000 !") == ["well, stop.", "go !"]
 }
+
+test "a caller can add to the abbreviations" {
+  var stream = Stream.new(Model.new(english_abbreviations + ["approx."]))
+  passages = stream.push_all(words_of("Dr. Lee has approx. ten")) + stream.finish()
+  expect texts(passages) == ["Dr. Lee has approx. ten."]
+}
