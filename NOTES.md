@@ -11,3 +11,19 @@
 4. No word waits for more later words than the lookahead.
 5. I get the same result however I batch the words.
 6. The marks are the best-scoring sequence that the lookahead can see, and releasing a sentence early never changes them.
+
+## Other rules that a user would notice
+- Nothing is capitalized. Words match the samples whatever their case, and whatever punctuation is around them.
+- An added mark goes straight after the word, even after its closing quote or bracket.
+- `;`, `:` and dashes count as commas, and `!` as a period. Other scripts' marks are recognized too, but only `,`, `.` and `?` are added.
+- A word that already ends a sentence is released at once, with all the words before it. What follows is scored as a new stream would be.
+- An ellipsis, or the period of an abbreviation or of initials ("Dr.", "p.m.", "J."), may or may not end a sentence in a stream, and nothing is added after it. In a sample it never ends one.
+- A mark that's pushed as a word of its own stays a word of its own, and the word before it gets no mark.
+- A blank word, an opening bracket and a word that ends in a hyphen are passed through and get no mark.
+- `finish` gives the last word a period or a question mark, unless it has punctuation of its own or takes no mark. Either way the sentence counts as ended.
+- A pause belongs to the gap before its word. One that's left out is no evidence, one of zero or less counts against a mark, and one before a stream's first word is ignored.
+- Where two sequences score the same, the one with the weaker mark at the first difference wins: nothing, then comma, period, question mark.
+- With a lookahead of 1, a gap is scored by only one word after it.
+- Each sample is taken to begin a sentence, and to follow the last sample's ending. If it stops with no mark, nothing is learned about its last gap.
+- A model with no samples still works. It goes by the pauses alone.
+- A stream keeps the model as it was when the stream was made.
