@@ -3,6 +3,7 @@
 ## Open questions
 - **What happens to a sentence that's longer than the lookahead?** SPEC.md releases finished sentences, and also says that no word waits longer than the lookahead. Here such a sentence comes out in several passages, and only the last is marked as its end. The other way would be to force a period where none belongs.
 - **Is the lookahead in words or in time?** Here it's in words, since pauses are optional and the package has no clock. A caller who hears a long silence can call `finish`.
+- **When is an ending settled?** SPEC.md doesn't say. Here it's once every sequence that disagrees up to that ending trails one other sequence, and would go on trailing it whatever marks came next. That errs toward waiting: a sequence stays open even if no real words could give it the marks that it needs, or if each future would see it beaten by a different rival.
 
 ## Rules that must always hold
 1. My words come back exactly as I gave them, once each and in order.
@@ -11,6 +12,7 @@
 4. No word waits for more later words than the lookahead.
 5. I get the same result however I batch the words.
 6. The marks are the best-scoring sequence that the lookahead can see, and releasing a sentence early never changes them.
+7. A sentence is released by the very push that settles its ending. Part of one is released only when its first word can wait no longer.
 
 ## Other rules that a user would notice
 - Nothing is capitalized. Words match the samples whatever their case, and whatever punctuation is around them.

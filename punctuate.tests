@@ -119,6 +119,12 @@ test "a long pause settles an ending two words later" {
   expect texts(stream.push_all(spoken("did it snow 2000 nobody knows"))) == ["did it snow?"]
 }
 
+test "a push that settles two endings releases both sentences" {
+  var stream = Stream.new(trained_model())
+  expect stream.push_all(spoken("did it snow 400 we left 2000 good")).is_empty()
+  expect texts(stream.push(Word { text: "morning" })) == ["did it snow?", "we left."]
+}
+
 test "no pause overrides punctuation that's there" {
   expect heard(trained_model(), "well, 9000 stop. go 9000 !") == ["well, stop.", "go !"]
 }

@@ -5,7 +5,7 @@ import ./marks { Mark, Scores }
 import ./model { Model, Nearby, WordId, no_word }
 import ./pauses { pause_scores }
 import ./punctuate { Options, Passage, Stream, Word }
-import ./sentence { early_words, long_sentence }
+import ./sentence { LengthScores, Opening, early_words, long_sentence }
 
 const bare: List<Text> = ["did", "we", "go", "yes", "but", "home"]
 const odd: List<Text> = ["so,", "end.", "why?", "Dr.", "wh-", ",", "...", "", "Zoë"]
@@ -119,6 +119,18 @@ test "the marks and the sentences are those of the plain version" (
   expect actual == expected
 }
 
+test "a sentence is released by the very push that settles its ending" (
+  seed: Int,
+  lookahead: Lookahead,
+) {
+  trial = draw_trial(seed, lookahead)
+  var stream = Stream.new(trial.model, trial.options)
+  for run in runs_of(trial.words) {
+    actual = run.map(word => stream.push(word).sum(passage => passage.words.size))
+    expect actual == (Trial { ..trial, words: run }).plain_releases()
+  }
+}
+
 // The plain version. It takes its scores from the package, and nothing else.
 
 fn is_bare(word: Text) -> Bool { word == "Zoë" or bare.has(word) }
@@ -156,10 +168,7 @@ fn Trial.allowed(self, at: Int) -> List<Mark> {
 fn Trial.score_table(self, reach: Int) -> List<List<Scores>> {
   ids = @words.map(word => @model.token(word.text).id)
   lengths = @model.length_scores()
-  openings = List.filled_by(
-    ids.size,
-    at => @model.opening(ids[at], seen(ids, at + 1, at - 1 + reach + Int(at == 0))),
-  )
+  openings = @openings(reach)
   List.filled_by(ids.size, at => {
     var local = @model.nearby_scores(Nearby {
       previous: seen(ids, at - 1, at),
@@ -172,14 +181,26 @@ fn Trial.score_table(self, reach: Int) -> List<List<Scores>> {
       local = local.plus(pause_scores(pause, @options.sentence_pause))
     }
 
-    List.filled_by(at + 1, start => {
-      (opening, length) = (openings[start], at + 1 - start)
-      ending = lengths[min(length, long_sentence) - 1]
-      scores =
-        local.plus(Scores { period: ending + opening.period, question: ending + opening.question })
-      if length <= early_words { scores.plus(opening.early[length - 1]) } else { scores }
-    })
+    List.filled_by(
+      at + 1,
+      start => local.plus(sentence_scores(openings[start], at + 1 - start, lengths)),
+    )
   })
+}
+
+// The opening of the sentence that would begin at each word.
+fn Trial.openings(self, reach: Int) -> List<Opening> {
+  ids = @words.map(word => @model.token(word.text).id)
+  List.filled_by(
+    ids.size,
+    at => @model.opening(ids[at], seen(ids, at + 1, at - 1 + reach + Int(at == 0))),
+  )
+}
+
+fn sentence_scores(opening: Opening, length: Int, lengths: LengthScores) -> Scores {
+  ending = lengths[min(length, long_sentence) - 1]
+  scores = Scores { period: ending + opening.period, question: ending + opening.question }
+  if length <= early_words { scores.plus(opening.early[length - 1]) } else { scores }
 }
 
 fn seen(ids: [WordId], at: Int, newest: Int) -> WordId {
@@ -218,4 +239,91 @@ fn Trial.plain_marks(self) -> List<Mark> {
 
 fn total(scores: [List<Scores>], rest: [Int], gap: Int, began: Int, mark: Mark) -> Int {
   scores[gap][began].of(mark) + rest[if mark.ends_sentence { gap + 1 } else { began }]
+}
+
+// Marks for a run's first gaps, their total, and the word that began the sentence they leave open.
+data Way { marks: List<Mark>, score: Int, began: Int }
+
+fn Way.beats(self, other: Way) -> Bool {
+  @score > other.score
+    or (@score == other.score and @marks.map(m => Int(m)) < other.marks.map(m => Int(m)))
+}
+
+// The number of words that each push releases.
+fn Trial.plain_releases(self) -> List<Int> {
+  reach = min(2, @options.lookahead)
+  (marks, scores, openings) = (@plain_marks(), @score_table(reach), @openings(reach))
+  lengths = @model.length_scores()
+  var counts = List<Int>(), released = 0
+  for newest, word in @words {
+    var until = newest + 1
+    if word.text is not "end." | "why?" {
+      is_due = newest - released == @options.lookahead
+      ways = @best_ways(scores, marks[..released + Int(is_due)], newest + 1 - reach)
+      open = ways.filter(way => not ways.any(rival => always_beats(rival, way, openings, lengths)))
+      settled = shared_marks(open)
+      until = if is_due { settled.size } else { released }
+      for at in released..settled.size {
+        if settled[at].ends_sentence { until = at + 1 }
+      }
+    }
+
+    counts.push(until - released)
+    released = until
+  }
+
+  counts
+}
+
+// The best way to mark the gaps before `end` that begins with `fixed`, for each word at which the
+// last sentence could have begun.
+fn Trial.best_ways(self, scores: [List<Scores>], fixed: [Mark], end: Int) -> List<Way> {
+  var start = 0
+  for at, mark in fixed {
+    if mark.ends_sentence { start = at + 1 }
+  }
+
+  var ways: List<Way> = [Way { marks: fixed, score: 0, began: start }]
+  for gap in fixed.size..end {
+    var best = Map<Int, Way>()
+    for way in ways {
+      for mark in @allowed(gap) {
+        next = Way {
+          marks: way.marks + [mark],
+          score: way.score + scores[gap][way.began].of(mark),
+          began: if mark.ends_sentence { gap + 1 } else { way.began },
+        }
+
+        if not (best.get(next.began) is some(kept) and kept.beats(next)) { best[next.began] = next }
+      }
+    }
+
+    ways = best.values()
+  }
+
+  ways
+}
+
+// Whether the rival beats a way whatever marks they're both given from here on.
+fn always_beats(rival: Way, way: Way, openings: [Opening], lengths: LengthScores) -> Bool {
+  if not rival.beats(way) { return false }
+
+  // Going backward, `gain` is the most that the way can make up from this gap on.
+  var gain = 0
+  for words in reverse way.marks.size + 1..=way.marks.size + long_sentence {
+    ours = sentence_scores(openings[way.began], words - way.began, lengths)
+    theirs = sentence_scores(openings[rival.began], words - rival.began, lengths)
+    later = gain
+    for mark in Mark.all {
+      gain = max(gain, ours.of(mark) - theirs.of(mark) + if mark.ends_sentence { 0 } else { later })
+    }
+  }
+
+  rival.beats(Way { ..way, score: way.score + gain })
+}
+
+fn shared_marks(ways: [Way]) -> List<Mark> {
+  var marks = copy ways[0].marks
+  while not ways.all(way => way.marks[..marks.size] == marks) { _ = marks.pop() }
+  marks
 }
