@@ -21,6 +21,15 @@ test "the opening decides how the same last words end" {
   expect text(trained_model(), "the dogs get wet") == "the dogs get wet."
 }
 
+test "`text` keeps to its lookahead" {
+  // With a lookahead of 1, "as if" and "as well" can't be told apart at the gap before them.
+  var trained = Model.new()
+  trained.learn("We sing, as if we do it as well. ".repeat(5))
+  expect text(trained, "they hum as if they hum as well") == "they hum, as if they hum as well."
+  expect text(trained, "they hum as if they hum as well", Options { lookahead: 1 })
+    == "they hum, as if they hum, as well."
+}
+
 test "no words give no text" {
   expect text(trained_model(), each("", " \n")) == ""
   var stream = Stream.new(Model.new())

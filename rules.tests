@@ -38,9 +38,10 @@ fn draw_trial(seed: Int, lookahead: Lookahead) -> Trial {
     })
   }
 
+  sentence_pause = [700ms, 700ms, 300ms, 2s][rng.below(4)]
   var trained = Model.new()
   trained.learn(sample)
-  Trial { model: trained, options: Options { lookahead }, words }
+  Trial { model: trained, options: Options { lookahead, sentence_pause }, words }
 }
 
 fn Trial.passages(self) -> List<Passage> {
@@ -96,6 +97,14 @@ test "batches make no difference" (seed: Int, lookahead: Lookahead, sizes: List<
   }
 
   expect passages + stream.push_all(trial.words[at..]) + stream.finish() == trial.passages()
+}
+
+test "`text` gives what a stream with the same options does" (seed: Int, lookahead: Lookahead) {
+  trial = draw_trial(seed, lookahead)
+  texts = trial.words.map(word => word.text).filter(text => not text.is_empty())
+  passages = (Trial { ..trial, words: texts.map(text => Word { text }) }).passages()
+  expect punctuate.text(trial.model, texts.join("\u{a0} \n"), trial.options)
+    == passages.map(passage => passage.text()).join(" ")
 }
 
 test "the marks and the sentences are those of the plain version" (
