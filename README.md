@@ -48,7 +48,7 @@ A passage is a whole sentence, unless the sentence outlasts the lookahead. Then 
 ## How it chooses
 Each gap is scored by the two words on either side, the pause, and its sentence's first two words and length so far. The marks are the sequence with the best total. An ending is settled when no later words could make a rival sequence win. After a long pause that usually takes two more words, and with no pauses about sixteen. If a word comes due first, it gets its mark from the best sequence so far.
 
-Counts only go so far, so use plenty of samples that resemble your input. With no pauses, and 40,000 to 150,000 words of samples from a book or from manuals, it found about half of the sentence endings in unseen text of the same kind, and about two thirds of those that it chose were right. It found 30 to 60% of the commas, and about half of its commas were right. The weights for pauses were set by hand, and haven't been tried on recorded speech.
+Counts only go so far, so use plenty of samples that resemble your input. With no pauses, and 40,000 to 150,000 words of samples from a book or from manuals, it found about half of the sentence endings in unseen text of the same kind, and about two thirds of those that it chose were right. It found 30 to 60% of the commas, and about half of its commas were right. With 15,000 words of Newton's long sentences it does worse, as quality.tests measures: it finds 31% of the endings, 22% of the question marks and 55% of the commas, and is right in 47%, 25% and 53% of those that it adds. The weights for pauses were set by hand, and haven't been tried on recorded speech.
 
 It punctuates about a million words a second, and learns a few million. A stream's memory, and its work for each word, grow with the number of words that are waiting, and not with the length of the input.
 
