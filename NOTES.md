@@ -17,7 +17,8 @@
 ## Other rules that a user would notice
 - Nothing is capitalized. Words match the samples whatever their case, and whatever punctuation is around them.
 - An added mark goes straight after the word, even after its closing quote or bracket.
-- `;`, `:` and dashes count as commas, and `!` as a period. Other scripts' marks are recognized too, but only `,`, `.` and `?` are added.
+- `;`, `:` and dashes count as commas, and `!` as a period. Other scripts' marks are recognized too, including all that Unicode lists as terminal punctuation, but only `,`, `.` and `?` are added.
+- A word's own mark counts if only punctuation, spaces or invisible characters follow it. One that's followed by a symbol, such as an emoji, doesn't.
 - A word that already ends a sentence is released at once, with all the words before it. What follows is scored as a new stream would be.
 - An ellipsis, or the period of an abbreviation or of initials ("Dr.", "p.m.", "J."), may or may not end a sentence in a stream, and nothing is added after it. In a sample it never ends one.
 - A mark that's pushed as a word of its own stays a word of its own, and the word before it gets no mark.

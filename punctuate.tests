@@ -51,6 +51,28 @@ test "punctuation that's there is kept, even against the samples" {
   expect text(trained_model(), given) == given
 }
 
+// Pushes a word and then another after a long silence, which would end the sentence if it could.
+fn before_silence(word: Str) -> List<Text> {
+  var stream = Stream.new(Model.new())
+  words = [Word { text: word }, Word { text: "next", pause_before: 9s }]
+  texts(stream.push_all(words) + stream.finish())
+}
+
+test "nothing is piled on any mark that Unicode says can end a clause" {
+  ranges = unicode.property_ranges("Terminal_Punctuation") else panic("Unicode has this property")
+  for range in ranges.chunks(2) {
+    for code in range[0]..=range[1] {
+      word = "so{Char.of(u32(code)) else panic("a mark is a character")}"
+      expect before_silence(word).join(" ") == "{word} next."
+    }
+  }
+}
+
+test "nothing is piled on a mark that's followed by a closing quote or something invisible" {
+  word = "so" + each(".", "?", "‼") + each("”", "»", "」", ")", "\u{a0}", "\u{200f}", "\u{fe0f}")
+  expect before_silence(word) == [word, "next."]
+}
+
 test "a word that ends its own sentence releases it at once" {
   var stream = Stream.new(trained_model())
   expect texts(stream.push_all(words_of("yes I slept well!"))) == ["yes, I slept well!"]

@@ -35,32 +35,61 @@ fn key_of(core: Str) -> Text {
   if core.is_ascii() { core.lower_ascii() } else { unicode.name_key(core.replace("’", "'")) }
 }
 
-fn is_around_word(c: Char) -> Bool { c.is_space() or unicode.category(c).label.starts_with("P") }
+fn is_around_word(c: Char) -> Bool { is_blank(c) or unicode.category(c).label.starts_with("P") }
+
+// Text from right-to-left scripts, and emoji, often have an invisible character after the mark.
+fn is_blank(c: Char) -> Bool {
+  c.is_space() or (c > '\u{7f}' and unicode.is_default_ignorable(c))
+}
 
 // The last mark counts, even if a quote or a bracket follows it. `is_alone` says that the tail is
 // the whole word.
 fn ending_of(tail: Str, is_alone: Bool) -> Ending {
-  if is_alone and tail.chars.all(c => c.is_space()) { return :given(:nothing) }
+  if is_alone and tail.chars.all(is_blank) { return :given(:nothing) }
 
   var ending = Ending.bare, previous = ' '
   for c in tail.chars {
     ending = match c {
       '.' if previous == '.' => :dots
-      '…' => :dots
+      '…' | '‥' | '︙' | '᠁' => :dots
       '!' | '！' if ending == :given(:question) => ending
-      '.' | '!' | '。' | '．' | '！' | '‼' | '।' | '॥' | '۔' | '։' | '።' => :given(:period)
-      '?' | '？' | '؟' | '‽' | '⁇' | '⁈' | '⁉' | '\u{37e}' => :given(:question)
-      ',' | ';' | ':' | '，' | '、' | '；' | '：' | '،' | '؛' | '–' | '—' | '―' => :given(:comma)
+      '.' | '!' => :given(:period)
+      '?' | '？' | '﹖' | '︖' | '؟' | '⸮' | '‽' | '⁇' | '⁈' | '⁉' | '\u{37e}' => :given(:question)
+      '፧' | '᥅' | '꘏' | '꛷' | '⹔' | '𑅃' => :given(:question)
+      ',' | '՝' | '၊' | '–' | '—' | '―' | '‒' | '⸺' | '⸻' => :given(:comma)
       '-' if is_alone or previous == '-' => :given(:comma)
-      '-' | '‐' | '(' | '[' | '{' | '¿' | '¡' if ending == :bare => :given(:nothing)
-      ')' | ']' | '}' if ending == :given(:nothing) => :bare
-      else => ending
+      '¿' | '¡' if ending == :bare => :given(:nothing)
+      else => ending_after_other(ending, c)
     }
 
     previous = c
   }
 
   ending
+}
+
+// Every other character goes by what Unicode says of it.
+fn ending_after_other(before: Ending, c: Char) -> Ending {
+  if sentence_marks.has(Int(c)) { return :given(:period) }
+  if clause_marks.has(Int(c)) { return :given(:comma) }
+  match unicode.category(c) {
+    :dash_punctuation | :open_punctuation if before == :bare => :given(:nothing)
+    :close_punctuation if before == :given(:nothing) => :bare
+    else => before
+  }
+}
+
+const sentence_marks = chars_with("Sentence_Terminal")
+const clause_marks = chars_with("Terminal_Punctuation")
+
+fn chars_with(property: Str) -> Set<Int> {
+  var codes = Set<Int>()
+  ranges = unicode.property_ranges(property) else panic("Unicode has no such property")
+  for range in ranges.chunks(2) {
+    for code in range[0]..=range[1] { codes.add(code) }
+  }
+
+  codes
 }
 
 // Whether a period comes straight after the word, and nothing that would end a sentence follows it.

@@ -18,6 +18,40 @@ test "each kind of punctuation counts as the nearest mark" {
   expect ["?", "?!", "؟", "?\""].all(end => read_word("so{end}").ending == :given(:question))
 }
 
+test "the full stops and exclamation marks of each script count as periods" {
+  for c in ".!。．！‼।॥۔։።｡﹒﹗။។᠃᙮꓿".chars {
+    expect read_word("so{c}") == Spelling { key: "so", ending: :given(:period) }
+  }
+}
+
+test "the question marks of each script count as question marks" {
+  for c in "?？؟‽⁇⁈⁉\u{37e}﹖︖⸮፧᥅꘏꛷⹔𑅃".chars {
+    expect read_word("so{c}") == Spelling { key: "so", ending: :given(:question) }
+    expect ["{c}!", "{c}！", "!{c}"].all(end => read_word("so{end}").ending == :given(:question))
+  }
+}
+
+test "the commas, colons, semicolons and dashes of each script count as commas" {
+  for c in ",;:，、；：،؛–—―‒⸺⸻､﹐\u{387}՝၊፣፤᠂".chars {
+    expect read_word("so{c}") == Spelling { key: "so", ending: :given(:comma) }
+  }
+}
+
+test "the hyphens and opening brackets of each script take no mark" {
+  for c in "-‐‑־֊－([\{¿¡（「„".chars { expect read_word("so{c}").ending == :given(:nothing) }
+}
+
+test "a bracket that's closed again leaves a word bare, and hides no mark" {
+  pair = each("()", "[]", "\{}", "（）")
+  expect read_word("so{pair}").ending == :bare
+  expect read_word("so,{pair}").ending == :given(:comma)
+}
+
+test "invisible characters around a word change nothing" {
+  (unseen, word) = (each("\u{200b}", "\u{200f}", "\u{feff}"), each("so", "so?", "Dr.", ",", ""))
+  expect read_word(unseen + word + unseen) == read_word(word)
+}
+
 test "the last mark is the one that counts" {
   expect read_word(each("Dr.,", "“why?”,")).ending == :given(:comma)
 }
@@ -28,6 +62,7 @@ test "a broken word, an opening bracket and a blank take no mark" {
 
 test "an abbreviation or an ellipsis needn't end a sentence" {
   expect read_word(each("Dr.", "(dr.)", "J.", "p.m.", "Ph.D.", "well...", "well…")).ending == :dots
+  expect read_word(each("well..", "well‥", "well︙", "well᠁")).ending == :dots
 }
 
 test "words that only look like abbreviations do end one" {
