@@ -3,6 +3,8 @@
 // A gap's score depends on where its sentence began, so the search keeps the best reading for each
 // such place (Viterbi's algorithm). It drops a reading only when nothing that follows could make it
 // the best. So the marks that all the readings share are settled, and waiting wouldn't change them.
+part proofs/search
+
 import ./marks { Mark, Scores }
 import ./sentence { LengthScores, Opening, Sentence }
 
@@ -18,6 +20,13 @@ fn Choices.allows(self, mark: Mark) -> Bool {
   }
 }
 
+// Every gap can have some mark.
+spec fn Choices.example(self) -> Mark {
+  claim @allows(result)
+
+  if self is :only(given) { given } else { :period }
+}
+
 // `next_opening` is the opening of the sentence that would begin after this gap.
 pub data Gap { choices: Choices, scores: Scores, next_opening: Opening }
 
@@ -31,6 +40,7 @@ pub type Search {
   gaps: List<Gap>,
   readings: List<Reading>,
 }
+  claim @readings.size > 0
   claim every reading in @readings { reading.marks.size == @gaps.size }
 
 pub fn Search.new(opening: Opening, lengths: LengthScores) -> Search {
@@ -93,6 +103,7 @@ pub fn Search.settle_first(edit self) {
   @gaps[0].choices = :only(mark)
   @readings = [Reading { marks: [], score: 0, sentence: @origin }]
   for at, gap in @gaps {
+    invariant @readings.size > 0
     invariant every reading in @readings {
       reading.marks.size == at and (at == 0 or reading.marks[0] == mark)
     }
@@ -120,15 +131,31 @@ fn sentence_after(sentence: Sentence, gap: Gap, mark: Mark) -> Sentence {
 
 // Ties go to the reading that has the weaker mark where they first differ.
 fn Reading.is_ahead_of(self, other: Reading) -> Bool {
+  proved require @marks.size == other.marks.size
+  claim result == outranks(self, other)
+
   @score > other.score or (@score == other.score and @has_weaker_marks(other))
 }
 
 fn Reading.has_weaker_marks(self, other: Reading) -> Bool {
+  proved require @marks.size == other.marks.size
+  claim result == is_weaker(@marks, other.marks)
+
   for at, mark in @marks {
     if mark != other.marks[at] { return Int(mark) < Int(other.marks[at]) }
   }
 
   false
+}
+
+spec fn outranks(a: Reading, b: Reading) -> Bool {
+  a.score > b.score or (a.score == b.score and is_weaker(a.marks, b.marks))
+}
+
+spec fn is_weaker(a: [Mark], b: [Mark]) -> Bool {
+  any at in 0..min(a.size, b.size) {
+    Int(a[at]) < Int(b[at]) and every i in 0..at { a[i] == b[i] }
+  }
 }
 
 // A mark for a gap, and what it scores.
@@ -137,6 +164,10 @@ data Step { mark: Mark, score: Int }
 // The best of the marks that end the sentence, or the best of those that don't.
 fn best_step(sentence: Sentence, gap: Gap, lengths: LengthScores, ends_sentence: Bool) -> Step? {
   claim if result is some(step) { gap.choices.allows(step.mark) }
+  claim if gap.choices.allows(gap.choices.example())
+      and gap.choices.example().ends_sentence == ends_sentence {
+    result is not none
+  }
 
   scores = gap.scores.plus(sentence.scores_ahead(1, lengths))
   var best: Step? = none
@@ -158,6 +189,9 @@ fn Reading.follow(edit self, gap: Gap, step: Step) {
 // Each reading goes on with its sentence. Those that end here would all share the next one, so only
 // the best of them is kept.
 fn advance(edit readings: List<Reading>, gap: Gap, lengths: LengthScores) {
+  proved require readings.size > 0
+  proved require every reading in readings { reading.marks.size == readings[0].marks.size }
+  claim readings.size > 0
   claim every reading in readings { reading.continues(old readings, gap) }
 
   var next = List<Reading>(), ended: Reading? = none
@@ -176,10 +210,30 @@ fn advance(edit readings: List<Reading>, gap: Gap, lengths: LengthScores) {
   }
 
   if ended is some(best) { next.push(best) }
-  is_beaten = next.map(reading => next.any(rival => rival.stays_ahead_of(reading, lengths)))
-  for at, reading in take next {
-    if not is_beaten[at] { readings.push(reading) }
+  readings = unbeaten(next, lengths)
+}
+
+// Drops each reading that another stays ahead of. That never drops the leader.
+fn unbeaten(take readings: List<Reading>, lengths: LengthScores) -> List<Reading> {
+  proved require readings.size > 0
+  proved require every reading in readings { reading.marks.size == readings[0].marks.size }
+  claim result.size > 0
+  claim every reading in result { (old readings).has(reading) }
+
+  is_beaten = readings.map(reading => reading.is_beaten_in(readings, lengths))
+  spec best = leader(readings)
+  proof leader_is_unbeaten(readings, readings[0].marks.size)
+  prove every rival in readings { not outranks(rival, readings[best]) }
+  prove not is_beaten[best]
+
+  var kept = List<Reading>()
+  for at, reading in take readings {
+    invariant at <= best or kept.size > 0
+
+    if not is_beaten[at] { kept.push(reading) }
   }
+
+  kept
 }
 
 // Whether this is one of the earlier readings, and then a mark that the gap allows.
@@ -189,7 +243,19 @@ spec fn Reading.continues(self, earlier: [Reading], gap: Gap) -> Bool {
     and any before in earlier { @marks == before.marks + [mark] }
 }
 
+fn Reading.is_beaten_in(self, rivals: [Reading], lengths: LengthScores) -> Bool {
+  proved require every rival in rivals { rival.marks.size == @marks.size }
+  claim if result {
+    any rival in rivals { outranks(rival, self) }
+  }
+
+  rivals.any(rival => rival.stays_ahead_of(self, lengths))
+}
+
 fn Reading.stays_ahead_of(self, other: Reading, lengths: LengthScores) -> Bool {
+  proved require @marks.size == other.marks.size
+  claim if result { outranks(self, other) }
+
   if not @is_ahead_of(other) { return false }
   to_overtake = @score - other.score + Int(@has_weaker_marks(other))
   not other.sentence.can_gain(@sentence, to_overtake, lengths)
