@@ -57,8 +57,8 @@ pub fn text(trained: Model, bare: Str, options: Options = Options {}) -> Text {
 
 type Held { word: Word, token: Token }
 
-// The search has a gap for each of the first held words, and is none until one has been scored.
-// `previous` is the word before the held ones.
+// The search has a gap for each of the first held words, but not the last, and is none until one
+// has been scored. `previous` is the word before the held ones.
 pub type Stream {
   model: Model,
   options: Options,
@@ -66,7 +66,8 @@ pub type Stream {
   search: Search? = none,
   previous: WordId = no_word,
 }
-  claim if @search is some(found) { found.gap_count() <= @held.size }
+  claim if @search is some(found) { found.gap_count() < @held.size and suits(found, @held) }
+  claim if @held.is_empty() { @previous == no_word }
   claim every each in @held { each.token == @model.token(each.word.text) }
 
 // The stream keeps the model as it is now, and doesn't see what it learns later.
@@ -81,15 +82,26 @@ pub fn Stream.waiting(self) -> Size { @held.size }
 pub fn Stream.push(edit self, take word: Word) -> List<Passage> {
   claim texts_in(result) + @waiting_texts() == (old self).waiting_texts() + [old word.text]
   claim adds_only_to_bare_words(result, @model)
+  claim every passage in result { is_well_formed(passage, @model) }
   claim if (old self).waiting() <= @options.lookahead { @waiting() <= @options.lookahead }
   claim @options == old @options and identical(@model, old @model)
+  claim adds_nothing_before_lone_marks(result, (old self).waiting_texts() + [old word.text], @model)
+
+  // Part of a sentence comes out only when its first word can wait no longer.
+  claim every passage in result {
+    passage.ends_sentence or (result.size == 1 and (old self).waiting() >= @options.lookahead)
+  }
+
+  claim if @model.token(old word.text) returns token {
+    if has_own_end(token) { @waiting() == 0 }
+  }
 
   token = @model.token(word.text)
   @held.push(Held { word, token })
   if token.ending is :given(mark) and mark.ends_sentence { return @finish() }
+  if @held.size <= @reach() { return [] }
 
-  @score_gaps(@held.size - @reach())
-  edit found = @search else return []
+  var found = @take_search(@held.size - @reach())
   is_due = @held.size > @options.lookahead
   if is_due { found.settle_first() }
 
@@ -102,11 +114,14 @@ pub fn Stream.push(edit self, take word: Word) -> List<Passage> {
     0
   }
 
-  if count == 0 { return [] }
-  chosen = copy settled[..count]
-  found.drop_first(count)
-  @previous = @held[count - 1].token.id
-  release(edit @held, chosen, is_last: false)
+  var passages = List<Passage>()
+  if count > 0 {
+    passages = @release(settled[..count])
+    found.drop_first(count)
+  }
+
+  @search = found
+  passages
 }
 
 // Pushes each word in turn.
@@ -114,6 +129,7 @@ pub fn Stream.push_all(edit self, words: [Word]) -> List<Passage> {
   claim texts_in(result) + @waiting_texts()
     == (old self).waiting_texts() + words.map(word => word.text)
   claim adds_only_to_bare_words(result, @model)
+  claim every passage in result { is_well_formed(passage, @model) }
   claim if (old self).waiting() <= @options.lookahead { @waiting() <= @options.lookahead }
   claim @options == old @options and identical(@model, old @model)
   claim one_by_one(old self, words) is some(run)
@@ -136,27 +152,46 @@ pub fn Stream.push_all(edit self, words: [Word]) -> List<Passage> {
 pub fn Stream.finish(edit self) -> List<Passage> {
   claim texts_in(result) == (old self).waiting_texts() and @waiting() == 0
   claim adds_only_to_bare_words(result, @model)
-  claim @options == old @options and identical(@model, old @model)
+  claim every passage in result { is_well_formed(passage, @model) }
+  claim adds_nothing_before_lone_marks(result, (old self).waiting_texts(), @model)
+  claim identical(self, Stream.new(old @model, old @options))
 
-  @score_gaps(@held.size)
-  found = @search.take() else return []
-  @previous = no_word
-  release(edit @held, found.best_marks(), is_last: true)
+  // Since the last passage is well formed, a bare last word gets a period or a question mark.
+  claim every passage in result { passage.ends_sentence }
+
+  if @held.is_empty() { return [] }
+  found = @take_search(@held.size)
+  @release(found.best_marks())
 }
 
 // How many of the words after a gap are used to score it.
 fn Stream.reach(self) -> Int { min(2, @options.lookahead) }
 
-// Gives the search the gaps after the first `count` held words, apart from those that it has.
-fn Stream.score_gaps(edit self, count: Int) {
-  if count <= 0 { return }
+// Takes the search out, and gives it the gaps after the first `count` held words, apart from those
+// that it has.
+fn Stream.take_search(edit self, count: Int) -> Search {
+  proved require 0 < count <= @held.size
+  proved require if @search is some(found) { found.gap_count() <= count }
+  claim result.gap_count() == count and suits(result, @held)
+  claim identical(self, Stream { ..old self, search: none })
+
   var found =
     @search.take() else Search.new(@model.opening(@id_at(0), @id_at(1)), @model.length_scores())
-  for at in found.gap_count()..count { found.add(@gap_after(at)) }
-  @search = found
+  for at in found.gap_count()..count {
+    invariant found.gap_count() == at and suits(found, @held)
+
+    found.add(@gap_after(at))
+  }
+
+  found
 }
 
 fn Stream.gap_after(self, at: Int) -> Gap {
+  proved require 0 <= at < @held.size
+  claim every mark: Mark {
+    if result.choices.allows(mark) { may_follow(@held, at, mark) }
+  }
+
   nearby = Nearby {
     previous: if at == 0 { @previous } else { @id_at(at - 1) },
     word: @id_at(at),
@@ -192,30 +227,55 @@ fn choices_between(word: Token, next: Token?) -> Choices {
   }
 }
 
-// Takes a word for each mark, and splits them into passages at the ends of sentences.
-fn release(edit held: List<Held>, chosen: [Mark], is_last: Bool) -> List<Passage> {
-  require chosen.size <= held.size
-  claim held == (old held)[chosen.size..]
-  claim every passage in result {
-    every word in passage.words { word.added == :nothing or has_bare(old held, word.text) }
+// Takes a held word for each mark, and splits them into passages at the ends of sentences. The last
+// word of all ends one whatever its mark.
+fn Stream.release(edit self, chosen: [Mark]) -> List<Passage> {
+  proved require @search is none and 0 < chosen.size <= @held.size
+  proved require every at, mark in chosen { may_follow(@held, at, mark) }
+  claim @held == (old @held)[chosen.size..] and @search is none
+  claim @options == old @options and identical(@model, old @model)
+  claim texts_in(result) == (old @held)[..chosen.size].map(each => each.word.text)
+  claim adds_only_to_bare_words(result, @model)
+  claim adds_nothing_before_lone_marks(result, (old self).waiting_texts(), @model)
+  claim every passage in result { is_well_formed(passage, @model) }
+  claim if @held.is_empty() or chosen[chosen.size - 1].ends_sentence {
+    every passage in result { passage.ends_sentence }
   }
 
-  claim texts_in(result) == (old held)[..chosen.size].map(each => each.word.text)
+  claim if every mark in chosen { not mark.ends_sentence } { result.size == 1 }
 
+  is_last = chosen.size == @held.size
   var passages = List<Passage>(), words = List<MarkedWord>()
   for at, mark in chosen {
     invariant texts_in(passages) + words.map(word => word.text)
-      == held[..at].map(each => each.word.text)
+      == @held[..at].map(each => each.word.text)
+    invariant adds_only_to_bare_words(passages, @model)
+    invariant every word in words { is_added_to_bare(word, @model) and goes_on(word, @model) }
+    invariant every passage in passages {
+      passage.ends_sentence and is_well_formed(passage, @model)
+    }
 
-    added: Mark = if held[at].token.ending == :bare { mark } else { :nothing }
-    words.push(MarkedWord { text: held[at].word.text, added })
+    invariant at == 0 or words.is_empty() == chosen[at - 1].ends_sentence
+    invariant at > 0 or words.is_empty()
+    invariant words.is_empty() or words[words.size - 1].text == @held[at - 1].word.text
+    invariant if every i in 0..at { not chosen[i].ends_sentence } { passages.is_empty() }
+
+    spec so_far = marks_in(passages) + words.map(word => word.added)
+
+    invariant so_far.size == at and every i in 0..at {
+      so_far[i] == :nothing or (so_far[i] == chosen[i] and @held[i].token.ending == :bare)
+    }
+
+    added: Mark = if @held[at].token.ending == :bare { mark } else { :nothing }
+    words.push(MarkedWord { text: @held[at].word.text, added })
     if mark.ends_sentence {
       passages.push(Passage { words: replace(edit words, []), ends_sentence: true })
     }
   }
 
   if not words.is_empty() { passages.push(Passage { words, ends_sentence: is_last }) }
-  held.remove_range(0, chosen.size)
+  @previous = if is_last { no_word } else { @held[chosen.size - 1].token.id }
+  @held.remove_range(0, chosen.size)
   passages
 }
 
@@ -227,16 +287,62 @@ pub spec fn texts_in(passages: [Passage]) -> [Text] {
 
 pub spec fn Stream.waiting_texts(self) -> [Text] { @held.map(each => each.word.text) }
 
+spec fn marks_in(passages: [Passage]) -> [Mark] {
+  passages.flat_map(passage => passage.words.map(word => word.added))
+}
+
 spec fn adds_only_to_bare_words(passages: [Passage], trained: Model) -> Bool {
   every passage in passages {
-    every word in passage.words {
-      if trained.token(word.text) returns token { word.added == :nothing or token.ending == :bare }
+    every word in passage.words { is_added_to_bare(word, trained) }
+  }
+}
+
+spec fn is_added_to_bare(word: MarkedWord, trained: Model) -> Bool {
+  if trained.token(word.text) returns token { word.added == :nothing or token.ending == :bare }
+}
+
+// `texts` are the passages' words, and then those that are still waiting.
+spec fn adds_nothing_before_lone_marks(passages: [Passage], texts: [Text], trained: Model) -> Bool {
+  every at, mark in marks_in(passages) {
+    if texts.get(at + 1) is some(next) {
+      if trained.token(next) returns token { mark == :nothing or not token.is_lone_mark }
     }
   }
 }
 
-spec fn has_bare(held: [Held], spelled: Str) -> Bool {
-  any each in held { each.word.text == spelled and each.token.ending == :bare }
+// A passage has a word, and no sentence ends before its last. If one ends there, it says so. If it
+// says so and that word is bare, the word gets a period or a question mark.
+spec fn is_well_formed(passage: Passage, trained: Model) -> Bool {
+  last = passage.words.last() else return false
+  (every at in 0..passage.words.size - 1 { goes_on(passage.words[at], trained) })
+    and (passage.ends_sentence or goes_on(last, trained))
+    and if trained.token(last.text) returns token {
+      if passage.ends_sentence and token.ending == :bare { last.added.ends_sentence }
+    }
+}
+
+// Whether neither the word's own punctuation nor its added mark ends a sentence.
+spec fn goes_on(word: MarkedWord, trained: Model) -> Bool {
+  not word.added.ends_sentence
+    and if trained.token(word.text) returns token { not has_own_end(token) }
+}
+
+spec fn has_own_end(token: Token) -> Bool { token.ending is :given(:period | :question) }
+
+// Whether the search gives its gaps only marks that may follow these words.
+spec fn suits(found: Search, held: [Held]) -> Bool {
+  every at in 0..found.gap_count() {
+    every mark: Mark {
+      if found.allows(at, mark) { may_follow(held, at, mark) }
+    }
+  }
+}
+
+spec fn may_follow(held: [Held], at: Int, mark: Mark) -> Bool {
+  if not (0 <= at < held.size) { return false }
+  if held[at].token.ending is :given(own) { return mark == own }
+  if at == held.size - 1 { return mark.ends_sentence }
+  mark == :nothing or not held[at + 1].token.is_lone_mark
 }
 
 internal spec data Run { stream: Stream, passages: List<Passage> }

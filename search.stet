@@ -11,7 +11,7 @@ import ./sentence { LengthScores, Opening, Sentence }
 // The marks that a gap may have.
 pub type Choices = any_mark | any_ending | period_or_nothing | only(Mark)
 
-fn Choices.allows(self, mark: Mark) -> Bool {
+pub fn Choices.allows(self, mark: Mark) -> Bool {
   match self {
     :any_mark => true
     :any_ending => mark.ends_sentence
@@ -41,7 +41,18 @@ pub type Search {
   readings: List<Reading>,
 }
   claim @readings.size > 0
-  claim every reading in @readings { reading.marks.size == @gaps.size }
+  claim every reading in @readings {
+    reading.marks.size == @gaps.size and fits(reading.marks, @gaps)
+  }
+
+// Whether these are marks that the first gaps may have.
+spec fn fits(marks: [Mark], gaps: [Gap]) -> Bool {
+  marks.size <= gaps.size and every at, mark in marks { gaps[at].choices.allows(mark) }
+}
+
+pub spec fn Search.allows(self, at: Int, mark: Mark) -> Bool {
+  0 <= at < @gaps.size and @gaps[at].choices.allows(mark)
+}
 
 pub fn Search.new(opening: Opening, lengths: LengthScores) -> Search {
   claim result.gap_count() == 0
@@ -59,6 +70,16 @@ pub fn Search.gap_count(self) -> Size { @gaps.size }
 
 pub fn Search.add(edit self, gap: Gap) {
   claim @gap_count() == (old self).gap_count() + 1
+  claim every at in 0..@gap_count() {
+    every mark: Mark {
+      @allows(at, mark)
+        == if at == (old self).gap_count() {
+          gap.choices.allows(mark)
+        } else {
+          (old self).allows(at, mark)
+        }
+    }
+  }
 
   @gaps.push(gap)
   advance(edit @readings, gap, @lengths)
@@ -66,7 +87,7 @@ pub fn Search.add(edit self, gap: Gap) {
 
 // The best marks for all the gaps, if no more were to come.
 pub fn Search.best_marks(self) -> [Mark] {
-  claim result.size == @gap_count()
+  claim result.size == @gap_count() and every at, mark in result { @allows(at, mark) }
 
   var best = 0
   for at, reading in @readings {
@@ -78,7 +99,7 @@ pub fn Search.best_marks(self) -> [Mark] {
 
 // The marks for the first gaps, as far as no later gap can change them.
 pub fn Search.settled_marks(self) -> [Mark] {
-  claim result.size <= @gap_count()
+  claim result.size <= @gap_count() and every at, mark in result { @allows(at, mark) }
   claim if @is_first_settled() { result.size > 0 }
 
   first = @readings[0].marks[..]
@@ -94,6 +115,11 @@ pub fn Search.settled_marks(self) -> [Mark] {
 pub fn Search.settle_first(edit self) {
   require @gap_count() > 0
   claim @is_first_settled() and @gap_count() == (old self).gap_count()
+  claim every at in 0..@gap_count() {
+    every mark: Mark {
+      if @allows(at, mark) { (old self).allows(at, mark) }
+    }
+  }
 
   mark = @best_marks()[0]
   if @readings.all(reading => reading.marks[0] == mark) { return }
@@ -104,9 +130,7 @@ pub fn Search.settle_first(edit self) {
   @readings = [Reading { marks: [], score: 0, sentence: @origin }]
   for at, gap in @gaps {
     invariant @readings.size > 0
-    invariant every reading in @readings {
-      reading.marks.size == at and (at == 0 or reading.marks[0] == mark)
-    }
+    invariant every reading in @readings { reading.marks.size == at and fits(reading.marks, @gaps) }
 
     advance(edit @readings, gap, @lengths)
   }
@@ -119,6 +143,9 @@ pub spec fn Search.is_first_settled(self) -> Bool {
 // Forgets the first gaps, which have to be settled.
 pub fn Search.drop_first(edit self, count: Size) {
   claim @gap_count() == (old self).gap_count() - count
+  claim every at in 0..@gap_count() {
+    every mark: Mark { @allows(at, mark) == (old self).allows(at + count, mark) }
+  }
 
   for at, mark in @readings[0].marks[..count] { @origin = sentence_after(@origin, @gaps[at], mark) }
   @gaps.remove_range(0, count)
