@@ -68,6 +68,9 @@ pub type Stream {
 }
   claim if @search is some(found) { found.gap_count() < @held.size and suits(found, @held) }
   claim if @held.is_empty() { @previous == no_word }
+
+  // No sentence is held back once its ending is settled.
+  claim if @search is some(found) { not found.has_settled_ending() }
   claim every each in @held { each.token == @model.token(each.word.text) }
 
 // The stream keeps the model as it is now, and doesn't see what it learns later.
@@ -91,6 +94,9 @@ pub fn Stream.push(edit self, take word: Word) -> List<Passage> {
   claim every passage in result {
     passage.ends_sentence or (result.size == 1 and (old self).waiting() >= @options.lookahead)
   }
+
+  // Every gap that has enough words after it has been scored, so none could settle more.
+  claim @scored_count() == max(@waiting() - min(2, @options.lookahead), 0)
 
   claim if @model.token(old word.text) returns token {
     if has_own_end(token) { @waiting() == 0 }
@@ -286,6 +292,10 @@ pub spec fn texts_in(passages: [Passage]) -> [Text] {
 }
 
 pub spec fn Stream.waiting_texts(self) -> [Text] { @held.map(each => each.word.text) }
+
+spec fn Stream.scored_count(self) -> Int {
+  if @search is some(found) { found.gap_count() } else { 0 }
+}
 
 spec fn marks_in(passages: [Passage]) -> [Mark] {
   passages.flat_map(passage => passage.words.map(word => word.added))

@@ -100,7 +100,8 @@ pub fn Search.best_marks(self) -> [Mark] {
 // The marks for the first gaps, as far as no later gap can change them.
 pub fn Search.settled_marks(self) -> [Mark] {
   claim result.size <= @gap_count() and every at, mark in result { @allows(at, mark) }
-  claim if @is_first_settled() { result.size > 0 }
+  claim every at, mark in result { @agreed(at) == mark }
+  claim @agreed(result.size) is none
 
   first = @readings[0].marks[..]
   var size = 0
@@ -114,7 +115,7 @@ pub fn Search.settled_marks(self) -> [Mark] {
 // Settles the first gap by the best reading so far.
 pub fn Search.settle_first(edit self) {
   require @gap_count() > 0
-  claim @is_first_settled() and @gap_count() == (old self).gap_count()
+  claim @agreed(0) is not none and @gap_count() == (old self).gap_count()
   claim every at in 0..@gap_count() {
     every mark: Mark {
       if @allows(at, mark) { (old self).allows(at, mark) }
@@ -136,13 +137,27 @@ pub fn Search.settle_first(edit self) {
   }
 }
 
-pub spec fn Search.is_first_settled(self) -> Bool {
-  @gaps.size > 0 and every reading in @readings { reading.marks[0] == @readings[0].marks[0] }
+// The mark that every reading gives a gap, if they all give the same.
+pub spec fn Search.agreed(self, at: Int) -> Mark? {
+  if not (0 <= at < @gaps.size) { return none }
+  mark = @readings[0].marks[at]
+  if every reading in @readings { reading.marks[at] == mark } { mark } else { none }
+}
+
+// Whether the readings agree on the whole of a sentence.
+pub spec fn Search.has_settled_ending(self) -> Bool {
+  any end in 0..@gaps.size {
+    @agreed(end) is some(mark)
+      and mark.ends_sentence
+      and every at in 0..end { @agreed(at) is not none }
+  }
 }
 
 // Forgets the first gaps, which have to be settled.
 pub fn Search.drop_first(edit self, count: Size) {
+  proved require count <= @gap_count() and every at in 0..count { @agreed(at) is not none }
   claim @gap_count() == (old self).gap_count() - count
+  claim every at in 0..=@gap_count() { @agreed(at) == (old self).agreed(at + count) }
   claim every at in 0..@gap_count() {
     every mark: Mark { @allows(at, mark) == (old self).allows(at + count, mark) }
   }
@@ -150,6 +165,13 @@ pub fn Search.drop_first(edit self, count: Size) {
   for at, mark in @readings[0].marks[..count] { @origin = sentence_after(@origin, @gaps[at], mark) }
   @gaps.remove_range(0, count)
   for edit reading in @readings { reading.marks.remove_range(0, count) }
+  prove @readings.size == (old @readings).size
+  prove every i in 0..@readings.size { @readings[i].marks == (old @readings)[i].marks[count..] }
+  prove every at in 0..@gaps.size {
+    every i in 0..@readings.size {
+      @readings[i].marks[at] == (old @readings)[i].marks[at + count]
+    }
+  }
 }
 
 fn sentence_after(sentence: Sentence, gap: Gap, mark: Mark) -> Sentence {
