@@ -14,6 +14,7 @@
 6. The marks are the best-scoring sequence that the lookahead can see, and releasing a sentence early never changes them.
 7. A sentence is released by the very push that settles its ending. Part of one is released only when its first word can wait no longer.
 8. A passage is never empty, and never runs past the end of a sentence. One that reaches an ending has `ends_sentence`, and if its last word is bare, that word gets a period or a question mark.
+9. No words, pauses or samples make a stream panic or hang, which would lose the words that are waiting.
 
 ## Other rules that a user would notice
 - Nothing is capitalized. Words match the samples whatever their case, and whatever punctuation is around them.

@@ -11,6 +11,17 @@ pub table Mark | symbol: Str | ends_sentence: Bool {
 // odds. They're whole numbers so that a total doesn't depend on the order in which it's added up.
 pub data Scores { comma: Int = 0, period: Int = 0, question: Int = 0 }
 
+// No score is further than this from zero, so a few of them can be added without overflow.
+pub const score_limit = 10_000_000
+
+pub type Score = Int where -score_limit <= it <= score_limit
+
+pub type BoundedScores = Scores where it.is_within(score_limit)
+
+pub fn Scores.is_within(self, limit: Size) -> Bool {
+  -limit <= @comma <= limit and -limit <= @period <= limit and -limit <= @question <= limit
+}
+
 pub fn Scores.of(self, mark: Mark) -> Int {
   match mark {
     :nothing => 0
@@ -21,6 +32,8 @@ pub fn Scores.of(self, mark: Mark) -> Int {
 }
 
 pub fn Scores.plus(self, other: Scores) -> Scores {
+  proved require @is_within(3 * score_limit) and other.is_within(3 * score_limit)
+
   Scores {
     comma: @comma + other.comma,
     period: @period + other.period,
@@ -29,6 +42,8 @@ pub fn Scores.plus(self, other: Scores) -> Scores {
 }
 
 pub fn Scores.minus(self, other: Scores) -> Scores {
+  proved require @is_within(3 * score_limit) and other.is_within(3 * score_limit)
+
   Scores {
     comma: @comma - other.comma,
     period: @period - other.period,

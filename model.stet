@@ -1,7 +1,7 @@
 // Counts where the samples put their marks, and scores a gap by those counts.
 import unicode
-import ./marks { Mark, Scores }
-import ./odds { Odds, Tally }
+import ./marks { BoundedScores, Mark, Scores }
+import ./odds { Odds, Tally, log_limit }
 import ./sentence { LengthScores, Opening, early_words, long_sentence }
 import ./spelling { Ending, spelling_of }
 
@@ -66,6 +66,8 @@ pub fn Model.new(abbreviations: [Text] = english_abbreviations) -> Model {
 // Learns from punctuated text, which may be one sentence or a whole book. It should begin where a
 // sentence does.
 pub fn Model.learn(edit self, sample: Str) {
+  claim terminates
+
   @counts.edit_value(counts => {
     words = counts.read_sample(sample)
     counts.count_gaps(words)
@@ -84,6 +86,8 @@ internal fn Model.token(self, word: Str) -> Token {
 // Scores a gap by the words around it. Each side gives an estimate from its nearest word, and then
 // from two, and the pair across the gap has the last say.
 internal fn Model.nearby_scores(self, nearby: Nearby) -> Scores {
+  claim result.is_within(2 * log_limit)
+
   Nearby { previous, word, next, second_next } = nearby
   base = @overall_odds()
   left = @refined(@refined(base, :after(word)), :after_two(previous, word))
@@ -99,7 +103,7 @@ internal fn Model.opening(self, first: WordId, second: WordId) -> Opening {
   by_both = @refined(by_first, :ending_after_two(first, second), opening_weight)
   Scores { period, question, .. } = by_both.ending_scores().minus(base.ending_scores())
 
-  var early = [Scores {}; early_words]
+  var early: [BoundedScores; early_words] = [Scores {}; early_words]
   for length in 1..=early_words {
     by_length = @length_odds(base, length)
     by_word = @refined(by_length, :early(first, length), early_weight)
@@ -114,7 +118,7 @@ internal fn Model.opening(self, first: WordId, second: WordId) -> Opening {
 
 internal fn Model.length_scores(self) -> LengthScores {
   base = @overall_odds()
-  var scores = [0; long_sentence]
+  var scores: LengthScores = [0; long_sentence]
   for length in 1..=long_sentence {
     scores[length - 1] = @length_odds(base, length).any_ending_score() - base.any_ending_score()
   }
@@ -139,6 +143,8 @@ fn length_group(length: Int) -> Int {
 fn Model.overall_odds(self) -> Odds { @refined(Odds.of_typical_prose(), :anywhere, overall_weight) }
 
 fn Model.refined(self, odds: Odds, cue: Cue, weight: F64 = word_weight) -> Odds {
+  require weight > 0.0
+
   if @counts.tallies.get(cue) is some(tally) { odds.updated(tally, weight) } else { odds }
 }
 
@@ -204,6 +210,8 @@ fn Counts.count_before(edit self, next: WordId, second_next: WordId, mark: Mark)
 
 // Counts the mark after the words of a sentence so far.
 fn Counts.count_in_sentence(edit self, ids: [WordId], mark: Mark) {
+  require ids.size > 0
+
   @count(:at_length(length_group(ids.size)), mark)
   if ids.size <= early_words { @count(:early(ids[0], ids.size), mark) }
   if mark.ends_sentence {

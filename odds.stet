@@ -1,6 +1,10 @@
 // Turns counts of marks into scores.
 import ./marks { Mark, Scores }
 
+// The log of any positive F64 is between -745 and 710, so only a ratio of zero, infinity or NaN
+// would score beyond this.
+pub const log_limit = 1_000_000
+
 // How often each mark was seen in some situation.
 pub type Tally { counts: [Int; 4] }
 
@@ -39,11 +43,15 @@ fn Odds.normalized(self) -> Odds {
 }
 
 pub fn Odds.scores(self) -> Scores {
+  claim result.is_within(log_limit)
+
   Scores { comma: @score(:comma), period: @score(:period), question: @score(:question) }
 }
 
 // Scores just the choice between the two ways to end a sentence.
 pub fn Odds.ending_scores(self) -> Scores {
+  claim result.is_within(log_limit)
+
   ending = @share(:period) + @share(:question)
   Scores {
     period: score_of(@share(:period) / ending),
@@ -66,5 +74,9 @@ fn Odds.score(self, mark: Mark) -> Int { score_of(@share(mark) / @share(:nothing
 fn Odds.share(self, mark: Mark) -> F64 { @shares[Int(mark)] }
 
 fn score_of(ratio: F64) -> Int {
-  (1000.0 * ratio.ln()).round().to_int() else panic("a mark that's scored is never impossible")
+  claim -log_limit <= result <= log_limit
+
+  (1000.0 * ratio.ln()).round().to_int(-log_limit, log_limit) else mark_is_impossible()
 }
+
+internal fn mark_is_impossible() -> never { panic("a mark that's scored is never impossible") }

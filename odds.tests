@@ -31,3 +31,25 @@ test "even huge and lopsided counts give scores" (counts: [Size; 4]) {
   scores = estimate.combined(estimate, base).updated(tally, 1.0).scores()
   expect Mark.all.all(mark => scores.of(mark).abs() < 300_000)
 }
+
+// The largest count there could be, all for one mark.
+fn only(mark: Mark) -> Tally {
+  var tally = Tally.new()
+  tally.counts[Int(mark)] = Int.max_value()
+  tally
+}
+
+// No proof covers `mark_is_impossible`, so this takes the model's longest chains of estimates to
+// their extremes.
+test "no mark becomes impossible, however the counts pull against each other" {
+  base = Odds.of_typical_prose().updated(only(each(Mark.all)), 1.0)
+  left = base.updated(only(each(Mark.all)), 1.0).updated(only(each(Mark.all)), 1.0)
+  right = base.updated(only(each(Mark.all)), 1.0).updated(only(each(Mark.all)), 1.0)
+  for mark in Mark.all {
+    expect left.combined(right, base).updated(only(mark), 1.0).scores().is_within(400_000)
+    ending = base.given_ending().updated(only(mark), 1.0).updated(only(mark), 1.0)
+    expect ending.ending_scores().is_within(400_000)
+  }
+
+  expect left.any_ending_score().abs() <= 400_000
+}

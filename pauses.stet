@@ -19,6 +19,8 @@ const curve = [
 // A pause says nothing about which way a sentence ends. One below zero, as when a recognizer's
 // times overlap, counts as no silence.
 pub fn pause_scores(pause: Duration, usual: SentencePause) -> Scores {
+  claim result.is_within(16_000)
+
   point = point_at(i128(pause.micros()) * 100 / i128(usual.micros()))
   Scores { comma: point.comma, period: point.ending, question: point.ending }
 }

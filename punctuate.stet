@@ -5,11 +5,15 @@
 
 pub module
 
+// A panic would lose a live stream's waiting words.
+must only panic explicitly
+
 import unicode
 import ./marks { Scores }
 import ./model { Nearby, Token, WordId, no_word }
+import ./odds { mark_is_impossible }
 import ./pauses { pause_scores }
-import ./search { Choices, Gap, Search }
+import ./search { Choices, Gap, Search, total_is_too_large }
 
 pub type Mark = marks.Mark
 pub type Model = model.Model
@@ -50,6 +54,9 @@ pub fn Passage.text(self) -> Text {
 
 // Punctuates a text that's all at hand, and returns it with a space between words.
 pub fn text(trained: Model, bare: Str, options: Options = Options {}) -> Text {
+  claim terminates
+  claim never panics except [mark_is_impossible, total_is_too_large]
+
   var stream = Stream.new(trained, options)
   passages = stream.push_all(words_of(bare)) + stream.finish()
   passages.map(passage => passage.text()).join(" ")
@@ -83,6 +90,8 @@ pub fn Stream.waiting(self) -> Size { @held.size }
 
 // Takes the next word, and returns the passages that this releases.
 pub fn Stream.push(edit self, take word: Word) -> List<Passage> {
+  claim terminates
+  claim never panics except [mark_is_impossible, total_is_too_large]
   claim texts_in(result) + @waiting_texts() == (old self).waiting_texts() + [old word.text]
   claim adds_only_to_bare_words(result, @model)
   claim every passage in result { is_well_formed(passage, @model) }
@@ -132,6 +141,8 @@ pub fn Stream.push(edit self, take word: Word) -> List<Passage> {
 
 // Pushes each word in turn.
 pub fn Stream.push_all(edit self, words: [Word]) -> List<Passage> {
+  claim terminates
+  claim never panics except [mark_is_impossible, total_is_too_large]
   claim texts_in(result) + @waiting_texts()
     == (old self).waiting_texts() + words.map(word => word.text)
   claim adds_only_to_bare_words(result, @model)
@@ -156,6 +167,8 @@ pub fn Stream.push_all(edit self, words: [Word]) -> List<Passage> {
 
 // Ends the sentence that's under way, and releases every word. The stream is then as good as new.
 pub fn Stream.finish(edit self) -> List<Passage> {
+  claim terminates
+  claim never panics except [mark_is_impossible, total_is_too_large]
   claim texts_in(result) == (old self).waiting_texts() and @waiting() == 0
   claim adds_only_to_bare_words(result, @model)
   claim every passage in result { is_well_formed(passage, @model) }

@@ -5,7 +5,7 @@
 // the best. So the marks that all the readings share are settled, and waiting wouldn't change them.
 part proofs/search
 
-import ./marks { Mark, Scores }
+import ./marks { BoundedScores, Mark, Scores, score_limit }
 import ./sentence { LengthScores, Opening, Sentence }
 
 // The marks that a gap may have.
@@ -28,10 +28,16 @@ spec fn Choices.example(self) -> Mark {
 }
 
 // `next_opening` is the opening of the sentence that would begin after this gap.
-pub data Gap { choices: Choices, scores: Scores, next_opening: Opening }
+pub data Gap { choices: Choices, scores: BoundedScores, next_opening: Opening }
+
+// The sum of a reading's scores since the stream began. The difference of two fits in an Int.
+type Total = Int where -(1 << 61) <= it <= 1 << 61
+
+// A word adds at most 4 * score_limit, so this takes over fifty billion words with no `finish`.
+internal fn total_is_too_large() -> never { panic("a stream's total score is too large") }
 
 // One way to mark every gap, and the sentence that it leaves under way.
-type Reading { marks: List<Mark>, score: Int, sentence: Sentence }
+type Reading { marks: List<Mark>, score: Total, sentence: Sentence }
 
 // `origin` is the sentence that's under way before the first of the gaps.
 pub type Search {
@@ -208,7 +214,7 @@ spec fn is_weaker(a: [Mark], b: [Mark]) -> Bool {
 }
 
 // A mark for a gap, and what it scores.
-data Step { mark: Mark, score: Int }
+data Step { mark: Mark, score: Int } where -4 * score_limit <= score <= 4 * score_limit
 
 // The best of the marks that end the sentence, or the best of those that don't.
 fn best_step(sentence: Sentence, gap: Gap, lengths: LengthScores, ends_sentence: Bool) -> Step? {
@@ -231,7 +237,7 @@ fn best_step(sentence: Sentence, gap: Gap, lengths: LengthScores, ends_sentence:
 
 fn Reading.follow(edit self, gap: Gap, step: Step) {
   @marks.push(step.mark)
-  @score += step.score
+  @score = Total.of(@score + step.score) else total_is_too_large()
   @sentence = sentence_after(@sentence, gap, step.mark)
 }
 

@@ -48,7 +48,11 @@ fn draw_scores(edit rng: random.Rng, spread: Int) -> Scores {
 
 fn draw_opening(edit rng: random.Rng) -> Opening {
   ending = draw_scores(edit rng, 7)
-  early = [draw_scores(edit rng, 5), draw_scores(edit rng, 5), draw_scores(edit rng, 5)]
+  early: [BoundedScores; early_words] = [
+    draw_scores(edit rng, 5),
+    draw_scores(edit rng, 5),
+    draw_scores(edit rng, 5),
+  ]
   Opening { early, period: ending.period, question: ending.question }
 }
 

@@ -1,5 +1,5 @@
 // How a sentence's opening and its length so far score the gaps in it.
-import ./marks { Scores }
+import ./marks { BoundedScores, Score, Scores, score_limit }
 
 // The opening scores every mark after this many first words, as in "Yes," or "For example,". Later
 // it scores only endings. That limits how far one sentence can gain on another, and without a limit
@@ -12,10 +12,10 @@ pub const long_sentence = 24
 pub type Length = Int where 0 <= it <= long_sentence
 
 // For each length from 1, the score for ending there.
-pub type LengthScores = [Int; long_sentence]
+pub type LengthScores = [Score; long_sentence]
 
 // What a sentence's first words say about it. `period` and `question` score how it ends.
-pub data Opening { early: [Scores; early_words], period: Int, question: Int }
+pub data Opening { early: [BoundedScores; early_words], period: Score, question: Score }
 
 // A sentence that's under way, and the number of words that it has so far.
 pub data Sentence { opening: Opening, length: Length = 0 }
@@ -27,6 +27,7 @@ pub fn Sentence.extended(self) -> Sentence {
 // Scores the gap after the sentence's nth word from now.
 pub fn Sentence.scores_ahead(self, n: Int, lengths: LengthScores) -> Scores {
   require 1 <= n <= long_sentence
+  claim result.is_within(3 * score_limit)
 
   length = min(@length + n, long_sentence)
   ending = lengths[length - 1]
@@ -39,6 +40,8 @@ pub fn Sentence.scores_ahead(self, n: Int, lengths: LengthScores) -> Scores {
 pub fn Sentence.can_gain(self, rival: Sentence, needed: Int, lengths: LengthScores) -> Bool {
   var gained = 0
   for n in 1..=long_sentence {
+    invariant 0 <= gained <= 6 * score_limit * (n - 1)
+
     gain = @scores_ahead(n, lengths).minus(rival.scores_ahead(n, lengths))
     if gained + max(max(gain.period, gain.question), max(gain.comma, 0)) >= needed { return true }
     gained += max(gain.comma, 0)

@@ -5,7 +5,7 @@ const yes = Opening {
 }
 
 fn rising() -> LengthScores {
-  var lengths = [0; long_sentence]
+  var lengths: LengthScores = [0; long_sentence]
   for i in 0..long_sentence { lengths[i] = 100 * (i + 1) }
   lengths
 }
@@ -33,7 +33,7 @@ test "a sentence can gain by its best commas and then its best ending, and no mo
 }
 
 test "a gain is found however far off it is" {
-  var lengths = [0; long_sentence]
+  var lengths: LengthScores = [0; long_sentence]
   lengths[long_sentence - 1] = 5
   younger = Sentence {
     opening: Opening { early: [Scores {}; early_words], period: 0, question: 0 },

@@ -85,8 +85,8 @@ const clause_marks = chars_with("Terminal_Punctuation")
 fn chars_with(property: Str) -> Set<Int> {
   var codes = Set<Int>()
   ranges = unicode.property_ranges(property) else panic("Unicode has no such property")
-  for range in ranges.chunks(2) {
-    for code in range[0]..=range[1] { codes.add(code) }
+  for at in 1..ranges.size by 2 {
+    for code in ranges[at - 1]..=ranges[at] { codes.add(code) }
   }
 
   codes
