@@ -45,6 +45,21 @@ test "a mark that's spaced out counts for the word before it" {
   expect spaced.counts.tallies == trained(["Well, is it? It is... fine. Yes."]).counts.tallies
 }
 
+test "an ellipsis on its own doesn't undo the comma before it" {
+  expect trained(["Well, ... yes."]).counts.tallies == trained(["Well, yes."]).counts.tallies
+}
+
+test "a sample is split at any kind of space" {
+  expect trained(["Yes,\u{a0}we\u{3000}do."]).counts.tallies
+    == trained(["Yes, we do."]).counts.tallies
+}
+
+test "the usual English abbreviations are known" {
+  usual =
+    "Mr. Mrs. Ms. Messrs. Dr. Prof. Rev. Hon. Capt. Lt. Sgt. St. Mt. Jr. Sr. vs. cf. viz. etc."
+  for word in usual.words() { expect Model.new().token(word).ending == :dots }
+}
+
 test "an abbreviation doesn't teach an ending" {
   expect trained(["Ask Dr. Lee now. ".repeat(5)]).mark_in("ask dr lee now") == :nothing
 

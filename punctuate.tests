@@ -30,6 +30,18 @@ test "`text` keeps to its lookahead" {
     == "they hum, as if they hum, as well."
 }
 
+test "the default options are those in README.md" {
+  expect Options {} == Options { lookahead: 64, sentence_pause: 700ms }
+}
+
+test "a stream doesn't see what its model learns later" {
+  var trained = Model.new()
+  var stream = Stream.new(trained)
+  trained.learn("Stop. Stop. Stop.")
+  expect texts(stream.push_all(words_of("stop stop")) + stream.finish()) == ["stop stop."]
+  expect text(trained, "stop stop") == "stop. stop."
+}
+
 test "no words give no text" {
   expect text(trained_model(), each("", " \n")) == ""
   var stream = Stream.new(Model.new())

@@ -47,6 +47,10 @@ test "a bracket that's closed again leaves a word bare, and hides no mark" {
   expect read_word("so,{pair}").ending == :given(:comma)
 }
 
+test "a hyphen or an opening mark hides no mark before it" {
+  expect read_word("so." + each("-", "(", "¿", "¡")).ending == :given(:period)
+}
+
 test "invisible characters around a word change nothing" {
   (unseen, word) = (each("\u{200b}", "\u{200f}", "\u{feff}"), each("so", "so?", "Dr.", ",", ""))
   expect read_word(unseen + word + unseen) == read_word(word)
@@ -61,12 +65,13 @@ test "a broken word, an opening bracket and a blank take no mark" {
 }
 
 test "an abbreviation or an ellipsis needn't end a sentence" {
-  expect read_word(each("Dr.", "(dr.)", "J.", "p.m.", "Ph.D.", "well...", "well…")).ending == :dots
+  expect read_word(each("Dr.", "(dr.)", "J.", "É.", "p.m.", "Ph.D.", "well...", "well…")).ending
+    == :dots
   expect read_word(each("well..", "well‥", "well︙", "well᠁")).ending == :dots
 }
 
 test "words that only look like abbreviations do end one" {
-  word = each("I.", "a.", "3.5.", "example.com.", "Dr!", "p.m.!", "(Dr).")
+  word = each("I.", "a.", "3.5.", "example.com.", "bbc.com.", "a..b.", "Dr!", "p.m.!", "(Dr).")
   expect read_word(word).ending == :given(:period)
 }
 
