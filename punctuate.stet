@@ -196,11 +196,7 @@ fn Stream.take_search(edit self, count: Int) -> Search {
 
   var found =
     @search.take() else Search.new(@model.opening(@id_at(0), @id_at(1)), @model.length_scores())
-  for at in found.gap_count()..count {
-    invariant found.gap_count() == at and suits(found, @held)
-
-    found.add(@gap_after(at))
-  }
+  for at in found.gap_count()..count { found.add(@gap_after(at)) }
 
   found
 }
@@ -268,16 +264,12 @@ fn Stream.release(edit self, chosen: [Mark]) -> List<Passage> {
   for at, mark in chosen {
     invariant texts_in(passages) + words.map(word => word.text)
       == @held[..at].map(each => each.word.text)
-    invariant adds_only_to_bare_words(passages, @model)
     invariant every word in words { is_added_to_bare(word, @model) and goes_on(word, @model) }
     invariant every passage in passages {
       passage.ends_sentence and is_well_formed(passage, @model)
     }
 
     invariant at == 0 or words.is_empty() == chosen[at - 1].ends_sentence
-    invariant at > 0 or words.is_empty()
-    invariant words.is_empty() or words[words.size - 1].text == @held[at - 1].word.text
-    invariant if every i in 0..at { not chosen[i].ends_sentence } { passages.is_empty() }
 
     spec so_far = marks_in(passages) + words.map(word => word.added)
 

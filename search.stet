@@ -171,13 +171,7 @@ pub fn Search.drop_first(edit self, count: Size) {
   for at, mark in @readings[0].marks[..count] { @origin = sentence_after(@origin, @gaps[at], mark) }
   @gaps.remove_range(0, count)
   for edit reading in @readings { reading.marks.remove_range(0, count) }
-  prove @readings.size == (old @readings).size
   prove every i in 0..@readings.size { @readings[i].marks == (old @readings)[i].marks[count..] }
-  prove every at in 0..@gaps.size {
-    every i in 0..@readings.size {
-      @readings[i].marks[at] == (old @readings)[i].marks[at + count]
-    }
-  }
 }
 
 fn sentence_after(sentence: Sentence, gap: Gap, mark: Mark) -> Sentence {
@@ -219,10 +213,7 @@ data Step { mark: Mark, score: Int } where -4 * score_limit <= score <= 4 * scor
 // The best of the marks that end the sentence, or the best of those that don't.
 fn best_step(sentence: Sentence, gap: Gap, lengths: LengthScores, ends_sentence: Bool) -> Step? {
   claim if result is some(step) { gap.choices.allows(step.mark) }
-  claim if gap.choices.allows(gap.choices.example())
-      and gap.choices.example().ends_sentence == ends_sentence {
-    result is not none
-  }
+  claim if gap.choices.example().ends_sentence == ends_sentence { result is not none }
 
   scores = gap.scores.plus(sentence.scores_ahead(1, lengths))
   var best: Step? = none
@@ -251,6 +242,10 @@ fn advance(edit readings: List<Reading>, gap: Gap, lengths: LengthScores) {
 
   var next = List<Reading>(), ended: Reading? = none
   for reading in take replace(edit readings, []) {
+    // The prover is slow to find these by itself.
+    invariant every each in next { each.continues(old readings, gap) }
+    invariant if ended is some(best) { best.continues(old readings, gap) }
+
     if best_step(reading.sentence, gap, lengths, ends_sentence: true) is some(step) {
       var candidate = copy reading
       candidate.follow(gap, step)
@@ -278,7 +273,8 @@ fn unbeaten(take readings: List<Reading>, lengths: LengthScores) -> List<Reading
   is_beaten = readings.map(reading => reading.is_beaten_in(readings, lengths))
   spec best = leader(readings)
   proof leader_is_unbeaten(readings, readings[0].marks.size)
-  prove every rival in readings { not outranks(rival, readings[best]) }
+
+  // This is why one is kept.
   prove not is_beaten[best]
 
   var kept = List<Reading>()

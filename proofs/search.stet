@@ -2,11 +2,6 @@
 // dropped only for another that outranks it.
 part of search
 
-proof fn outranks_is_transitive(a: Reading, b: Reading, c: Reading) {
-  require a.marks.size == b.marks.size and b.marks.size == c.marks.size
-  claim if outranks(a, b) and outranks(b, c) { outranks(a, c) }
-}
-
 // The position of a reading that no other outranks.
 spec fn leader(readings: [Reading]) -> Int {
   require readings.size > 0
@@ -25,13 +20,5 @@ proof fn leader_is_unbeaten(readings: [Reading], size: Int) {
   if readings.size > 1 {
     last = readings.size - 1
     leader_is_unbeaten(readings[..last], size)
-    prove every i in 0..last {
-      if outranks(readings[i], readings[last])
-          and outranks(readings[last], readings[leader(readings[..last])]) {
-        outranks(readings[i], readings[leader(readings[..last])])
-      }
-    } by {
-      outranks_is_transitive(readings[i], readings[last], readings[leader(readings[..last])])
-    }
   }
 }
