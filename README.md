@@ -46,21 +46,33 @@ A passage is a whole sentence, unless the sentence outlasts the lookahead. Then 
 | `sentence_pause` | 700ms | How long the speaker usually pauses between sentences. About a third of it suggests a comma. |
 
 ## How it chooses
-Each gap is scored by the two words on either side, the pause, and its sentence's first two words and length so far. The marks are the sequence with the best total. An ending is settled when no later words could make a rival sequence win. After a long pause that usually takes two more words, and with no pauses about sixteen. If a word comes due first, it gets its mark from the best sequence so far.
+Each gap is scored by the two words on either side, the pause, and its sentence's first two words and length so far. The marks are the sequence with the best total. An ending is settled when each sequence that disagrees with it trails another that it could never overtake, so that no later words could make it win. After a long pause that usually takes two more words, and with no pauses about sixteen. If a word comes due first, it gets its mark from the best sequence so far.
 
 Counts only go so far, so use plenty of samples that resemble your input. With no pauses, and 40,000 to 150,000 words of samples from a book or from manuals, it found about half of the sentence endings in unseen text of the same kind, and about two thirds of those that it chose were right. It found 30 to 60% of the commas, and about half of its commas were right. With 15,000 words of Newton's long sentences it does worse, as quality.tests measures: it finds 31% of the endings, 22% of the question marks and 55% of the commas, and is right in 47%, 25% and 53% of those that it adds. The weights for pauses were set by hand, and haven't been tried on recorded speech.
 
 It punctuates about a million words a second, and learns a few million. A stream's memory, and its work for each word, grow with the number of words that are waiting, and not with the length of the input.
 
 ## What's proved
-These hold for every call that returns:
+These are proved for any model, options, words and pauses:
 - The passages have exactly the words that were pushed, unchanged, once each and in order. A word that has been released is never released again, so it can't be revised.
-- No word waits for more later words than the lookahead, and none waits after `finish`.
+- No word waits for more later words than the lookahead. Part of a sentence is released only when its first word can wait no longer.
 - Cutting a batch in two changes neither the passages nor the state of the stream.
-- No mark is added to a word that was found to end in punctuation. Finding that punctuation is only tested.
+- No mark is added to a word that was found to end in punctuation, or to one that's followed by what was found to be a mark on its own. Finding that punctuation is only tested.
+- A passage has at least one word, and no sentence ends before its last. If that word gets a period or a question mark, or was found to have one, the passage has `ends_sentence`. If it has `ends_sentence` and that word was found to be bare, the word gets a period or a question mark.
+- `finish` releases every word, in passages that all have `ends_sentence`, and leaves the stream just as a new one is.
+- A sentence never waits once all the sequences that are still in the running agree on it, and a word that was found to end its own sentence is released at once. Which sequences are still in the running is only tested, except that there's always at least one.
+- `push`, `push_all`, `finish` and `text` always come to an end, and never panic unless memory runs out or one of the two checks below fails. `learn` always comes to an end too.
+
+These are checked at run time, and panic if they fail. What's proved above says nothing of such a call.
+- No mark's probability is rounded to zero. Tests with the largest possible counts don't come near that.
+- A stream's total score stays within 2^61, which would take over fifty billion words with no `finish` to pass.
+- In `learn`, a count fits in 64 bits.
 
 These are only tested:
 - The marks are the best sequence within the lookahead, and releasing early doesn't change them. They're compared with trying every sequence, and with a plain version that always waits.
-- Part of a sentence is released only when its first word can wait no longer.
-- Learning, the scores, and joining words into text.
-- That no call panics or runs forever. Some indexes and sums are checked at run time.
+- A sequence is dropped as soon as it's beaten for good. A plain version says which push should release each word.
+- Learning and the scores. They're compared with a plain version that counts through the samples afresh for each score. The scores for pauses are tested by examples.
+- How well unseen prose is punctuated, on one text with no pauses.
+- Finding a word's own punctuation, for every mark that Unicode lists as terminal and for examples of the rest.
+- Splitting text into words, joining words into text, and that `text` gives what a stream would.
+- That no sample makes the Unicode routines that `learn` calls panic.

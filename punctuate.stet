@@ -332,13 +332,13 @@ spec fn is_well_formed(passage: Passage, trained: Model) -> Bool {
   (every at in 0..passage.words.size - 1 { goes_on(passage.words[at], trained) })
     and (passage.ends_sentence or goes_on(last, trained))
     and if trained.token(last.text) returns token {
-      if passage.ends_sentence and token.ending == :bare { last.added.ends_sentence }
+      if passage.ends_sentence and token.ending == :bare { last.added is :period | :question }
     }
 }
 
 // Whether neither the word's own punctuation nor its added mark ends a sentence.
 spec fn goes_on(word: MarkedWord, trained: Model) -> Bool {
-  not word.added.ends_sentence
+  word.added is :nothing | :comma
     and if trained.token(word.text) returns token { not has_own_end(token) }
 }
 
