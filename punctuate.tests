@@ -21,6 +21,13 @@ test "the opening decides how the same last words end" {
   expect text(trained_model(), "the dogs get wet") == "the dogs get wet."
 }
 
+test "an opening's second word counts in every sentence, whatever the lookahead" {
+  var trained = Model.new()
+  trained.learn("Do you see it? Do not see it. ".repeat(5))
+  expect text(trained, "do you see it do not see it", Options { lookahead: each(1, 2, 64) })
+    == "do you see it? do not see it."
+}
+
 test "`text` keeps to its lookahead" {
   // With a lookahead of 1, "as if" and "as well" can't be told apart at the gap before them.
   var trained = Model.new()
