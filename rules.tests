@@ -177,7 +177,7 @@ fn Trial.allowed(self, at: Int) -> List<Mark> {
 fn Trial.score_table(self, reach: Int) -> List<List<Scores>> {
   ids = @words.map(word => @model.token(word.text).id)
   lengths = @model.length_scores()
-  openings = @openings(reach)
+  openings = @openings()
   List.filled_by(ids.size, at => {
     var local = @model.nearby_scores(Nearby {
       previous: seen(ids, at - 1, at),
@@ -198,12 +198,9 @@ fn Trial.score_table(self, reach: Int) -> List<List<Scores>> {
 }
 
 // The opening of the sentence that would begin at each word.
-fn Trial.openings(self, reach: Int) -> List<Opening> {
+fn Trial.openings(self) -> List<Opening> {
   ids = @words.map(word => @model.token(word.text).id)
-  List.filled_by(
-    ids.size,
-    at => @model.opening(ids[at], seen(ids, at + 1, at - 1 + reach + Int(at == 0))),
-  )
+  List.filled_by(ids.size, at => @model.opening(ids[at], ids.get(at + 1) else no_word))
 }
 
 fn sentence_scores(opening: Opening, length: Int, lengths: LengthScores) -> Scores {
@@ -261,7 +258,7 @@ fn Way.beats(self, other: Way) -> Bool {
 // The number of words that each push releases.
 fn Trial.plain_releases(self) -> List<Int> {
   reach = min(2, @options.lookahead)
-  (marks, scores, openings) = (@plain_marks(), @score_table(reach), @openings(reach))
+  (marks, scores, openings) = (@plain_marks(), @score_table(reach), @openings())
   lengths = @model.length_scores()
   var counts = List<Int>(), released = 0
   for newest, word in @words {
