@@ -28,7 +28,7 @@
 - `finish` gives the last word a period or a question mark, unless it has punctuation of its own or takes no mark. Either way the sentence counts as ended.
 - A pause belongs to the gap before its word. One that's left out is no evidence, one of zero or less counts against a mark, and one before a stream's first word is ignored.
 - Where two sequences score the same, the one with the weaker mark at the first difference wins: nothing, then comma, period, question mark.
-- With a lookahead of 1, a gap is scored by only one word after it.
+- With a lookahead of 1, a gap is scored by only one word after it. Its sentence's first two words still count.
 - Each sample is taken to begin a sentence, and to follow the last sample's ending. If it stops with no mark, nothing is learned about its last gap.
 - A model with no samples still works. It goes by the pauses alone.
 - A stream keeps the model as it was when the stream was made.

@@ -64,8 +64,8 @@ pub fn text(trained: Model, bare: Str, options: Options = Options {}) -> Text {
 
 type Held { word: Word, token: Token }
 
-// The search has a gap for each of the first held words, but not the last, and is none until one
-// has been scored. `previous` is the word before the held ones.
+// The search has a gap for each of the first held words, but not the last. It's none if they begin
+// a sentence and no gap has been scored. `previous` is the word before the held ones.
 pub type Stream {
   model: Model,
   options: Options,
@@ -135,7 +135,11 @@ pub fn Stream.push(edit self, take word: Word) -> List<Passage> {
     found.drop_first(count)
   }
 
-  @search = found
+  // With a lookahead of 1, an ending is chosen before the next sentence's second word has come. A
+  // new search will see both words of that opening.
+  is_between_sentences = found.gap_count() == 0 and passages.last()?.ends_sentence == true
+  if not is_between_sentences { @search = found }
+
   passages
 }
 
