@@ -184,3 +184,9 @@ test "a caller can add to the abbreviations" {
   passages = stream.push_all(words_of("Dr. Lee has approx. ten")) + stream.finish()
   expect texts(passages) == ["Dr. Lee has approx. ten."]
 }
+
+test "a blank line among the abbreviations changes nothing" {
+  var trained = Model.new(["approx.", ""])
+  trained.learn("We left . It rained . ".repeat(5))
+  expect text(trained, "we left it rained") == "we left. it rained."
+}
