@@ -68,6 +68,13 @@ test "an abbreviation doesn't teach an ending" {
   expect german.mark_in("frag hr lee jetzt") == :nothing
 }
 
+test "no list of abbreviations changes how a mark on its own is read" (list: List<Text>) {
+  model = Model.new(list)
+  for mark in [".", ".”", ".)", "!", "?", ",", "..."] {
+    expect model.token(mark) == Model.new([]).token(mark)
+  }
+}
+
 test "nothing is learned about the gap where a sample stops short" {
   model = trained(["It ends here"])
   expect model.scores_in("ends here x x") == model.scores_in("x x x x")
