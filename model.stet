@@ -59,7 +59,10 @@ type Counts {
 // Returns a model that has learned nothing. The period after one of the `abbreviations` isn't
 // taken for the end of a sentence.
 pub fn Model.new(abbreviations: [Text] = english_abbreviations) -> Model {
-  keys = Set.of(abbreviations.map(word => spelling_of(word, Set()).key))
+  var keys = Set.of(abbreviations.map(word => spelling_of(word, Set()).key))
+
+  // A blank entry would match a period on its own.
+  _ = keys.swap_remove("")
   Model { counts: Frozen.of(Counts { abbreviations: keys, ids: Map(), tallies: Map() }) }
 }
 
