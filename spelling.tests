@@ -70,6 +70,10 @@ test "an abbreviation or an ellipsis needn't end a sentence" {
   expect read_word(each("well..", "well‥", "well︙", "well᠁")).ending == :dots
 }
 
+test "initials may be hyphenated, or have their accents typed apart" {
+  expect read_word(each("E\u{301}.", "E\u{301}.U.", "J.-P.", "ए.पी.")).ending == :dots
+}
+
 test "words that only look like abbreviations do end one" {
   word = each("I.", "a.", "3.5.", "example.com.", "bbc.com.", "a..b.", "Dr!", "p.m.!", "(Dr).")
   expect read_word(word).ending == :given(:period)
