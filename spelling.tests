@@ -74,6 +74,19 @@ test "initials may be hyphenated, or have their accents typed apart" {
   expect read_word(each("E\u{301}.", "E\u{301}.U.", "J.-P.", "ए.पी.")).ending == :dots
 }
 
+test "any capital is an initial, however it's typed" {
+  ranges = unicode.category_ranges("Lu") else panic("Unicode has this category")
+  for range in ranges.chunks(2) {
+    for code in range[0]..=range[1] {
+      capital = "{Char.of(u32(code)) else panic("a capital is a character")}"
+      for letter in [unicode.nfc(capital), unicode.nfd(capital)] {
+        expect letter == "I" or read_word("{letter}.").ending == :dots
+        expect ["J.{letter}.", "J.-{letter}."].all(word => read_word(word).ending == :dots)
+      }
+    }
+  }
+}
+
 test "words that only look like abbreviations do end one" {
   word = each("I.", "a.", "3.5.", "example.com.", "bbc.com.", "a..b.", "Dr!", "p.m.!", "(Dr).")
   expect read_word(word).ending == :given(:period)
