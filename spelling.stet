@@ -97,12 +97,18 @@ fn is_one_period(tail: Str) -> Bool {
   tail.strip_prefix(".") is some(rest) and ending_of(rest, is_alone: false) == :bare
 }
 
-// Whether this looks like "J", "p.m" or "Ph.D". Many more sentences end with "I" than names have
-// it.
+// Whether this looks like "J", "p.m", "Ph.D" or "J.-P". Many more sentences end with "I" than names
+// have it.
 fn is_initials(core: Str) -> Bool {
   if not core.has('.') {
-    return core.char_count() == 1 and core != "I" and core.chars.all(unicode.is_upper)
+    return core != "I" and is_letters(core, at_most: 1) and core.chars.any(unicode.is_upper)
   }
 
-  core.split('.').all(part => 1 <= part.char_count() <= 2 and part.chars.all(unicode.is_letter))
+  core.split('.').all(part => is_letters(part.trim_prefix("-"), at_most: 2))
+}
+
+// A letter's accents and vowel signs aren't counted.
+fn is_letters(part: Str, at_most: Int) -> Bool {
+  letters = part.char_list().filter(c => not unicode.category(c).label.starts_with("M"))
+  1 <= letters.size <= at_most and letters.all(unicode.is_letter)
 }
