@@ -190,3 +190,12 @@ test "a blank line among the abbreviations changes nothing" {
   trained.learn("We left . It rained . ".repeat(5))
   expect text(trained, "we left it rained") == "we left. it rained."
 }
+
+test "a sign that stands for a word is learned as that word" {
+  var trained = Model.new()
+  trained.learn("Prices rose by 5 %. Wages fell by 2 %. ".repeat(5))
+  expect text(trained, "prices rose by 5 % wages fell by 2 %")
+    == "prices rose by 5 %. wages fell by 2 %."
+  trained.learn("Rents rose by 3 % . ".repeat(5))
+  expect text(trained, "smith & sons rose") == "smith & sons rose."
+}
