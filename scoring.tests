@@ -5,7 +5,7 @@ import random
 import ./marks { Mark, Scores }
 import ./model { Model, Nearby }
 
-const vocabulary: List<Text> = ["did", "we", "go", "yes"]
+const vocabulary: List<Text> = ["did", "go", "%", "&"]
 
 // A word of a sample, and the mark after it.
 data Written { word: Text, mark: Mark }

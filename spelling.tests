@@ -97,6 +97,15 @@ test "a mark on its own is told from a word" {
   expect not ["a,", "&", "(", ""].any(word => read_word(word).is_lone_mark())
 }
 
+test "each sign on its own is a word, and is the same one with punctuation around it" {
+  for sign in "%‰&#@§¶/*_•†％".chars {
+    for word in ["{sign}", "{sign}.", "{sign},", "({sign})", "“{sign}”?"] {
+      expect read_word(word).key == "{sign}" and not read_word(word).is_lone_mark()
+      expect read_word(word).ending == read_word(word.replace("{sign}", "so")).ending
+    }
+  }
+}
+
 test "a comma after any word is seen, and doesn't change its key" (word: Text) {
   expect read_word("{word},") == Spelling { key: read_word(word).key, ending: :given(:comma) }
 }
