@@ -9,15 +9,15 @@ pub type Ending =
   | given(Mark)  // It counts as this mark. A hyphen counts as `nothing`.
   | dots         // An abbreviation's period or an ellipsis, which may or may not end the sentence.
 
-// The key is the word without its case or the punctuation around it.
+// The key is the word without its case or the punctuation around it. It's empty if there's no word.
 pub data Spelling { key: Text, ending: Ending }
 
 // `abbreviations` holds the keys of words such as "Dr.".
 pub fn spelling_of(word: Str, abbreviations: Set<Text>) -> Spelling {
   (head, tail) = unicode.split_suffix_where(word, is_around_word)
   (_, core) = unicode.split_prefix_where(head, is_around_word)
-  key = key_of(core)
-  ending: Ending = match ending_of(tail, is_alone: core.is_empty()) {
+  key = key_of(if core.is_empty() { leading_signs(word) } else { core })
+  ending: Ending = match ending_of(tail, is_alone: key.is_empty()) {
     :given(:period) if is_one_period(tail) and (abbreviations.has(key) or is_initials(core)) =>
       :dots
     other => other
@@ -36,6 +36,21 @@ fn key_of(core: Str) -> Text {
 }
 
 fn is_around_word(c: Char) -> Bool { is_blank(c) or unicode.category(c).label.starts_with("P") }
+
+// A sign such as "%" or "&" is punctuation to Unicode, but on its own it stands for a word.
+fn leading_signs(word: Str) -> Str {
+  (_, rest) = unicode.split_prefix_where(word, c => is_blank(c) or is_quote_or_bracket(c))
+  (signs, _) = unicode.split_prefix_where(rest, is_sign)
+  signs
+}
+
+fn is_sign(c: Char) -> Bool {
+  not is_quote_or_bracket(c) and ending_of("{c}", is_alone: true) == :bare
+}
+
+fn is_quote_or_bracket(c: Char) -> Bool {
+  c is '"' | '\'' | '\u{ff02}' | '＇' or unicode.category(c).label is "Ps" | "Pe" | "Pi" | "Pf"
+}
 
 // Text from right-to-left scripts, and emoji, often have an invisible character after the mark.
 fn is_blank(c: Char) -> Bool {
