@@ -92,6 +92,10 @@ test "nothing is piled on a mark that's followed by a closing quote or something
   expect before_silence(word) == [word, "next."]
 }
 
+test "an emoji hides no mark" {
+  expect text(trained_model(), "thank you!😀") == "thank you!😀"
+}
+
 test "a word that ends its own sentence releases it at once" {
   var stream = Stream.new(trained_model())
   expect texts(stream.push_all(words_of("yes I slept well!"))) == ["yes, I slept well!"]
