@@ -56,6 +56,24 @@ test "invisible characters around a word change nothing" {
   expect read_word(unseen + word + unseen) == read_word(word)
 }
 
+test "an emoji after a word changes nothing, and on its own it's a word" {
+  ranges = unicode.property_ranges("Emoji_Presentation") else panic("Unicode has this property")
+  var all: List<Text> = ["❤\u{fe0f}", "👍🏽", "🇫🇷", "👩\u{200d}🔬", "😀😀", "™"]
+  for range in ranges.chunks(2) {
+    for code in range[0]..=range[1] {
+      all.push("{Char.of(u32(code)) else panic("an emoji is a character")}")
+    }
+  }
+
+  for emoji in all {
+    for word in ["so", "so,", "so!", "“so?”", "so...", "Dr.", "?"] {
+      expect read_word(word + emoji) == read_word(word)
+    }
+
+    expect read_word(emoji).ending == :bare and not read_word("{emoji}!").is_lone_mark()
+  }
+}
+
 test "the last mark is the one that counts" {
   expect read_word(each("Dr.,", "“why?”,")).ending == :given(:comma)
 }
