@@ -17,14 +17,14 @@
 9. No words, pauses or samples make a stream panic or hang, which would lose the words that are waiting.
 
 ## Other rules that a user would notice
-- Nothing is capitalized. Words match the samples whatever their case, and whatever punctuation is around them.
+- Nothing is capitalized. Words match the samples whatever their case, and whatever punctuation or emoji are around them.
 - An added mark goes straight after the word, even after its closing quote or bracket.
 - `;`, `:` and dashes count as commas, and `!` as a period. Other scripts' marks are recognized too, including all that Unicode lists as terminal punctuation, but only `,`, `.` and `?` are added.
-- A word's own mark counts if only punctuation, spaces or invisible characters follow it. One that's followed by a symbol, such as an emoji, doesn't.
+- A word's own mark counts if only punctuation, emoji, spaces or invisible characters follow it.
 - A word that already ends a sentence is released at once, with all the words before it. What follows is scored as a new stream would be.
 - An ellipsis, or the period of an abbreviation or of initials ("Dr.", "p.m.", "J."), may or may not end a sentence in a stream, and nothing is added after it. In a sample it never ends one.
 - A mark that's pushed as a word of its own stays a word of its own, and the word before it gets no mark.
-- A sign on its own, such as `%` or `&`, is a word like any other.
+- A sign on its own, such as `%`, `&` or an emoji, is a word like any other.
 - A blank word, an opening bracket and a word that ends in a hyphen are passed through and get no mark.
 - `finish` gives the last word a period or a question mark, unless it has punctuation of its own or takes no mark. Either way the sentence counts as ended.
 - A pause belongs to the gap before its word. One that's left out is no evidence, one of zero or less counts against a mark, and one before a stream's first word is ignored.

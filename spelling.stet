@@ -35,9 +35,14 @@ fn key_of(core: Str) -> Text {
   if core.is_ascii() { core.lower_ascii() } else { unicode.name_key(core.replace("’", "'")) }
 }
 
-fn is_around_word(c: Char) -> Bool { is_blank(c) or unicode.category(c).label.starts_with("P") }
+fn is_around_word(c: Char) -> Bool {
+  is_blank(c) or unicode.category(c).label.starts_with("P") or is_emoji(c)
+}
 
-// A sign such as "%" or "&" is punctuation to Unicode, but on its own it stands for a word.
+// Unicode lists the digits too, since they begin keycaps.
+fn is_emoji(c: Char) -> Bool { c > '\u{7f}' and emoji_chars.has(Int(c)) }
+
+// A sign such as "%", "&" or an emoji is no part of a word beside it, but on its own it is a word.
 fn leading_signs(word: Str) -> Str {
   (_, rest) = unicode.split_prefix_where(word, c => is_blank(c) or is_quote_or_bracket(c))
   (signs, _) = unicode.split_prefix_where(rest, is_sign)
@@ -96,6 +101,7 @@ fn ending_after_other(before: Ending, c: Char) -> Ending {
 
 const sentence_marks = chars_with("Sentence_Terminal")
 const clause_marks = chars_with("Terminal_Punctuation")
+const emoji_chars = chars_with("Emoji")
 
 fn chars_with(property: Str) -> Set<Int> {
   var codes = Set<Int>()
