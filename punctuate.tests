@@ -92,6 +92,11 @@ test "nothing is piled on a mark that's followed by a closing quote or something
   expect before_silence(word) == [word, "next."]
 }
 
+test "nothing is piled on a mark that's spaced apart from its quote or bracket" {
+  given = each("« good morning ! »", "she said \" thank you . \"", "( did you sleep well ) ?")
+  expect text(trained_model(), given) == given
+}
+
 test "an emoji hides no mark" {
   expect text(trained_model(), "thank you!😀") == "thank you!😀"
 }
