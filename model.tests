@@ -45,6 +45,14 @@ test "a mark that's spaced out counts for the word before it" {
   expect spaced.counts.tallies == trained(["Well, is it? It is... fine. Yes."]).counts.tallies
 }
 
+test "a quote or bracket that's spaced out teaches what an attached one does" {
+  (open, close) = each(("«", "»"), ("“", "”"), ("(", ")"), ("\"", "\""))
+  sample = each("So, < we go. > It is.", "< Is it > ? No.", "< Is it >? No.", "< < No ! > > So.")
+  spaced = sample.replace("<", open).replace(">", close)
+  attached = sample.replace("< ", open).replace(" >", close)
+  expect trained([spaced]).counts.tallies == trained([attached]).counts.tallies
+}
+
 test "an ellipsis on its own doesn't undo the comma before it" {
   expect trained(["Well, ... yes."]).counts.tallies == trained(["Well, yes."]).counts.tallies
 }

@@ -4,7 +4,7 @@ import random
 import ./marks { Mark, Scores }
 import ./model { Model, Nearby, WordId, no_word }
 import ./pauses { pause_scores }
-import ./punctuate { Options, Passage, Stream, Word }
+import ./punctuate { MarkedWord, Options, Passage, Stream, Word }
 import ./sentence { LengthScores, Opening, early_words, long_sentence }
 
 const bare: List<Text> = ["did", "we", "go", "yes", "but", "home"]
@@ -137,6 +137,33 @@ test "a sentence is released by the very push that settles its ending" (
   for run in runs_of(trial.words) {
     actual = run.map(word => stream.push(word).sum(passage => passage.words.size))
     expect actual == (Trial { ..trial, words: run }).plain_releases()
+  }
+}
+
+const closers: List<Text> = ["»", "”", ")", "]’"]
+const openers: List<Text> = ["«", "“", "(", "\""]
+
+test "no mark is added next to another, or straight after an opening quote" (
+  seed: Int,
+  lookahead: Lookahead,
+) {
+  var trial = draw_trial(seed, lookahead), rng = random.new(seed)
+  for edit word in trial.words {
+    if rng.below(3) == 0 { word.text = (closers + openers + [",", "!"])[rng.below(10)] }
+  }
+
+  // Closing quotes and brackets don't keep two marks apart.
+  var last = MarkedWord { text: "(", added: :nothing }
+  for word in trial.passages().flat_map(passage => passage.words) {
+    if closers.has(word.text) {
+      if word.added == :nothing { continue }
+      expect is_bare(last.text) and last.added == :nothing
+    } else if not is_bare(word.text) {
+      expect word.added == :nothing
+      expect last.added == :nothing or word.text is not "," | "!" | "..."
+    }
+
+    last = word
   }
 }
 
