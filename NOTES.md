@@ -23,9 +23,10 @@
 - A word's own mark counts if only punctuation, emoji, spaces or invisible characters follow it.
 - A word that already ends a sentence is released at once, with all the words before it. What follows is scored as a new stream would be.
 - An ellipsis, or the period of an abbreviation or of initials ("Dr.", "p.m.", "J."), may or may not end a sentence in a stream, and nothing is added after it. In a sample it never ends one.
-- A mark that's pushed as a word of its own stays a word of its own, and the word before it gets no mark.
 - A sign on its own, such as `%`, `&` or an emoji, is a word like any other.
-- A blank word, an opening bracket and a word that ends in a hyphen are passed through and get no mark.
+- A mark that's pushed as a word of its own stays a word of its own, and the word before it gets no mark.
+- So does a closing quote or bracket on its own, and it takes the mark that would have followed that word. If that word ended its own sentence, the quote or bracket begins the next passage.
+- A blank word, a word that ends in a hyphen, and an opening bracket or any other quote on its own are passed through and get no mark.
 - `finish` gives the last word a period or a question mark, unless it has punctuation of its own or takes no mark. Either way the sentence counts as ended.
 - A pause belongs to the gap before its word. One that's left out is no evidence, one of zero or less counts against a mark, and one before a stream's first word is ignored.
 - Where two sequences score the same, the one with the weaker mark at the first difference wins: nothing, then comma, period, question mark.

@@ -159,7 +159,7 @@ fn Counts.read_sample(edit self, sample: Str) -> List<Marked> {
   for word in unicode.words(sample) {
     spelled = spelling_of(word, @abbreviations)
     mark: Mark = if spelled.ending is :given(given) { given } else { :nothing }
-    if not spelled.is_lone_mark() {
+    if not spelled.key.is_empty() {
       words.push(Marked { id: @ids.get_or_insert(spelled.key, WordId(@ids.size + 1)), mark })
     } else if edit words.last() is some(last) and not last.mark.ends_sentence and mark != :nothing {
       last.mark = mark

@@ -78,7 +78,7 @@ pub type Stream {
 
   // No sentence is held back once its ending is settled.
   claim if @search is some(found) { not found.has_settled_ending() }
-  claim every each in @held { each.token == @model.token(each.word.text) }
+  claim every each in @held { stands_for(each.token, @model.token(each.word.text)) }
 
 // The stream keeps the model as it is now, and doesn't see what it learns later.
 pub fn Stream.new(trained: Model, options: Options = Options {}) -> Stream {
@@ -111,7 +111,7 @@ pub fn Stream.push(edit self, take word: Word) -> List<Passage> {
     if has_own_end(token) { @waiting() == 0 }
   }
 
-  token = @model.token(word.text)
+  token = @next_token(word.text)
   @held.push(Held { word, token })
   if token.ending is :given(mark) and mark.ends_sentence { return @finish() }
   if @held.size <= @reach() { return [] }
@@ -185,6 +185,20 @@ pub fn Stream.finish(edit self) -> List<Passage> {
   if @held.is_empty() { return [] }
   found = @take_search(@held.size)
   @release(found.best_marks())
+}
+
+// Reads a word that's about to be held. A closing quote or bracket on its own stands in for the
+// word before it, and takes the mark that would have gone there.
+fn Stream.next_token(self, word: Str) -> Token {
+  claim if @model.token(word) returns own { stands_for(result, own) }
+
+  token = @model.token(word)
+  if token.ending != :closer { return token }
+  if @held.last()?.token is some(before) and before.ending is :bare | :dots {
+    return Token { ..token, id: before.id, ending: before.ending }
+  }
+
+  Token { ..token, ending: :given(:nothing) }
 }
 
 // How many of the words after a gap are used to score it.
@@ -317,7 +331,9 @@ spec fn adds_only_to_bare_words(passages: [Passage], trained: Model) -> Bool {
 }
 
 spec fn is_added_to_bare(word: MarkedWord, trained: Model) -> Bool {
-  if trained.token(word.text) returns token { word.added == :nothing or token.ending == :bare }
+  if trained.token(word.text) returns token {
+    word.added == :nothing or token.ending is :bare | :closer
+  }
 }
 
 // `texts` are the passages' words, and then those that are still waiting.
@@ -344,6 +360,12 @@ spec fn is_well_formed(passage: Passage, trained: Model) -> Bool {
 spec fn goes_on(word: MarkedWord, trained: Model) -> Bool {
   word.added is :nothing | :comma
     and if trained.token(word.text) returns token { not has_own_end(token) }
+}
+
+// Whether a held token is right for a word that's read as `own` by itself.
+spec fn stands_for(held: Token, own: Token) -> Bool {
+  if own.ending != :closer { return held == own }
+  held.is_lone_mark == own.is_lone_mark and held.ending is :bare | :dots | :given(:nothing)
 }
 
 spec fn has_own_end(token: Token) -> Bool { token.ending is :given(:period | :question) }

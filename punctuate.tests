@@ -97,6 +97,12 @@ test "nothing is piled on a mark that's spaced apart from its quote or bracket" 
   expect text(trained_model(), given) == given
 }
 
+test "a mark goes after a closing quote or bracket that stands alone" {
+  expect text(trained_model(), "« thank you » did you sleep ( well ) ”")
+    == "« thank you ». did you sleep ( well ) ”?"
+  expect heard(Model.new(), "at ( five p.m. ) 2000 we left") == ["at ( five p.m. )", "we left."]
+}
+
 test "an emoji hides no mark" {
   expect text(trained_model(), "thank you!😀") == "thank you!😀"
 }

@@ -8,6 +8,7 @@ pub type Ending =
   | bare         // There is none, so a mark may be added.
   | given(Mark)  // It counts as this mark. A hyphen counts as `nothing`.
   | dots         // An abbreviation's period or an ellipsis, which may or may not end the sentence.
+  | closer       // A closing quote or bracket on its own, which ends as the word before it does.
 
 // The key is the word without its case or the punctuation around it. It's empty if there's no word.
 pub data Spelling { key: Text, ending: Ending }
@@ -20,16 +21,18 @@ pub fn spelling_of(word: Str, abbreviations: Set<Text>) -> Spelling {
   ending: Ending = match ending_of(tail, is_alone: key.is_empty()) {
     :given(:period) if is_one_period(tail) and (abbreviations.has(key) or is_initials(core)) =>
       :dots
+
+    // Any other quote may be an opening one, which takes no mark.
+    :bare if key.is_empty() => if tail.chars.any(is_closing) { :closer } else { :given(:nothing) }
     other => other
   }
 
   Spelling { key, ending }
 }
 
-// Whether this is a mark that was sent as a word of its own, and so belongs to the word before.
-pub fn Spelling.is_lone_mark(self) -> Bool {
-  @key.is_empty() and @ending != :bare and @ending != :given(:nothing)
-}
+// Whether this is a mark, or a closing quote or bracket, that was sent as a word of its own. It
+// belongs to the word before, so no mark goes between them.
+pub fn Spelling.is_lone_mark(self) -> Bool { @key.is_empty() and @ending != :given(:nothing) }
 
 fn key_of(core: Str) -> Text {
   if core.is_ascii() { core.lower_ascii() } else { unicode.name_key(core.replace("’", "'")) }
@@ -54,8 +57,10 @@ fn is_sign(c: Char) -> Bool {
 }
 
 fn is_quote_or_bracket(c: Char) -> Bool {
-  c is '"' | '\'' | '\u{ff02}' | '＇' or unicode.category(c).label is "Ps" | "Pe" | "Pi" | "Pf"
+  c is '"' | '\'' | '\u{ff02}' | '＇' or unicode.category(c).label is "Ps" | "Pi" or is_closing(c)
 }
+
+fn is_closing(c: Char) -> Bool { unicode.category(c).label is "Pe" | "Pf" }
 
 // Text from right-to-left scripts, and emoji, often have an invisible character after the mark.
 fn is_blank(c: Char) -> Bool {
