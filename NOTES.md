@@ -1,7 +1,7 @@
 # Notes
 
 ## Open questions
-- **What happens to a sentence that's longer than the lookahead?** SPEC.md releases finished sentences, and also says that no word waits longer than the lookahead. Here such a sentence comes out in several passages, and only the last is marked as its end. The other way would be to force a period where none belongs.
+- **What happens to a sentence that's longer than the lookahead?** SPEC.md releases finished sentences, and also says that no word waits longer than the lookahead. Here such a sentence comes out in several passages, and only the last is marked as its end. So does a shorter one, if its ending isn't settled when its first word comes due. The other way would be to force a period that may not belong.
 - **Is the lookahead in words or in time?** Here it's in words, since pauses are optional and the package has no clock. A caller who hears a long silence can call `finish`.
 - **When is an ending settled?** SPEC.md doesn't say. Here it's once every sequence that disagrees up to that ending trails one other sequence, and would go on trailing it whatever marks came next. That errs toward waiting: a sequence stays open even if no real words could give it the marks that it needs, or if each future would see it beaten by a different rival.
 

@@ -38,7 +38,7 @@ demo/main.stet shows when each sentence of some speech is released. demo/filter.
 | `stream.waiting()` | Counts the words that haven't been released. |
 | `passage.text()` | Joins a passage's words and marks. `passage.words` has them one by one. |
 
-A passage is a whole sentence, unless the sentence outlasts the lookahead. Then it comes in parts, and only the last has `ends_sentence`.
+A passage is a whole sentence, unless its first word comes due before its ending is settled. Then it comes in parts, and only the last has `ends_sentence`. That can happen to a sentence that's much shorter than the lookahead, so go by `ends_sentence`.
 
 | Option | Default | Meaning |
 |-|-|-|

@@ -43,8 +43,8 @@ pub fn words_of(text: Str) -> List<Word> { unicode.words(text).map(word => Word 
 // A word as it was pushed, and the mark to write straight after it.
 pub data MarkedWord { text: Text, added: Mark }
 
-// Released words. This is a whole sentence, unless the sentence outlasted the lookahead. Then it
-// comes in several passages, and only the last has `ends_sentence`.
+// Released words. This is a whole sentence, unless its first word came due before its ending was
+// settled. Then it comes in several passages, and only the last has `ends_sentence`.
 pub data Passage { words: List<MarkedWord>, ends_sentence: Bool }
 
 // The words and their marks, with a space between words.
