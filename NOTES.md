@@ -4,10 +4,14 @@
 - **What happens to a sentence that's longer than the lookahead?** SPEC.md releases finished sentences, and also says that no word waits longer than the lookahead. Here such a sentence comes out in several passages, and only the last is marked as its end. So does a shorter one, if its ending isn't settled when its first word comes due. The other way would be to force a period that may not belong.
 - **Is the lookahead in words or in time?** Here it's in words, since pauses are optional and the package has no clock. A caller who hears a long silence can call `finish`.
 - **When is an ending settled?** SPEC.md doesn't say. Here it's once every sequence that disagrees up to that ending trails one other sequence, and would go on trailing it whatever marks came next. That errs toward waiting: a sequence stays open even if no real words could give it the marks that it needs, or if each future would see it beaten by a different rival.
+- **Should a footnote or a symbol hide the mark before it?** Here it does, so "ended.[1]" and "ended.¹" count as bare, can get a second mark, and teach no ending. Looking past them would misread code, such as "!=" or "rows.[1]".
+- **Should a straight quote or a blank word be skipped over?** Here each is a word that takes no mark, since `"` on its own may open or close. So a stream that ends in one may get no last period, and in `key " ?` the word `key` may get a mark too. The other way would be to pair the quotes up, and to leave blanks out of the scoring.
+- **Should samples teach that an abbreviation can end a sentence?** Here "etc. They" teaches that there's no ending, so a bare "etc they" gets none. The other way would be to learn nothing from such a gap, which would also forget that "dr lee" has none.
+- **Should a very long lookahead be limited?** Here any is allowed. With no limit and no endings, time grows with the square of the input (40,000 words take 2.5 s). With a lookahead of 1,000, one word repeated can slow it to about 1,500 words a second.
 
 ## Rules that must always hold
 1. My words come back exactly as I gave them, once each and in order.
-2. Punctuation that was already there is kept, and no mark is piled on top of it.
+2. Punctuation that was already there is kept, and no mark is piled on top of it, apart from the cases in the open questions.
 3. Text that has been released is never revised.
 4. No word waits for more later words than the lookahead.
 5. I get the same result however I batch the words.

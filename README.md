@@ -50,18 +50,18 @@ Each gap is scored by the two words on either side, the pause, and its sentence'
 
 Counts only go so far, so use plenty of samples that resemble your input. With no pauses, and 40,000 to 150,000 words of samples from a book or from manuals, it found about half of the sentence endings in unseen text of the same kind, and about two thirds of those that it chose were right. It found 30 to 60% of the commas, and about half of its commas were right. With 15,000 words of Newton's long sentences it does worse, as quality.tests measures: it finds 31% of the endings, 22% of the question marks and 55% of the commas, and is right in 47%, 25% and 53% of those that it adds. The weights for pauses were set by hand, and haven't been tried on recorded speech.
 
-It punctuates about a million words a second, and learns a few million. A stream's memory, and its work for each word, grow with the number of words that are waiting, and not with the length of the input.
+It punctuates about a million words a second, and learns a few million. A stream's memory, and its work for each word, grow with the number of words that are waiting, and not with the length of the input. So a lookahead in the thousands can be very slow where endings don't settle, as on unknown words with no pauses, or one word over and over.
 
 ## What's proved
 These are proved for any model, options, words and pauses:
 - The passages have exactly the words that were pushed, unchanged, once each and in order. A word that has been released is never released again, so it can't be revised.
 - No word waits for more later words than the lookahead. Part of a sentence is released only when its first word can wait no longer.
 - Cutting a batch in two changes neither the passages nor the state of the stream.
-- No mark is added to a word that was found to end in punctuation, or to one that's followed by what was found to be a mark on its own. Finding that punctuation is only tested.
+- No mark is added to a word that was found to end in punctuation, or to one that's followed, with no `finish` between, by what was found to be a mark, closing quote or closing bracket on its own. Finding that punctuation is only tested.
 - A passage has at least one word, and no sentence ends before its last. If that word gets a period or a question mark, or was found to have one, the passage has `ends_sentence`. If it has `ends_sentence` and that word was found to be bare, the word gets a period or a question mark.
 - `finish` releases every word, in passages that all have `ends_sentence`, and leaves the stream just as a new one is.
 - A sentence never waits once all the sequences that are still in the running agree on it, and a word that was found to end its own sentence is released at once. Which sequences are still in the running is only tested, except that there's always at least one.
-- `push`, `push_all`, `finish` and `text` always come to an end, and never panic unless memory runs out or one of the two checks below fails. `learn` always comes to an end too.
+- `push`, `push_all`, `finish` and `text` always come to an end, and never panic unless memory runs out or one of the first two checks below fails. `learn` always comes to an end too.
 
 These are checked at run time, and panic if they fail. What's proved above says nothing of such a call.
 - No mark's probability is rounded to zero. Tests with the largest possible counts don't come near that.
@@ -74,5 +74,6 @@ These are only tested:
 - Learning and the scores. They're compared with a plain version that counts through the samples afresh for each score. The scores for pauses are tested by examples.
 - How well unseen prose is punctuated, on one text with no pauses.
 - Finding a word's own punctuation, for every mark that Unicode lists as terminal and for examples of the rest.
+- That a closing quote or bracket on its own gets a mark only after a bare word, and gets one there if it ends a sentence.
 - Splitting text into words, joining words into text, and that `text` gives what a stream would.
 - That no sample makes the Unicode routines that `learn` calls panic.
