@@ -1,13 +1,8 @@
 # Notes
 
 ## Open questions
-- **What happens to a sentence that's longer than the lookahead?** SPEC.md releases finished sentences, and also says that no word waits longer than the lookahead. Here such a sentence comes out in several passages, and only the last is marked as its end. So does a shorter one, if its ending isn't settled when its first word comes due. The other way would be to force a period that may not belong.
-- **Is the lookahead in words or in time?** Here it's in words, since pauses are optional and the package has no clock. A caller who hears a long silence can call `finish`.
-- **When is an ending settled?** SPEC.md doesn't say. Here it's once every sequence that disagrees up to that ending trails one other sequence, and would go on trailing it whatever marks came next. That errs toward waiting: a sequence stays open even if no real words could give it the marks that it needs, or if each future would see it beaten by a different rival.
 - **Should a footnote or a symbol hide the mark before it?** Here it does, so "ended.[1]" and "ended.¹" count as bare, can get a second mark, and teach no ending. Looking past them would misread code, such as "!=" or "rows.[1]".
-- **Should a straight quote or a blank word be skipped over?** Here each is a word that takes no mark, since `"` on its own may open or close. So a stream that ends in one may get no last period, and in `key " ?` the word `key` may get a mark too. The other way would be to pair the quotes up, and to leave blanks out of the scoring.
-- **Should samples teach that an abbreviation can end a sentence?** Here "etc. They" teaches that there's no ending, so a bare "etc they" gets none. The other way would be to learn nothing from such a gap, which would also forget that "dr lee" has none.
-- **Should a very long lookahead be limited?** Here any is allowed. With no limit and no endings, time grows with the square of the input (40,000 words take 2.5 s). With a lookahead of 1,000, one word repeated can slow it to about 1,500 words a second.
+- **Should a straight quote be skipped over?** Here it's a word that takes no mark, since `"` on its own may open or close. So a stream that ends in one may get no last period, and in `key " ?` the word `key` may get a mark too. The other way would be to pair the quotes up.
 
 ## Rules that must always hold
 1. My words come back exactly as I gave them, once each and in order.
@@ -21,6 +16,9 @@
 9. No words, pauses or samples make a stream panic or hang, which would lose the words that are waiting.
 
 ## Other rules that a user would notice
+- An ending is settled once every sequence that disagrees up to that ending trails one other sequence, and would go on trailing it whatever marks came next. That errs toward waiting: a sequence stays open even if no real words could give it the marks that it needs, or if each future would see it beaten by a different rival.
+- A sentence comes in parts if its ending isn't settled when its first word comes due. No period is forced, and only the last part is marked as its end.
+- The lookahead counts words, and not time. Any lookahead from 1 up is allowed, even one that's slow.
 - Nothing is capitalized. Words match the samples whatever their case, and whatever punctuation or emoji are around them.
 - An added mark goes straight after the word, even after its closing quote or bracket.
 - `;`, `:` and dashes count as commas, and `!` as a period. Other scripts' marks are recognized too, including all that Unicode lists as terminal punctuation, but only `,`, `.` and `?` are added.
@@ -30,7 +28,7 @@
 - A sign on its own, such as `%`, `&` or an emoji, is a word like any other.
 - A mark that's pushed as a word of its own stays a word of its own, and the word before it gets no mark.
 - So does a closing quote or bracket on its own, and it takes the mark that would have followed that word. If that word ended its own sentence, the quote or bracket begins the next passage.
-- A blank word, a word that ends in a hyphen, and an opening bracket or any other quote on its own are passed through and get no mark.
+- A blank word, a word that ends in a hyphen, and an opening bracket or any other quote on its own are passed through and get no mark. Each is still a word, so marks on either side of it aren't piled on each other.
 - `finish` gives the last word a period or a question mark, unless it has punctuation of its own or takes no mark. Either way the sentence counts as ended.
 - A pause belongs to the gap before its word. One that's left out is no evidence, one of zero or less counts against a mark, and one before a stream's first word is ignored.
 - Where two sequences score the same, the one with the weaker mark at the first difference wins: nothing, then comma, period, question mark.

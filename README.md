@@ -45,6 +45,13 @@ A passage is a whole sentence, unless its first word comes due before its ending
 | `lookahead` | 64 | A word is released, at the latest, when this many more have been pushed. The least is 1. |
 | `sentence_pause` | 700ms | How long the speaker usually pauses between sentences. About a third of it suggests a comma. |
 
+The lookahead counts words, and not time, since the package has no clock. If you hear a long silence, call `finish`.
+
+## Limits
+- Leave blank words out. A blank word or an opening quote is a word that takes no mark, so there can be a mark on each side of it, as in `key? “ ?`, and a stream that ends in one may get no last period.
+- In a sample, an abbreviation never ends a sentence. So "etc. They" teaches that "etc they" has no ending.
+- Any lookahead is allowed, even one that's slow. With no limit and no endings, time grows with the square of the input (40,000 words take 2.5 s). With a lookahead of 1,000, one word repeated can slow it to about 1,500 words a second.
+
 ## How it chooses
 Each gap is scored by the two words on either side, the pause, and its sentence's first two words and length so far. The marks are the sequence with the best total. An ending is settled when each sequence that disagrees with it trails another that it could never overtake, so that no later words could make it win. After a long pause that usually takes two more words, and with no pauses about sixteen. If a word comes due first, it gets its mark from the best sequence so far.
 
