@@ -11,6 +11,12 @@ fn trained_model() -> Model {
 
 fn texts(passages: [Passage]) -> List<Text> { passages.map(passage => passage.text()) }
 
+// The passages that a new stream makes of words with no measured pauses.
+fn sentences(trained: Model, bare: Str) -> List<Text> {
+  var stream = Stream.new(trained)
+  texts(stream.push_all(words_of(bare)) + stream.finish())
+}
+
 test "it adds all three marks to sentences that it hasn't seen" {
   expect text(trained_model(), "did you see the rain yes I was late but we got home")
     == "did you see the rain? yes, I was late, but we got home."
@@ -213,4 +219,27 @@ test "a sign that stands for a word is learned as that word" {
     == "prices rose by 5 %. wages fell by 2 %."
   trained.learn("Rents rose by 3 % . ".repeat(5))
   expect text(trained, "smith & sons rose") == "smith & sons rose."
+}
+
+test "a footnote hides no mark" {
+  expect heard(Model.new(), "we left.[1] 2000 it rained") == ["we left.[1]", "it rained."]
+  expect heard(Model.new(), "we left,[2][13] 2000 it rained") == ["we left,[2][13] it rained."]
+  expect heard(Model.new(), "we left?”¹²") == ["we left?”¹²"]
+  expect heard(Model.new(), "ask Dr.[1] lee") == ["ask Dr.[1] lee."]
+}
+
+test "a footnote doesn't delay the sentence that it follows" {
+  var stream = Stream.new(Model.new())
+  expect texts(stream.push_all(words_of("we left.[1]"))) == ["we left.[1]"]
+}
+
+test "samples with footnotes teach endings" {
+  var trained = Model.new()
+  trained.learn("We left.[1] It rained.² ".repeat(5))
+  expect sentences(trained, "we left it rained") == ["we left.", "it rained."]
+}
+
+test "a footnote with no punctuation before it leaves a word bare" {
+  expect heard(Model.new(), "we left[1] 2000 it rained") == ["we left[1].", "it rained."]
+  expect heard(Model.new(), "ten m² 2000 it rained") == ["ten m².", "it rained."]
 }
