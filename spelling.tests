@@ -1,3 +1,5 @@
+import random
+
 fn read_word(word: Str) -> Spelling { spelling_of(word, Set<Text>.of(["dr"])) }
 
 test "a key ignores case and the punctuation around a word" {
@@ -126,4 +128,50 @@ test "each sign on its own is a word, and is the same one with punctuation aroun
 
 test "a comma after any word is seen, and doesn't change its key" (word: Text) {
   expect read_word("{word},") == Spelling { key: read_word(word).key, ending: :given(:comma) }
+}
+
+fn draw_from(edit rng: random.Rng, choices: [Str]) -> Text { choices[rng.below(choices.size)] }
+
+// Draws up to three footnotes, of up to three digits each.
+fn draw_footnotes(edit rng: random.Rng) -> Text {
+  var footnotes = ""
+  for _ in 0..rng.below(4) {
+    is_raised = rng.below(2) == 0
+    digits = if is_raised { "⁰¹²³⁴⁵⁶⁷⁸⁹".char_list() } else { "0123456789".char_list() }
+    var number = ""
+    for _ in 0..=rng.below(3) { number.push_char(digits[rng.below(10)]) }
+    footnotes.add(if is_raised { number } else { "[{number}]" })
+  }
+
+  footnotes
+}
+
+test "no footnotes after a word's punctuation change how it's read" (seed: Int) {
+  var rng = random.new(seed)
+  for _ in 0..50 {
+    var plain = draw_from(edit rng, ["so", "Dr", "p.m", "(café", "3.5", "m²", "so[1]", "%", ""])
+    plain.add(draw_from(edit rng, [".", ",", "?", "!", "。", "…", "-", "—", "”", ")", "]", "\""]))
+    var noted = plain + draw_footnotes(edit rng)
+    for _ in 0..rng.below(4) {
+      more = draw_from(edit rng, [".", ",", "?", "”", "\"", "(", ")", "[]", "😀", " ", "\u{200f}"])
+      plain.add(more)
+      noted.add(more + draw_footnotes(edit rng))
+    }
+
+    expect read_word(noted) == read_word(plain)
+  }
+}
+
+test "footnotes with no punctuation before them are part of the word" (seed: Int) {
+  var rng = random.new(seed)
+  footnotes = "[1]" + draw_footnotes(edit rng)
+  for word in ["so{footnotes}", "m²{footnotes}", footnotes, "({footnotes})", "“{footnotes}”"] {
+    expect read_word(word).ending == :bare and read_word(word).key.has('1')
+  }
+}
+
+test "any other letter, digit or symbol after a mark makes it part of the word" {
+  other = each("5", "x", "=", "</i>", "[a]", "[1a]", "[1,2]", "[1", "1]", "[٣]", "₂", "ⁿ", "½")
+  word = "so" + each(".", "!", ".[1]", ",²") + other + each("", "²")
+  expect read_word(word).ending == :bare
 }
