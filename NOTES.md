@@ -1,7 +1,6 @@
 # Notes
 
 ## Open questions
-- **Should a footnote or a symbol hide the mark before it?** Here it does, so "ended.[1]" and "ended.¹" count as bare, can get a second mark, and teach no ending. Looking past them would misread code, such as "!=" or "rows.[1]".
 - **Should a straight quote be skipped over?** Here it's a word that takes no mark, since `"` on its own may open or close. So a stream that ends in one may get no last period, and in `key " ?` the word `key` may get a mark too. The other way would be to pair the quotes up.
 
 ## Rules that must always hold
@@ -22,7 +21,8 @@
 - Nothing is capitalized. Words match the samples whatever their case, and whatever punctuation or emoji are around them.
 - An added mark goes straight after the word, even after its closing quote or bracket.
 - `;`, `:` and dashes count as commas, and `!` as a period. Other scripts' marks are recognized too, including all that Unicode lists as terminal punctuation, but only `,`, `.` and `?` are added.
-- A word's own mark counts if only punctuation, emoji, spaces or invisible characters follow it.
+- A word's own mark counts if only punctuation, emoji, spaces, invisible characters or footnotes follow it.
+- In streams and samples, a word is read as if the footnotes that follow its own punctuation weren't there. That includes a closing quote or bracket, and a hyphen. With no punctuation before it, or only an opening quote or bracket, a footnote is part of the word, so "left[1]" doesn't match "left".
 - A word that already ends a sentence is released at once, with all the words before it. What follows is scored as a new stream would be.
 - An ellipsis, or the period of an abbreviation or of initials ("Dr.", "p.m.", "J."), may or may not end a sentence in a stream, and nothing is added after it. In a sample it never ends one.
 - A sign on its own, such as `%`, `&` or an emoji, is a word like any other.

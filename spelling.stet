@@ -14,7 +14,9 @@ pub type Ending =
 pub data Spelling { key: Text, ending: Ending }
 
 // `abbreviations` holds the keys of words such as "Dr.".
-pub fn spelling_of(word: Str, abbreviations: Set<Text>) -> Spelling {
+pub fn spelling_of(written: Str, abbreviations: Set<Text>) -> Spelling {
+  shortened = without_footnotes(written)
+  word: Str = if shortened is some(text) { text } else { written }
   (head, tail) = unicode.split_suffix_where(word, is_around_word)
   (_, core) = unicode.split_prefix_where(head, is_around_word)
   key = key_of(if core.is_empty() { leading_signs(word) } else { core })
@@ -38,9 +40,51 @@ fn key_of(core: Str) -> Text {
   if core.is_ascii() { core.lower_ascii() } else { unicode.name_key(core.replace("’", "'")) }
 }
 
-fn is_around_word(c: Char) -> Bool {
-  is_blank(c) or unicode.category(c).label.starts_with("P") or is_emoji(c)
+// Removes the footnotes that are among or after the punctuation at a word's end. Most words can't
+// have one, and for those it returns none, to save copying them.
+fn without_footnotes(word: Str) -> Text? {
+  if not word.chars.any(c => c == '[' or is_superscript_digit(c)) { return none }
+
+  // The word so far is its first `head_size` characters, and then the punctuation in `tail`.
+  chars = word.char_list()
+  var head_size = 0, tail = List<Char>(), at = 0
+  while at < chars.size {
+    c = chars[at]
+    if footnote_size(chars[at..]) is some(size) {
+      at += size
+    } else {
+      is_in_tail = if tail.is_empty() { can_have_footnote(c) } else { is_around_word(c) }
+      if is_in_tail { tail.push(c) } else { tail.clear() }
+      at += 1
+    }
+
+    if tail.is_empty() { head_size = at }
+  }
+
+  var text = ""
+  for c in chars[..head_size] + tail { text.push_char(c) }
+  text
 }
+
+// The size of the "[12]" or the one superscript digit that these characters begin with.
+fn footnote_size(chars: [Char]) -> Size? {
+  claim if result is some(size) { 0 < size <= chars.size }
+
+  first = try chars.first()
+  if is_superscript_digit(first) { return 1 }
+  if first != '[' { return none }
+  digits = try chars[1..].find_where(c => c is not '0'..='9')
+  if digits > 0 and chars[digits + 1] == ']' { digits + 2 } else { none }
+}
+
+fn is_superscript_digit(c: Char) -> Bool { c is '⁰' | '¹' | '²' | '³' | '⁴'..='⁹' }
+
+// What follows an opening quote or bracket, as in "([1])", is the word itself.
+fn can_have_footnote(c: Char) -> Bool { is_punctuation(c) and not is_opening(c) }
+
+fn is_around_word(c: Char) -> Bool { is_blank(c) or is_punctuation(c) or is_emoji(c) }
+
+fn is_punctuation(c: Char) -> Bool { unicode.category(c).label.starts_with("P") }
 
 // Unicode lists the digits too, since they begin keycaps.
 fn is_emoji(c: Char) -> Bool { c > '\u{7f}' and emoji_chars.has(Int(c)) }
@@ -57,8 +101,10 @@ fn is_sign(c: Char) -> Bool {
 }
 
 fn is_quote_or_bracket(c: Char) -> Bool {
-  c is '"' | '\'' | '\u{ff02}' | '＇' or unicode.category(c).label is "Ps" | "Pi" or is_closing(c)
+  c is '"' | '\'' | '\u{ff02}' | '＇' or is_opening(c) or is_closing(c)
 }
+
+fn is_opening(c: Char) -> Bool { unicode.category(c).label is "Ps" | "Pi" }
 
 fn is_closing(c: Char) -> Bool { unicode.category(c).label is "Pe" | "Pf" }
 
