@@ -113,6 +113,12 @@ test "an emoji hides no mark" {
   expect text(trained_model(), "thank you!😀") == "thank you!😀"
 }
 
+test "a word matches the samples with an emoji before it" {
+  var trained = Model.new()
+  trained.learn("We left. Rain fell. We left home. We left town. We left it. ".repeat(5))
+  expect sentences(trained, "we left 😀rain fell") == ["we left.", "😀rain fell."]
+}
+
 test "a word that ends its own sentence releases it at once" {
   var stream = Stream.new(trained_model())
   expect texts(stream.push_all(words_of("yes I slept well!"))) == ["yes, I slept well!"]

@@ -58,7 +58,7 @@ test "invisible characters around a word change nothing" {
   expect read_word(unseen + word + unseen) == read_word(word)
 }
 
-test "an emoji after a word changes nothing, and on its own it's a word" {
+test "an emoji around a word changes nothing, and on its own it's a word" {
   ranges = unicode.property_ranges("Emoji_Presentation") else panic("Unicode has this property")
   var all: List<Text> = ["❤\u{fe0f}", "👍🏽", "🇫🇷", "👩\u{200d}🔬", "😀😀", "™"]
   for range in ranges.chunks(2) {
@@ -70,6 +70,11 @@ test "an emoji after a word changes nothing, and on its own it's a word" {
   for emoji in all {
     for word in ["so", "so,", "so!", "“so?”", "so...", "Dr.", "?"] {
       expect read_word(word + emoji) == read_word(word)
+    }
+
+    for word in ["so", "so,", "“so?”", "Dr.", "J."] {
+      expect read_word(emoji + word) == read_word(word)
+      expect read_word("({emoji}{word}{emoji})") == read_word(word)
     }
 
     expect read_word(emoji).ending == :bare and not read_word("{emoji}!").is_lone_mark()
