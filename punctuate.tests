@@ -109,6 +109,22 @@ test "a mark goes after a closing quote or bracket that stands alone" {
   expect heard(Model.new(), "at ( five p.m. ) 2000 we left") == ["at ( five p.m. )", "we left."]
 }
 
+test "a closer gets its sentence's ending, however short the lookahead" {
+  var stream = Stream.new(Model.new(), Options { lookahead: each(1, 2) })
+  passages = stream.push_all(spoken("( we left ) 2000 it rained")) + stream.finish()
+  expect passages.size > 2
+  expect passages
+      .map(passage => passage.text() + if passage.ends_sentence { "|" } else { " " })
+      .join("")
+    == "( we left ).|it rained.|"
+}
+
+test "a closer gets the mark that the samples put after the word before it" {
+  var trained = Model.new()
+  trained.learn("We left. ".repeat(10))
+  expect sentences(trained, "( we left ) tom ran") == ["( we left ).", "tom ran."]
+}
+
 test "an emoji hides no mark" {
   expect text(trained_model(), "thank you!😀") == "thank you!😀"
 }

@@ -8,7 +8,8 @@ import ./punctuate { MarkedWord, Options, Passage, Stream, Word }
 import ./sentence { LengthScores, Opening, early_words, long_sentence }
 
 const bare: List<Text> = ["did", "we", "go", "yes", "but", "home"]
-const odd: List<Text> = ["so,", "end.", "why?", "Dr.", "wh-", ",", "...", "", "Zoë"]
+const odd: List<Text> = ["so,", "end.", "why?", "Dr.", "wh-", ",", "...", "", "Zoë", "“"]
+const closers: List<Text> = ["»", "”", ")", "]’"]
 
 type Lookahead = Int where 1 <= it <= 30
 
@@ -23,10 +24,12 @@ fn draw_trial(seed: Int, lookahead: Lookahead) -> Trial {
     sample.add([", ", ". ", "? "].get(rng.below(rarity)) else " ")
   }
 
-  has_pauses = rng.below(2) == 0
+  (has_pauses, has_closers) = (rng.below(2) == 0, rng.below(2) == 0)
   for _ in 0..rng.below(60) {
     text = if rng.below(rarity * 2) == 0 {
       odd[rng.below(odd.size)]
+    } else if has_closers and rng.below(5) == 0 {
+      closers[rng.below(closers.size)]
     } else {
       bare[rng.below(bare.size)]
     }
@@ -118,9 +121,10 @@ test "the marks and the sentences are those of the plain version" (
   }
 
   for run in runs_of(trial.words) {
-    for at, mark in (Trial { ..trial, words: run }).plain_marks() {
+    part = Trial { ..trial, words: run }
+    for at, mark in part.plain_marks() {
       word = run[at].text
-      expected.add(if is_bare(word) { word + mark.symbol } else { word })
+      expected.add(if is_bare(part.acts_as(at)) { word + mark.symbol } else { word })
       expected.add(if mark.ends_sentence or at == run.size - 1 { "\n" } else { " " })
     }
   }
@@ -140,7 +144,6 @@ test "a sentence is released by the very push that settles its ending" (
   }
 }
 
-const closers: List<Text> = ["»", "”", ")", "]’"]
 const openers: List<Text> = ["«", "“", "(", "\""]
 
 test "no mark is added next to another, or straight after an opening quote" (
@@ -182,17 +185,31 @@ fn runs_of(words: [Word]) -> List<List<Word>> {
   runs
 }
 
+// A closer acts as the last word before it that isn't one. If there's none, or that word's mark is
+// already decided, it acts as a blank.
+fn Trial.acts_as(self, at: Int) -> Text {
+  if not closers.has(@words[at].text) { return @words[at].text }
+  before = @words[..at].last_where(word => not closers.has(word.text))?.text else ""
+  if is_bare(before) or before is "Dr." | "..." { before } else { "" }
+}
+
+fn Trial.ids(self) -> List<WordId> {
+  List.filled_by(@words.size, at => @model.token(@acts_as(at)).id)
+}
+
+fn belongs_to_word_before(word: Text) -> Bool { word is "," | "..." or closers.has(word) }
+
 // The marks that may follow a word, weakest first.
 fn Trial.allowed(self, at: Int) -> List<Mark> {
   is_last = at == @words.size - 1
-  match @words[at].text {
+  match @acts_as(at) {
     "so," | "," => [:comma]
     "end." => [:period]
     "why?" => [:question]
-    "wh-" | "" => [:nothing]
-    else => if not is_last and @words[at + 1].text is "," | "..." {
+    "wh-" | "" | "“" => [:nothing]
+    else => if not is_last and belongs_to_word_before(@words[at + 1].text) {
       [:nothing]
-    } else if is_bare(@words[at].text) {
+    } else if is_bare(@acts_as(at)) {
       if is_last { [:period, :question] } else { [:nothing, :comma, :period, :question] }
     } else {
       if is_last { [:period] } else { [:nothing, :period] }
@@ -202,7 +219,7 @@ fn Trial.allowed(self, at: Int) -> List<Mark> {
 
 // The scores of each gap, for each word at which its sentence might have begun.
 fn Trial.score_table(self, reach: Int) -> List<List<Scores>> {
-  ids = @words.map(word => @model.token(word.text).id)
+  ids = @ids()
   lengths = @model.length_scores()
   openings = @openings()
   List.filled_by(ids.size, at => {
@@ -226,7 +243,7 @@ fn Trial.score_table(self, reach: Int) -> List<List<Scores>> {
 
 // The opening of the sentence that would begin at each word.
 fn Trial.openings(self) -> List<Opening> {
-  ids = @words.map(word => @model.token(word.text).id)
+  ids = @ids()
   List.filled_by(ids.size, at => @model.opening(ids[at], ids.get(at + 1) else no_word))
 }
 
