@@ -265,3 +265,28 @@ test "a footnote with no punctuation before it leaves a word bare" {
   expect heard(Model.new(), "we left[1] 2000 it rained") == ["we left[1].", "it rained."]
   expect heard(Model.new(), "ten m² 2000 it rained") == ["ten m².", "it rained."]
 }
+
+test "a straight quote on its own closes a quotation that's open" {
+  expect heard(Model.new(), `she said " thank you " 2500 we left`)
+    == [`she said " thank you ".`, "we left."]
+  expect heard(Model.new(), `she said "thank you "`) == [`she said "thank you ".`]
+  expect heard(Model.new(), `she said " we left 2000 " ?`) == [`she said " we left " ?`]
+}
+
+test "straight quotes are paired across sentences" {
+  expect heard(Model.new(), `" we left. it rained " 2000 so`)
+    == [`" we left.`, `it rained ".`, "so."]
+}
+
+test "`finish` forgets an open quotation, even with no word waiting" {
+  var stream = Stream.new(Model.new())
+  _ = stream.push_all(spoken(each(`" we left`, `" we left.`))) + stream.finish()
+  expect texts(stream.push_all(spoken(`we left 2000 " thank you "`)) + stream.finish())
+    == ["we left.", `" thank you ".`]
+}
+
+test "other straight quotes on their own take no mark, and close nothing" {
+  quote = each("'", "\"\"", "\u{ff02}")
+  expect heard(Model.new(), "\"so {quote} we left 2000 {quote} 2000 it rained")
+    == ["\"so {quote} we left.", "{quote} it rained."]
+}
