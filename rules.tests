@@ -144,7 +144,7 @@ test "a sentence is released by the very push that settles its ending" (
   }
 }
 
-const openers: List<Text> = ["«", "“", "(", "\""]
+const openers: List<Text> = ["«", "“", "(", "'"]
 
 test "no mark is added next to another, or straight after an opening quote" (
   seed: Int,
@@ -168,6 +168,42 @@ test "no mark is added next to another, or straight after an opening quote" (
 
     last = word
   }
+}
+
+const straight_quotes: List<Text> = [`"`, `"`, `"[1]`, " \"\u{200f}"]
+const with_quotes: List<Text> = [`"we`, `go"`, `"yes"`, `end."`, `d"i"d"`, `""`, `",`, "'", "end."]
+
+// What a push or a `finish` released, without the words themselves.
+fn marks_of(passages: [Passage]) -> List<(List<Mark>, Bool)> {
+  passages.map(passage => (passage.words.map(word => word.added), passage.ends_sentence))
+}
+
+test "a straight quote on its own behaves as the curly one that pairing gives" (
+  seed: Int,
+  lookahead: Lookahead,
+) {
+  trial = draw_trial(seed, lookahead)
+  var rng = random.new(seed), since_finish = ""
+  var straight = Stream.new(trial.model, trial.options)
+  var curly = Stream.new(trial.model, trial.options)
+  for word in trial.words {
+    text = match rng.below(5) {
+      0 => straight_quotes[rng.below(straight_quotes.size)]
+      1 => with_quotes[rng.below(with_quotes.size)]
+      else => word.text
+    }
+
+    paired: Text = if since_finish.count(`"`) % 2 == 1 { "”" } else { "“" }
+    curled = Word { ..word, text: if straight_quotes.has(text) { paired } else { text } }
+    expect marks_of(straight.push(Word { ..word, text })) == marks_of(curly.push(curled))
+    since_finish.add(text)
+    if rng.below(15) == 0 {
+      expect marks_of(straight.finish()) == marks_of(curly.finish())
+      since_finish = ""
+    }
+  }
+
+  expect marks_of(straight.finish()) == marks_of(curly.finish())
 }
 
 // The plain version. It takes its scores from the package, and nothing else.
