@@ -49,6 +49,7 @@ The lookahead counts words, and not time, since the package has no clock. If you
 
 ## Limits
 - A footnote is digits 0 to 9 in square brackets, or superscript digits. Any number of them may follow a word's punctuation, as in `left.[2][13]` or `left?”¹²`, and the word is read as if they weren't there. `left[1]` and `m²` are bare. Any other letter, digit or symbol after a mark, apart from an emoji, makes that mark part of the word, as in `3.5`, `!=`, `left.</i>` and `left.[1,2]`. Such a word is bare, and may get a mark.
+- A `"` on its own closes a quotation if the words before it hold an odd number of `"` characters, attached or not, and otherwise opens one. They're counted across sentences, so a stray `"`, as in `12"`, upsets the pairing until you call `finish`. Other straight quotes on their own, such as `'`, take no mark.
 - Leave blank words out. A blank word or an opening quote is a word that takes no mark, so there can be a mark on each side of it, as in `key? “ ?`, and a stream that ends in one may get no last period.
 - In a sample, an abbreviation never ends a sentence. So "etc. They" teaches that "etc they" has no ending.
 - Any lookahead is allowed, even one that's slow. With no limit and no endings, time grows with the square of the input (40,000 words take 2.5 s). With a lookahead of 1,000, one word repeated can slow it to about 1,500 words a second.

@@ -66,12 +66,14 @@ type Held { word: Word, token: Token }
 
 // The search has a gap for each of the first held words, but not the last. It's none if they begin
 // a sentence and no gap has been scored. `previous` is the word before the held ones.
+// `is_in_quote` says that the words since the last `finish` hold an odd number of `"` characters.
 pub type Stream {
   model: Model,
   options: Options,
   held: List<Held> = [],
   search: Search? = none,
   previous: WordId = no_word,
+  is_in_quote: Bool = false,
 }
   claim if @search is some(found) { found.gap_count() < @held.size and suits(found, @held) }
   claim if @held.is_empty() { @previous == no_word }
@@ -112,8 +114,9 @@ pub fn Stream.push(edit self, take word: Word) -> List<Passage> {
   }
 
   token = @next_token(word.text)
+  if word.text.count(`"`) % 2 == 1 { @is_in_quote = not @is_in_quote }
   @held.push(Held { word, token })
-  if token.ending is :given(mark) and mark.ends_sentence { return @finish() }
+  if token.ending is :given(mark) and mark.ends_sentence { return @end_sentence() }
   if @held.size <= @reach() { return [] }
 
   var found = @take_search(@held.size - @reach())
@@ -182,6 +185,13 @@ pub fn Stream.finish(edit self) -> List<Passage> {
   // Since the last passage is well formed, a bare last word gets a period or a question mark.
   claim every passage in result { passage.ends_sentence }
 
+  passages = @end_sentence()
+  @is_in_quote = false
+  passages
+}
+
+// Releases every word. A quotation may go on into the next sentence.
+fn Stream.end_sentence(edit self) -> List<Passage> {
   if @held.is_empty() { return [] }
   found = @take_search(@held.size)
   @release(found.best_marks())
@@ -192,13 +202,23 @@ pub fn Stream.finish(edit self) -> List<Passage> {
 fn Stream.next_token(self, word: Str) -> Token {
   claim if @model.token(word) returns own { stands_for(result, own) }
 
-  token = @model.token(word)
+  token = paired(@model.token(word), @is_in_quote)
   if token.ending != :closer { return token }
   if @held.last()?.token is some(before) and before.ending is :bare | :dots {
     return Token { ..token, id: before.id, ending: before.ending }
   }
 
   Token { ..token, ending: :given(:nothing) }
+}
+
+// Reads a straight quote on its own as `”` inside a quotation, and as `“` outside one.
+fn paired(token: Token, is_in_quote: Bool) -> Token {
+  if token.ending != :straight_quote { return token }
+  Token {
+    ..token,
+    ending: if is_in_quote { :closer } else { :given(:nothing) },
+    is_lone_mark: is_in_quote,
+  }
 }
 
 // How many of the words after a gap are used to score it.

@@ -5,10 +5,11 @@ import ./marks { Mark }
 
 // The punctuation at the end of a word.
 pub type Ending =
-  | bare         // There is none, so a mark may be added.
-  | given(Mark)  // It counts as this mark. A hyphen counts as `nothing`.
-  | dots         // An abbreviation's period or an ellipsis, which may or may not end the sentence.
-  | closer       // A closing quote or bracket on its own, which ends as the word before it does.
+  | bare            // There is none, so a mark may be added.
+  | given(Mark)     // It counts as this mark. A hyphen counts as `nothing`.
+  | dots            // An abbreviation's period or an ellipsis, which may or may not end a sentence.
+  | closer          // A closing quote or bracket on its own, which ends as the word before it does.
+  | straight_quote  // A `"` on its own. The words before it decide whether it opens or closes.
 
 // The key is the word without its case or the punctuation around it. It's empty if there's no word.
 pub data Spelling { key: Text, ending: Ending }
@@ -24,6 +25,8 @@ pub fn spelling_of(written: Str, abbreviations: Set<Text>) -> Spelling {
     :given(:period) if is_one_period(tail) and (abbreviations.has(key) or is_initials(core)) =>
       :dots
 
+    :bare if key.is_empty() and is_straight_quote(tail) => :straight_quote
+
     // Any other quote may be an opening one, which takes no mark.
     :bare if key.is_empty() => if tail.chars.any(is_closing) { :closer } else { :given(:nothing) }
     other => other
@@ -33,8 +36,11 @@ pub fn spelling_of(written: Str, abbreviations: Set<Text>) -> Spelling {
 }
 
 // Whether this is a mark, or a closing quote or bracket, that was sent as a word of its own. It
-// belongs to the word before, so no mark goes between them.
-pub fn Spelling.is_lone_mark(self) -> Bool { @key.is_empty() and @ending != :given(:nothing) }
+// belongs to the word before, so no mark goes between them. A straight quote isn't yet known to
+// close.
+pub fn Spelling.is_lone_mark(self) -> Bool {
+  @key.is_empty() and @ending is not :given(:nothing) | :straight_quote
+}
 
 fn key_of(core: Str) -> Text {
   if core.is_ascii() { core.lower_ascii() } else { unicode.name_key(core.replace("’", "'")) }
@@ -103,6 +109,8 @@ fn is_sign(c: Char) -> Bool {
 fn is_quote_or_bracket(c: Char) -> Bool {
   c is '"' | '\'' | '\u{ff02}' | '＇' or is_opening(c) or is_closing(c)
 }
+
+fn is_straight_quote(word: Str) -> Bool { word.char_list().filter(c => not is_blank(c)) == ['"'] }
 
 fn is_opening(c: Char) -> Bool { unicode.category(c).label is "Ps" | "Pi" }
 
