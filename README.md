@@ -67,6 +67,7 @@ These are proved for any model, options, words and pauses:
 - No word waits for more later words than the lookahead. Part of a sentence is released only when its first word can wait no longer.
 - Cutting a batch in two changes neither the passages nor the state of the stream.
 - No mark is added to a word that was found to end in punctuation, or to one that's followed, with no `finish` between, by what was found to be a mark, closing quote or closing bracket on its own. Finding that punctuation is only tested.
+- A closing quote or bracket on its own gets a mark only if it stands in for a word that was found to be bare, which means that only other such closers come between them. It then gets a period or a question mark if it ends a sentence. For this rule and the one above, what was found to be a `"` on its own is a closing quote just when the words since the last `finish` hold an odd number of `"` characters. Otherwise it gets no mark.
 - A passage has at least one word, and no sentence ends before its last. If that word gets a period or a question mark, or was found to have one, the passage has `ends_sentence`. If it has `ends_sentence` and that word was found to be bare, the word gets a period or a question mark.
 - `finish` releases every word, in passages that all have `ends_sentence`, and leaves the stream just as a new one is.
 - A sentence never waits once all the sequences that are still in the running agree on it, and a word that was found to end its own sentence is released at once. Which sequences are still in the running is only tested, except that there's always at least one.
@@ -83,6 +84,7 @@ These are only tested:
 - Learning and the scores. They're compared with a plain version that counts through the samples afresh for each score. The scores for pauses are tested by examples.
 - How well unseen prose is punctuated, on one text with no pauses.
 - Finding a word's own punctuation, for every mark that Unicode lists as terminal and for examples of the rest.
-- That a closing quote or bracket on its own gets a mark only after a bare word, and gets one there if it ends a sentence.
+- Reading a word without its footnotes, on drawn words, and matching it whatever emoji are around it.
+- Which mark a closing quote or bracket on its own gets, by comparison with the plain version, and that a `"` on its own is scored as `”` or `“` is.
 - Splitting text into words, joining words into text, and that `text` gives what a stream would.
 - That no sample makes the Unicode routines that `learn` calls panic.

@@ -1,5 +1,7 @@
 // Laws about several calls. This file is only here for its proofs, and users can't import it.
-import ./punctuate { Model, Options, Passage, Stream, Word, one_by_one, texts_in }
+import ./punctuate {
+  Model, Options, Passage, Stream, Word, marks_suit_roles, one_by_one, roles_of, texts_in,
+}
 
 // Whatever the batches, a new stream gives back all the words, and is never more than the lookahead
 // behind.
@@ -18,6 +20,16 @@ pub fn whole_run(trained: Model, options: Options, batches: [List<Word>]) -> Lis
   }
 
   passages + stream.finish()
+}
+
+// From a new stream to its `finish`, the marks suit the roles that the words' texts alone give
+// them. `finish` leaves a stream as new, and batches make no difference, so this covers every use
+// of one.
+pub fn marked_run(trained: Model, options: Options, words: [Word]) -> List<Passage> {
+  claim marks_suit_roles(result, roles_of([], false, words.map(word => word.text), trained))
+
+  var stream = Stream.new(trained, options)
+  stream.push_all(words) + stream.finish()
 }
 
 // Cutting a batch in two changes neither the passages nor the stream that's left. So no number of

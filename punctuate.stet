@@ -92,14 +92,16 @@ pub fn Stream.waiting(self) -> Size { @held.size }
 
 // Takes the next word, and returns the passages that this releases.
 pub fn Stream.push(edit self, take word: Word) -> List<Passage> {
+  spec roles = (old self).roles_with([old word.text])
+
   claim terminates
   claim never panics except [mark_is_impossible, total_is_too_large]
   claim texts_in(result) + @waiting_texts() == (old self).waiting_texts() + [old word.text]
-  claim adds_only_to_bare_words(result, @model)
+  claim marks_suit_roles(result, roles) and @holds_rest(result, roles)
+  claim @is_in_quote == (old @is_in_quote != has_odd_quotes([old word.text]))
   claim every passage in result { is_well_formed(passage, @model) }
   claim if (old self).waiting() <= @options.lookahead { @waiting() <= @options.lookahead }
   claim @options == old @options and identical(@model, old @model)
-  claim adds_nothing_before_lone_marks(result, (old self).waiting_texts() + [old word.text], @model)
 
   // Part of a sentence comes out only when its first word can wait no longer.
   claim every passage in result {
@@ -148,11 +150,13 @@ pub fn Stream.push(edit self, take word: Word) -> List<Passage> {
 
 // Pushes each word in turn.
 pub fn Stream.push_all(edit self, words: [Word]) -> List<Passage> {
+  spec texts = words.map(word => word.text)
+
   claim terminates
   claim never panics except [mark_is_impossible, total_is_too_large]
-  claim texts_in(result) + @waiting_texts()
-    == (old self).waiting_texts() + words.map(word => word.text)
-  claim adds_only_to_bare_words(result, @model)
+  claim texts_in(result) + @waiting_texts() == (old self).waiting_texts() + texts
+  claim marks_suit_roles(result, (old self).roles_with(texts))
+  claim @holds_rest(result, (old self).roles_with(texts))
   claim every passage in result { is_well_formed(passage, @model) }
   claim if (old self).waiting() <= @options.lookahead { @waiting() <= @options.lookahead }
   claim @options == old @options and identical(@model, old @model)
@@ -165,6 +169,9 @@ pub fn Stream.push_all(edit self, words: [Word]) -> List<Passage> {
     invariant one_by_one(old self, words[..at]) is some(run)
       and identical(run.stream, self)
       and run.passages == passages
+    invariant marks_suit_roles(passages, (old self).roles_with(texts[..at]))
+    invariant @holds_rest(passages, (old self).roles_with(texts[..at]))
+    invariant @is_in_quote == (old @is_in_quote != has_odd_quotes(texts[..at]))
 
     passages.append(@push(word))
   }
@@ -177,12 +184,11 @@ pub fn Stream.finish(edit self) -> List<Passage> {
   claim terminates
   claim never panics except [mark_is_impossible, total_is_too_large]
   claim texts_in(result) == (old self).waiting_texts() and @waiting() == 0
-  claim adds_only_to_bare_words(result, @model)
+  claim marks_suit_roles(result, (old self).waiting_roles())
   claim every passage in result { is_well_formed(passage, @model) }
-  claim adds_nothing_before_lone_marks(result, (old self).waiting_texts(), @model)
   claim identical(self, Stream.new(old @model, old @options))
 
-  // Since the last passage is well formed, a bare last word gets a period or a question mark.
+  // Since the marks suit the roles, a bare last word gets a period or a question mark.
   claim every passage in result { passage.ends_sentence }
 
   passages = @end_sentence()
@@ -201,6 +207,7 @@ fn Stream.end_sentence(edit self) -> List<Passage> {
 // word before it, and takes the mark that would have gone there.
 fn Stream.next_token(self, word: Str) -> Token {
   claim if @model.token(word) returns own { stands_for(result, own) }
+  claim role_of_token(result) == role_after(@waiting_roles(), @is_in_quote, word, @model)
 
   token = paired(@model.token(word), @is_in_quote)
   if token.ending != :closer { return token }
@@ -288,8 +295,8 @@ fn Stream.release(edit self, chosen: [Mark]) -> List<Passage> {
   claim @held == (old @held)[chosen.size..] and @search is none
   claim @options == old @options and identical(@model, old @model)
   claim texts_in(result) == (old @held)[..chosen.size].map(each => each.word.text)
-  claim adds_only_to_bare_words(result, @model)
-  claim adds_nothing_before_lone_marks(result, (old self).waiting_texts(), @model)
+  claim marks_suit_roles(result, (old self).waiting_roles())
+  claim places_in(result).size == chosen.size and @is_in_quote == old @is_in_quote
   claim every passage in result { is_well_formed(passage, @model) }
   claim if @held.is_empty() or chosen[chosen.size - 1].ends_sentence {
     every passage in result { passage.ends_sentence }
@@ -302,17 +309,18 @@ fn Stream.release(edit self, chosen: [Mark]) -> List<Passage> {
   for at, mark in chosen {
     invariant texts_in(passages) + words.map(word => word.text)
       == @held[..at].map(each => each.word.text)
-    invariant every word in words { is_added_to_bare(word, @model) and goes_on(word, @model) }
+    invariant every word in words { goes_on(word, @model) }
     invariant every passage in passages {
       passage.ends_sentence and is_well_formed(passage, @model)
     }
 
     invariant at == 0 or words.is_empty() == chosen[at - 1].ends_sentence
 
-    spec so_far = marks_in(passages) + words.map(word => word.added)
+    spec so_far = places_in(passages) + places_of(words, ends_sentence: false)
 
     invariant so_far.size == at and every i in 0..at {
-      so_far[i] == :nothing or (so_far[i] == chosen[i] and @held[i].token.ending == :bare)
+      so_far[i].ends_sentence == chosen[i].ends_sentence
+        and so_far[i].added == if @held[i].token.ending == :bare { chosen[i] } else { :nothing }
     }
 
     added: Mark = if @held[at].token.ending == :bare { mark } else { :nothing }
@@ -340,28 +348,78 @@ spec fn Stream.scored_count(self) -> Int {
   if @search is some(found) { found.gap_count() } else { 0 }
 }
 
-spec fn marks_in(passages: [Passage]) -> [Mark] {
-  passages.flat_map(passage => passage.words.map(word => word.added))
-}
+// What a word is taken for, given the words before it. A closer that stands in for a bare word is
+// bare, and is a lone mark too.
+internal spec data Role { is_bare: Bool, is_lone_mark: Bool }
 
-spec fn adds_only_to_bare_words(passages: [Passage], trained: Model) -> Bool {
-  every passage in passages {
-    every word in passage.words { is_added_to_bare(word, trained) }
+spec fn role_after(before: [Role], is_in_quote: Bool, word: Str, trained: Model) -> Role {
+  if not (trained.token(word) returns _) { return Role { is_bare: false, is_lone_mark: false } }
+  token = trained.token(word)
+  follows_bare = before.last()?.is_bare == true
+  match token.ending {
+    :closer => Role { is_bare: follows_bare, is_lone_mark: token.is_lone_mark }
+    :straight_quote => Role { is_bare: is_in_quote and follows_bare, is_lone_mark: is_in_quote }
+    else => Role { is_bare: token.ending == :bare, is_lone_mark: token.is_lone_mark }
   }
 }
 
-spec fn is_added_to_bare(word: MarkedWord, trained: Model) -> Bool {
-  if trained.token(word.text) returns token {
-    word.added == :nothing or token.ending is :bare | :closer
-  }
+// The roles of some first words, and then those of the texts that follow them.
+internal spec fn roles_of(
+  first: [Role],
+  is_in_quote: Bool,
+  texts: [Text],
+  trained: Model,
+) -> [Role] {
+  last = texts.last() else return first
+  earlier = texts[..texts.size - 1]
+  before = roles_of(first, is_in_quote, earlier, trained)
+  before + [role_after(before, is_in_quote != has_odd_quotes(earlier), last, trained)]
 }
 
-// `texts` are the passages' words, and then those that are still waiting.
-spec fn adds_nothing_before_lone_marks(passages: [Passage], texts: [Text], trained: Model) -> Bool {
-  every at, mark in marks_in(passages) {
-    if texts.get(at + 1) is some(next) {
-      if trained.token(next) returns token { mark == :nothing or not token.is_lone_mark }
-    }
+spec fn has_odd_quotes(texts: [Text]) -> Bool { texts.sum(text => text.count(`"`)) % 2 == 1 }
+
+spec fn role_of_token(token: Token) -> Role {
+  Role { is_bare: token.ending == :bare, is_lone_mark: token.is_lone_mark }
+}
+
+spec fn Stream.waiting_roles(self) -> [Role] { @held.map(each => role_of_token(each.token)) }
+
+// The roles of the waiting words, and then of these.
+spec fn Stream.roles_with(self, texts: [Text]) -> [Role] {
+  roles_of(@waiting_roles(), @is_in_quote, texts, @model)
+}
+
+// Whether the waiting words have the roles that are left after the passages. A bare word is never
+// released before the next has come, since that may be a closer or a mark.
+spec fn Stream.holds_rest(self, passages: [Passage], roles: [Role]) -> Bool {
+  released = places_in(passages).size
+  released <= roles.size
+    and @waiting_roles() == roles[released..]
+    and (released < roles.size or roles.last()?.is_bare != true)
+}
+
+// The mark that a released word got, and whether its passage says that a sentence ends there.
+spec data Place { added: Mark, ends_sentence: Bool }
+
+spec fn places_of(words: [MarkedWord], ends_sentence: Bool) -> [Place] {
+  range_list(0, words.size).map(at => Place {
+    added: words[at].added,
+    ends_sentence: ends_sentence and at == words.size - 1,
+  })
+}
+
+spec fn places_in(passages: [Passage]) -> [Place] {
+  passages.flat_map(passage => places_of(passage.words, passage.ends_sentence))
+}
+
+// Only a bare word gets a mark, and never before a lone mark. One that ends a sentence gets a
+// period or a question mark. `roles` begins at the passages' first word.
+internal spec fn marks_suit_roles(passages: [Passage], roles: [Role]) -> Bool {
+  every at, place in places_in(passages) {
+    roles.get(at) is some(role)
+      and (place.added == :nothing or role.is_bare)
+      and (place.added == :nothing or roles.get(at + 1)?.is_lone_mark != true)
+      and if role.is_bare and place.ends_sentence { place.added is :period | :question }
   }
 }
 
@@ -384,8 +442,9 @@ spec fn goes_on(word: MarkedWord, trained: Model) -> Bool {
 
 // Whether a held token is right for a word that's read as `own` by itself.
 spec fn stands_for(held: Token, own: Token) -> Bool {
-  if own.ending != :closer { return held == own }
-  held.is_lone_mark == own.is_lone_mark and held.ending is :bare | :dots | :given(:nothing)
+  if own.ending is not :closer | :straight_quote { return held == own }
+  (own.ending == :straight_quote or held.is_lone_mark == own.is_lone_mark)
+    and held.ending is :bare | :dots | :given(:nothing)
 }
 
 spec fn has_own_end(token: Token) -> Bool { token.ending is :given(:period | :question) }
