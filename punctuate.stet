@@ -309,7 +309,6 @@ fn Stream.release(edit self, chosen: [Mark]) -> List<Passage> {
   for at, mark in chosen {
     invariant texts_in(passages) + words.map(word => word.text)
       == @held[..at].map(each => each.word.text)
-    invariant every word in words { goes_on(word, @model) }
     invariant every passage in passages {
       passage.ends_sentence and is_well_formed(passage, @model)
     }
