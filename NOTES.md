@@ -22,13 +22,13 @@ None.
 - An added mark goes straight after the word, even after its closing quote or bracket.
 - `;`, `:` and dashes count as commas, and `!` as a period. Other scripts' marks are recognized too, including all that Unicode lists as terminal punctuation, but only `,`, `.` and `?` are added.
 - A word's own mark counts if only punctuation, emoji, spaces, invisible characters or footnotes follow it.
-- In streams and samples, a word is read as if the footnotes that follow its own punctuation weren't there. That includes a closing quote or bracket, and a hyphen. With no punctuation before it, or only an opening quote or bracket, a footnote is part of the word, so "left[1]" doesn't match "left".
+- In streams and samples, a word is read as if the footnotes that follow its own punctuation weren't there. That includes a closing quote or bracket, a hyphen and any straight quote, so `"[1]"` is read as `""`. With no punctuation before it, or only an opening quote or bracket, a footnote is part of the word, so "left[1]" doesn't match "left".
 - A word that already ends a sentence is released at once, with all the words before it. What follows is scored as a new stream would be, except that a quotation stays open.
 - An ellipsis, or the period of an abbreviation or of initials ("Dr.", "p.m.", "J."), may or may not end a sentence in a stream, and nothing is added after it. In a sample it never ends one.
 - A sign on its own, such as `%`, `&` or an emoji, is a word like any other.
 - A mark that's pushed as a word of its own stays a word of its own, and the word before it gets no mark.
 - So does a closing quote or bracket on its own, and it takes the mark that would have followed that word. If that word ended its own sentence, the quote or bracket begins the next passage.
-- A `"` on its own behaves as `”` if the words before it hold an odd number of `"` characters, attached or not, and otherwise as `“`. They're counted across sentences, from when the stream began or the caller last called `finish`. It's still on its own with spaces, invisible characters or a footnote, but `'` and `""` aren't paired.
+- A `"` on its own behaves as `”` if the words before it hold an odd number of `"` characters, attached or not, and otherwise as `“`. They're counted across sentences, from when the stream began or the caller last called `finish`. It's still on its own with spaces or invisible characters around it, or a footnote after it, but `'` and `""` aren't paired.
 - A blank word, a word that ends in a hyphen, and an opening bracket or any other quote on its own are passed through and get no mark. Each is still a word, so marks on either side of it aren't piled on each other.
 - `finish` gives the last word a period or a question mark, unless it has punctuation of its own or takes no mark. Either way the sentence counts as ended.
 - A pause belongs to the gap before its word. One that's left out is no evidence, one of zero or less counts against a mark, and one before a stream's first word is ignored.
