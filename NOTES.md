@@ -5,14 +5,16 @@ None.
 
 ## Rules that must always hold
 1. My words come back exactly as I gave them, once each and in order.
-2. Punctuation that was already there is kept, and no mark is piled on top of it.
+2. Punctuation that was already there is kept, and no mark is piled on top of it. A mark on its own that comes after `finish`, or after a reported silence has ended the sentence, is too late to count.
 3. Text that has been released is never revised.
 4. No word waits for more later words than the lookahead.
 5. I get the same result however I batch the words.
 6. The marks are the best-scoring sequence that the lookahead can see, and releasing a sentence early never changes them.
-7. A sentence is released by the very push that settles its ending. Part of one is released only when its first word can wait no longer.
+7. A sentence is released by the very push that settles its ending, or by the silence that ends it. Part of one is released only when its first word can wait no longer.
 8. A passage is never empty, and never runs past the end of a sentence. One that reaches an ending has `ends_sentence`, and if its last word is bare, or is a closing quote or bracket that stands in for a bare word, that word gets a period or a question mark.
-9. No words, pauses or samples make a stream panic or hang, which would lose the words that are waiting.
+9. No words, pauses, silences or samples make a stream or its draft panic or hang, which would lose the words that are waiting.
+10. Reporting silences changes when passages come out, and never what they are, so long as each word's pause is at least the silence reported before it, and no mark, closing quote or closing bracket on its own comes too late.
+11. Asking for a draft changes nothing that's released, or when, and its cost doesn't grow with the words already released.
 
 ## Other rules that a user would notice
 - An ending is settled once every sequence that disagrees up to that ending trails one other sequence, and would go on trailing it whatever marks came next. That errs toward waiting: a sequence stays open even if no real words could give it the marks that it needs, or if each future would see it beaten by a different rival.
@@ -27,11 +29,17 @@ None.
 - An ellipsis, or the period of an abbreviation or of initials ("Dr.", "p.m.", "J."), may or may not end a sentence in a stream, and nothing is added after it. In a sample it never ends one.
 - A sign on its own, such as `%`, `&` or an emoji, is a word like any other.
 - A mark that's pushed as a word of its own stays a word of its own, and the word before it gets no mark.
-- So does a closing quote or bracket on its own, and it takes the mark that would have followed that word. If that word ended its own sentence, the quote or bracket begins the next passage.
+- So does a closing quote or bracket on its own, and it takes the mark that would have followed that word. If that word ended its own sentence, or a reported silence did, the quote or bracket begins the next passage.
 - A `"` on its own behaves as `”` if the words before it hold an odd number of `"` characters, attached or not, and otherwise as `“`. They're counted across sentences, from when the stream began or the caller last called `finish`. It's still on its own with spaces or invisible characters around it, or a footnote after it, but `'` and `""` aren't paired.
 - A blank word, a word that ends in a hyphen, and an opening bracket or any other quote on its own are passed through and get no mark. Each is still a word, so marks on either side of it aren't piled on each other.
 - `finish` gives the last word a period or a question mark, unless it has punctuation of its own or takes no mark. Either way the sentence counts as ended.
 - A pause belongs to the gap before its word. One that's left out is no evidence, one of zero or less counts against a mark, and one before a stream's first word is ignored.
+- A word leads on if the samples have it at least 20 times, and fewer than one in fifty of those has a mark after it. Where a sample stops with no mark, its last word isn't counted.
+- A measured pause after a bare word that leads on is a hesitation, and is scored as a pause of zero, with or without a silence limit. A pause after an abbreviation, or after a closing quote or bracket on its own, never is. "dr" with no period is a bare word, and can lead on.
+- A silence that reaches the silence limit releases every waiting word, with the marks that `finish` would give. What follows is scored as a new stream would be, except that a quotation stays open. Reports aren't added up, and one that ends nothing isn't remembered as a pause.
+- But a silence changes nothing if it's a hesitation, or if the last word's own punctuation counts as a comma, or that word takes no mark. That includes a closing quote or bracket on its own after such a comma or such a word.
+- A word's pause acts as a silence that was reported just before it, unless the word is a mark, closing quote or closing bracket on its own. An ellipsis, a dash or a closing `"` on its own is one of those.
+- A draft has exactly the waiting words, with the best-scoring marks for the gaps between them. The gap after the last word isn't scored, even if that word has a comma of its own. That word gets no mark, and the last passage doesn't end a sentence.
 - Where two sequences score the same, the one with the weaker mark at the first difference wins: nothing, then comma, period, question mark.
 - With a lookahead of 1, a gap is scored by only one word after it. Its sentence's first two words still count.
 - Each sample is taken to begin a sentence, and to follow the last sample's ending. If it stops with no mark, nothing is learned about its last gap.
