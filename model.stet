@@ -21,6 +21,10 @@ const opening_weight = 2.0
 // not always loses. This makes up for it.
 const mark_bonus = Scores { comma: 400, period: 400, question: 400 }
 
+// A word leads on if it was seen at least this often, and fewer than one in this many had a mark.
+const least_seen_to_lead_on = 20
+const seen_per_mark_to_lead_on = 50
+
 // The samples' words are numbered from 1. This stands for a word that isn't in them, or isn't
 // there.
 pub const no_word: WordId = WordId(0)
@@ -84,6 +88,13 @@ internal fn Model.token(self, word: Str) -> Token {
     ending: spelled.ending,
     is_lone_mark: spelled.is_lone_mark(),
   }
+}
+
+// Whether the samples show that more of the clause nearly always follows this word, as with "the".
+internal fn Model.leads_on(self, word: WordId) -> Bool {
+  tally = @counts.tallies.get(:after(word)) else return false
+  tally.total() >= least_seen_to_lead_on
+    and tally.marked() * seen_per_mark_to_lead_on < tally.total()
 }
 
 // Scores a gap by the words around it. Each side gives an estimate from its nearest word, and then

@@ -120,3 +120,21 @@ test "an ending scores best at the lengths that the samples have" {
   expect lengths[3] > 0 and lengths[..3].all(score => score < 0)
   expect trained([]).length_scores().all(score => score == 0)
 }
+
+fn Model.has_leading(self, word: Str) -> Bool { @leads_on(@token(word).id) }
+
+test "a word leads on once it's been seen 20 times" {
+  expect not trained(["We saw the sea. ".repeat(19)]).has_leading("the")
+  model = trained(["We saw the sea. ".repeat(19), "“THE end.”"])
+  expect model.has_leading("The") and not model.has_leading("sea") and not model.has_leading("x")
+}
+
+test "a word leads on only if fewer than one in fifty has a mark of any kind" {
+  marked = "We saw the{each(",", ".", "?", ";", " —", ".[1]")} sea."
+  expect not trained(["We saw the sea. ".repeat(49), marked]).has_leading("the")
+  expect trained(["We saw the sea. ".repeat(50), marked]).has_leading("the")
+}
+
+test "the word where a sample stops short doesn't count toward leading on" {
+  expect not trained(["We saw the sea. ".repeat(19), "We saw the"]).has_leading("the")
+}

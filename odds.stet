@@ -12,6 +12,12 @@ pub fn Tally.new() -> Tally { Tally { counts: [0; 4] } }
 
 pub fn Tally.add(edit self, mark: Mark) { @counts[Int(mark)] += 1 }
 
+// How often the situation was seen at all. Four counts can't overflow an i128.
+pub fn Tally.total(self) -> i128 { i128(@counts[0]) + @marked() }
+
+// How often it was seen with a mark.
+pub fn Tally.marked(self) -> i128 { i128(@counts[1]) + i128(@counts[2]) + i128(@counts[3]) }
+
 // The probability of each mark.
 pub type Odds { shares: [F64; 4] }
 

@@ -261,14 +261,25 @@ fn Stream.gap_after(self, at: Int) -> Gap {
 
   Gap {
     choices: choices_between(@held[at].token, @held.get(at + 1)?.token),
-    scores: @model.nearby_scores(nearby).plus(@pause_scores_before(at + 1)),
+    scores: @model.nearby_scores(nearby).plus(@pause_scores_after(at)),
     next_opening: @model.opening(nearby.next, nearby.second_next),
   }
 }
 
-fn Stream.pause_scores_before(self, at: Int) -> Scores {
-  pause = @held.get(at)?.word.pause_before else return Scores {}
-  pause_scores(pause, @options.sentence_pause)
+fn Stream.pause_scores_after(self, at: Int) -> Scores {
+  proved require 0 <= at < @held.size
+
+  pause = @held.get(at + 1)?.word.pause_before else return Scores {}
+  pause_scores(
+    if @is_hesitation_after(@held[at].token) { 0s } else { pause },
+    @options.sentence_pause,
+  )
+}
+
+// Whether a speaker who pauses here is only hunting for the next word. A closer has the id of the
+// word that it stands in for, but doesn't lead on as that word does.
+fn Stream.is_hesitation_after(self, token: Token) -> Bool {
+  token.ending == :bare and not token.is_lone_mark and @model.leads_on(token.id)
 }
 
 fn Stream.id_at(self, at: Int) -> WordId { @held.get(at)?.token.id else no_word }

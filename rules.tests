@@ -13,14 +13,22 @@ const closers: List<Text> = ["»", "”", ")", "]’"]
 
 type Lookahead = Int where 1 <= it <= 30
 
-data Trial { model: Model, options: Options, words: List<Word> }
+data Trial { sample: Text, model: Model, options: Options, words: List<Word> }
 
-// Marks are rare in some trials, so that sentences outgrow the lookahead and `long_sentence`.
+// Marks are rare in some trials, so that sentences outgrow the lookahead and `long_sentence`. In
+// some, "but" comes often with no mark after it, so that it may lead on.
 fn draw_trial(seed: Int, lookahead: Lookahead) -> Trial {
   var rng = random.new(seed), sample = "", words = List<Word>()
   rarity = [4, 10, 60][rng.below(3)]
+  has_leading_word = rng.below(2) == 0
   for _ in 0..rng.below(200) {
-    sample.add(bare[rng.below(bare.size)])
+    word = bare[rng.below(bare.size)]
+    if has_leading_word and (word == "but" or rng.below(4) == 0) {
+      sample.add("but ")
+      continue
+    }
+
+    sample.add(word)
     sample.add([", ", ". ", "? "].get(rng.below(rarity)) else " ")
   }
 
@@ -44,7 +52,7 @@ fn draw_trial(seed: Int, lookahead: Lookahead) -> Trial {
   sentence_pause = [700ms, 700ms, 300ms, 2s][rng.below(4)]
   var trained = Model.new()
   trained.learn(sample)
-  Trial { model: trained, options: Options { lookahead, sentence_pause }, words }
+  Trial { sample, model: trained, options: Options { lookahead, sentence_pause }, words }
 }
 
 fn Trial.passages(self) -> List<Passage> {
@@ -82,6 +90,7 @@ test "any text at all survives, as a sample and as words" (
   var trained = Model.new()
   trained.learn(sample)
   trial = Trial {
+    sample,
     model: trained,
     options: Options { lookahead },
     words: texts.map(text => Word { text }),
@@ -235,6 +244,14 @@ fn Trial.ids(self) -> List<WordId> {
 
 fn belongs_to_word_before(word: Text) -> Bool { word is "," | "..." or closers.has(word) }
 
+// Whether a pause after this word is a hesitation. A sample's last word counts only with a mark.
+fn Trial.hesitates_after(self, word: Text) -> Bool {
+  written = @sample.words().list()
+  unmarked = written.first_items(max(written.size - 1, 0)).count(each => each == word)
+  marked = written.count(each => [",", ".", "?"].any(mark => each == word + mark))
+  is_bare(word) and unmarked + marked >= 20 and 50 * marked < unmarked + marked
+}
+
 // The marks that may follow a word, weakest first.
 fn Trial.allowed(self, at: Int) -> List<Mark> {
   is_last = at == @words.size - 1
@@ -267,7 +284,8 @@ fn Trial.score_table(self, reach: Int) -> List<List<Scores>> {
     })
 
     if @words.get(at + 1)?.pause_before is some(pause) {
-      local = local.plus(pause_scores(pause, @options.sentence_pause))
+      counted = if @hesitates_after(@words[at].text) { 0s } else { pause }
+      local = local.plus(pause_scores(counted, @options.sentence_pause))
     }
 
     List.filled_by(
