@@ -56,3 +56,82 @@ test "a pause after an abbreviation, or a closer on its own, is never a hesitati
   expect finished(trained, "( we saw the ) 5000 sea", Options {}) == "( we saw the ). | sea. |"
   expect finished(trained, `" we saw the " 5000 sea`, Options {}) == `" we saw the ". | sea. |`
 }
+
+const live = Options { silence_limit: 1500ms }
+
+// A stream that has been given these words, and has released none.
+fn waiting_with(trained: Model, script: Str, options: Options = live) -> Stream {
+  var stream = Stream.new(trained, options)
+  expect stream.push_all(spoken(script)).is_empty()
+  stream
+}
+
+test "a silence ends the sentence when it reaches the limit, and reports aren't added up" {
+  var stream = waiting_with(Model.new(), "we left")
+  expect stream.report_silence(1000ms).is_empty() and stream.report_silence(1499ms).is_empty()
+  expect shown(stream.report_silence(1500ms)) == "we left. |" and stream.waiting() == 0
+  expect stream.report_silence(4000ms).is_empty()
+}
+
+test "with no limit, a silence releases nothing" {
+  var stream = waiting_with(Model.new(), "we left", Options {})
+  expect stream.report_silence(each(60_000ms, Duration.from_ms(Int.max_value()))).is_empty()
+}
+
+test "the shortest limit isn't reached by no silence, or by less" {
+  var stream = waiting_with(Model.new(), "we left", Options { silence_limit: 1us })
+  expect stream.report_silence(each(0s, -1h, Duration.from_ms(Int.min_value()))).is_empty()
+  expect shown(stream.report_silence(1us)) == "we left. |"
+}
+
+test "a silence releases the rest of a sentence that came in parts" {
+  var stream = waiting_with(Model.new(), "we", Options { ..live, lookahead: 1 })
+  expect shown(stream.push(Word { text: "left" })) == "we"
+  expect shown(stream.report_silence(1500ms)) == "left. |"
+}
+
+test "a hesitation ends nothing, however long it is" {
+  var stream = waiting_with(demo_model(), "did you call the")
+  expect stream.report_silence(3000ms).is_empty()
+  expect stream.push_all(spoken("3000 hotel")).is_empty()
+  expect shown(stream.report_silence(1500ms)) == "did you call the hotel? |"
+}
+
+test "a silence ends nothing after a comma, or a word that takes no mark" {
+  script = each("we left,", "we wh-", "she said “", `she said "`, "we left —", "( we left, )", ")")
+  var stream = waiting_with(Model.new(), script)
+  expect stream.report_silence(1500ms).is_empty()
+}
+
+test "a silence ends the sentence after an abbreviation, an ellipsis or a closer" {
+  (script, expected) = each(
+    ("ask Dr.", "ask Dr. |"),
+    ("we left…", "we left… |"),
+    ("we left ...", "we left ... |"),
+    ("( ask Dr. )", "( ask Dr. ) |"),
+    ("( we left )", "( we left ). |"),
+    ("( we saw the )", "( we saw the ). |"),
+  )
+  trained = each(Model.new(), learned("We saw the sea with Dr. Lee. ".repeat(20)))
+  var stream = waiting_with(trained, script)
+  expect shown(stream.report_silence(1500ms)) == expected
+}
+
+// Pushes some words, reports a silence, pushes the rest and finishes.
+fn with_report(first: Str, silence: Duration, rest: Str) -> Text {
+  var stream = waiting_with(Model.new(), first)
+  shown(stream.report_silence(silence) + stream.push_all(spoken(rest)) + stream.finish())
+}
+
+test "a quotation stays open across a silence" {
+  expect with_report(`" we left`, 1500ms, `it rained "`) == `" we left. | it rained ". |`
+}
+
+test "a mark or closer on its own is too late once a silence has ended the sentence" {
+  expect with_report("we left", 2000ms, "2000 ?") == "we left. | ? |"
+  expect with_report("( we left", 2000ms, "2000 )") == "( we left. | ) |"
+}
+
+test "a report that ends nothing isn't taken for the next word's pause" {
+  expect with_report("we left", 1499ms, "it rained") == "we left it rained. |"
+}

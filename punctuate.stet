@@ -25,12 +25,17 @@ pub const english_abbreviations: List<Text> = model.english_abbreviations
 // A mark can't be chosen until the next word shows that the stream goes on, so the least is 1.
 pub type Lookahead = Int where it >= 1
 
+pub type SilenceLimit = Duration where it > 0s
+
 pub data Options {
   // A word is released, at the latest, when this many more have been pushed.
   lookahead: Lookahead = 64,
 
   // How long this speaker usually pauses between sentences. About a third of it suggests a comma.
   sentence_pause: SentencePause = 700ms,
+
+  // A silence this long ends the sentence, unless the last word shows that more is coming.
+  silence_limit: SilenceLimit? = none,
 }
 
 // `pause_before` is the silence since the last word. Leave it out if it wasn't measured, since a
@@ -179,6 +184,12 @@ pub fn Stream.push_all(edit self, words: [Word]) -> List<Passage> {
   passages
 }
 
+// Takes the time that has passed since the last word, and returns the passages that this releases.
+// Call it as often as you like, since reports aren't added up.
+pub fn Stream.report_silence(edit self, silence: Duration) -> List<Passage> {
+  if @is_ended_by(silence) { @end_sentence() } else { [] }
+}
+
 // Ends the sentence that's under way, and releases every word. The stream is then as good as new.
 pub fn Stream.finish(edit self) -> List<Passage> {
   claim terminates
@@ -194,6 +205,13 @@ pub fn Stream.finish(edit self) -> List<Passage> {
   passages = @end_sentence()
   @is_in_quote = false
   passages
+}
+
+// Whether a silence after the last word ends its sentence.
+fn Stream.is_ended_by(self, silence: Duration) -> Bool {
+  limit = @options.silence_limit else return false
+  last = @held.last()?.token else return false
+  silence >= limit and last.ending is :bare | :dots and not @is_hesitation_after(last)
 }
 
 // Releases every word. A quotation may go on into the next sentence.

@@ -44,7 +44,7 @@ test "`text` keeps to its lookahead" {
 }
 
 test "the default options are those in README.md" {
-  expect Options {} == Options { lookahead: 64, sentence_pause: 700ms }
+  expect Options {} == Options { lookahead: 64, sentence_pause: 700ms, silence_limit: none }
 }
 
 test "a stream doesn't see what its model learns later" {
