@@ -135,3 +135,41 @@ test "a mark or closer on its own is too late once a silence has ended the sente
 test "a report that ends nothing isn't taken for the next word's pause" {
   expect with_report("we left", 1499ms, "it rained") == "we left it rained. |"
 }
+
+test "a pushed pause that reaches the limit ends the sentence at once" {
+  var stream = waiting_with(Model.new(), "we left")
+  expect shown(stream.push_all(spoken("1500 it"))) == "we left. |" and stream.waiting() == 1
+}
+
+test "a pushed pause ends a sentence just when it reaches the limit" {
+  options = Options { silence_limit: 200ms }
+  expect finished(Model.new(), "we left 200 it rained", options) == "we left. | it rained. |"
+  expect finished(Model.new(), "we left 199 it rained", options) == "we left it rained. |"
+}
+
+test "one push can end a sentence by its pause, and another by its own mark" {
+  var stream = waiting_with(Model.new(), "we left")
+  expect shown(stream.push_all(spoken("1500 why?"))) == "we left. | why? |"
+}
+
+test "a pushed pause ends the sentence unless the samples show that its word leads on" {
+  (times, last, expected) = each(
+    (19, "", "we saw the. | sea. |"),
+    (20, "", "we saw the sea. |"),
+    (49, "We saw the, sea.", "we saw the. | sea. |"),
+    (50, "We saw the, sea.", "we saw the sea. |"),
+  )
+  trained = learned("We saw the sea. ".repeat(times) + last)
+  expect finished(trained, "we saw the 5000 sea", live) == expected
+}
+
+test "the pause of a mark or closer on its own never triggers the limit" {
+  expect finished(Model.new(), "we left 2000 ?", live) == "we left ? |"
+  expect finished(Model.new(), "( we left 2000 )", live) == "( we left ). |"
+  expect finished(Model.new(), `" we left 2000 "`, live) == `" we left ". |`
+}
+
+test "the pause of an opening quote does" {
+  var stream = waiting_with(Model.new(), "we left")
+  expect shown(stream.push_all(spoken("1500 " + each("“", `"`)))) == "we left. |"
+}

@@ -95,7 +95,8 @@ pub fn Stream.new(trained: Model, options: Options = Options {}) -> Stream {
 // The number of words that have been pushed and not yet released.
 pub fn Stream.waiting(self) -> Size { @held.size }
 
-// Takes the next word, and returns the passages that this releases.
+// Takes the next word, and returns the passages that this releases. Its pause acts as a silence
+// that was reported just before it.
 pub fn Stream.push(edit self, take word: Word) -> List<Passage> {
   spec roles = (old self).roles_with([old word.text])
 
@@ -121,10 +122,17 @@ pub fn Stream.push(edit self, take word: Word) -> List<Passage> {
   }
 
   token = @next_token(word.text)
+
+  // A mark or closer on its own belongs to the word before, however late it comes.
+  var passages = List<Passage>()
+  if word.pause_before is some(pause) and not token.is_lone_mark {
+    passages = @report_silence(pause)
+  }
+
   if word.text.count(`"`) % 2 == 1 { @is_in_quote = not @is_in_quote }
   @held.push(Held { word, token })
-  if token.ending is :given(mark) and mark.ends_sentence { return @end_sentence() }
-  if @held.size <= @reach() { return [] }
+  if token.ending is :given(mark) and mark.ends_sentence { return passages + @end_sentence() }
+  if @held.size <= @reach() { return passages }
 
   var found = @take_search(@held.size - @reach())
   is_due = @held.size > @options.lookahead
@@ -139,9 +147,8 @@ pub fn Stream.push(edit self, take word: Word) -> List<Passage> {
     0
   }
 
-  var passages = List<Passage>()
   if count > 0 {
-    passages = @release(settled[..count])
+    passages.append(@release(settled[..count]))
     found.drop_first(count)
   }
 

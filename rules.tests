@@ -50,9 +50,12 @@ fn draw_trial(seed: Int, lookahead: Lookahead) -> Trial {
   }
 
   sentence_pause = [700ms, 700ms, 300ms, 2s][rng.below(4)]
+  var options = Options { lookahead, sentence_pause }
+  if rng.below(2) == 0 { options.silence_limit = [100ms, 400ms, 750ms][rng.below(3)] }
+
   var trained = Model.new()
   trained.learn(sample)
-  Trial { sample, model: trained, options: Options { lookahead, sentence_pause }, words }
+  Trial { sample, model: trained, options, words }
 }
 
 fn Trial.passages(self) -> List<Passage> {
@@ -129,7 +132,7 @@ test "the marks and the sentences are those of the plain version" (
     actual.add(passage.text() + if passage.ends_sentence { "\n" } else { " " })
   }
 
-  for run in runs_of(trial.words) {
+  for run in trial.runs() {
     part = Trial { ..trial, words: run }
     for at, mark in part.plain_marks() {
       word = run[at].text
@@ -146,10 +149,56 @@ test "a sentence is released by the very push that settles its ending" (
   lookahead: Lookahead,
 ) {
   trial = draw_trial(seed, lookahead)
-  var stream = Stream.new(trial.model, trial.options)
-  for run in runs_of(trial.words) {
-    actual = run.map(word => stream.push(word).sum(passage => passage.words.size))
-    expect actual == (Trial { ..trial, words: run }).plain_releases()
+  var stream = Stream.new(trial.model, trial.options), left_over = 0
+  for run in trial.runs() {
+    // What a silence ends is released by the push after it.
+    var expected = (Trial { ..trial, words: run }).plain_releases()
+    still_waiting = run.size - expected.sum()
+    if edit expected.first() is some(first) { first += left_over }
+    left_over = still_waiting
+
+    expect run.map(word => stream.push(word).sum(passage => passage.words.size)) == expected
+  }
+}
+
+test "reporting silences changes when passages come out, and never what they are" (
+  seed: Int,
+  lookahead: Lookahead,
+) {
+  trial = draw_trial(seed, lookahead)
+  var stream = Stream.new(trial.model, trial.options), passages = List<Passage>()
+  var rng = random.new(seed)
+  for word in trial.words {
+    if word.pause_before is some(pause) and not belongs_to_word_before(word.text) {
+      for _ in 0..rng.below(4) {
+        passages.append(stream.report_silence(pause - [0ms, 1ms, 300ms][rng.below(3)]))
+      }
+    }
+
+    passages.append(stream.push(word))
+  }
+
+  expect passages + stream.report_silence(1h) + stream.finish() == trial.passages()
+}
+
+test "a reported silence releases what finishing would, or else changes nothing" (
+  seed: Int,
+  lookahead: Lookahead,
+) {
+  trial = draw_trial(seed, lookahead)
+  var stream = Stream.new(trial.model, trial.options), rng = random.new(seed)
+  for run in trial.runs() {
+    for at, word in run {
+      _ = stream.push(word)
+      var reported = copy stream, finished = copy stream
+      silence = Duration.from_ms(50 * rng.below(20))
+      if (Trial { ..trial, words: run[..=at] }).is_ended_by(silence) {
+        expect reported.report_silence(silence) == finished.finish() and reported.waiting() == 0
+      } else {
+        expect reported.report_silence(silence).is_empty()
+        expect reported.finish() == finished.finish()
+      }
+    }
   }
 }
 
@@ -206,6 +255,10 @@ test "a straight quote on its own behaves as the curly one that pairing gives" (
     curled = Word { ..word, text: if straight_quotes.has(text) { paired } else { text } }
     expect marks_of(straight.push(Word { ..word, text })) == marks_of(curly.push(curled))
     since_finish.add(text)
+    if rng.below(8) == 0 {
+      expect marks_of(straight.report_silence(1s)) == marks_of(curly.report_silence(1s))
+    }
+
     if rng.below(15) == 0 {
       expect marks_of(straight.finish()) == marks_of(curly.finish())
       since_finish = ""
@@ -219,15 +272,28 @@ test "a straight quote on its own behaves as the curly one that pairing gives" (
 
 fn is_bare(word: Text) -> Bool { word == "Zoë" or bare.has(word) }
 
-// Nothing is carried past a word that ends its own sentence.
-fn runs_of(words: [Word]) -> List<List<Word>> {
+// Nothing is carried past a word that ends its own sentence, or a pause that ends one.
+fn Trial.runs(self) -> List<List<Word>> {
   var runs: List<List<Word>> = [[]]
-  for word in words {
+  for word in @words {
+    if word.pause_before is some(pause) and not belongs_to_word_before(word.text) {
+      if (Trial { ..self, words: runs[runs.size - 1] }).is_ended_by(pause) { runs.push([]) }
+    }
+
     runs[runs.size - 1].push(word)
     if word.text is "end." | "why?" { runs.push([]) }
   }
 
   runs
+}
+
+// Whether a silence after all of these words ends a sentence.
+fn Trial.is_ended_by(self, silence: Duration) -> Bool {
+  last = @words.last() else return false
+  limit = @options.silence_limit else return false
+  silence >= limit
+    and not @hesitates_after(last.text)
+    and @acts_as(@words.size - 1) is not "so," | "," | "wh-" | "" | "“" | "end." | "why?"
 }
 
 // A closer acts as the last word before it that isn't one. If there's none, or that word's mark is
