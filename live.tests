@@ -173,3 +173,31 @@ test "the pause of an opening quote does" {
   var stream = waiting_with(Model.new(), "we left")
   expect shown(stream.push_all(spoken("1500 " + each("“", `"`)))) == "we left. |"
 }
+
+fn draft_after(trained: Model, script: Str) -> Text {
+  shown(waiting_with(trained, script, Options {}).draft())
+}
+
+test "with no word waiting, the draft is empty" {
+  var stream = Stream.new(Model.new(), live)
+  expect stream.draft().is_empty()
+  _ = stream.push_all(spoken("we left")) + stream.report_silence(1500ms)
+  expect stream.draft().is_empty()
+}
+
+test "a draft marks the gaps between the waiting words, and not the one after them" {
+  expect draft_after(Model.new(), "we") == "we"
+  expect draft_after(Model.new(), "we left") == "we left"
+  expect draft_after(Model.new(), "we left 300 it") == "we left, it"
+  expect draft_after(Model.new(), "we left 2000 it") == "we left. | it"
+  expect draft_after(demo_model(), "did you sleep well") == "did you sleep well"
+  expect draft_after(demo_model(), "did you sleep well yes") == "did you sleep well? | yes"
+}
+
+test "a draft keeps to the punctuation that's there" {
+  expect draft_after(Model.new(), "we left 2000 ,") == "we left ,"
+  expect draft_after(Model.new(), "( we left 2000 )") == "( we left )"
+  expect draft_after(Model.new(), "( we left ) 2000 it") == "( we left ). | it"
+  expect draft_after(Model.new(), "ask Dr.") == "ask Dr."
+  expect draft_after(Model.new(), "ask Dr. 2000 it") == "ask Dr. | it"
+}

@@ -214,6 +214,16 @@ pub fn Stream.finish(edit self) -> List<Passage> {
   passages
 }
 
+// The waiting words, with the marks that look best so far. Later words may change any of those. The
+// last word gets none, and the last passage doesn't end a sentence.
+pub fn Stream.draft(self) -> List<Passage> {
+  if @held.is_empty() { return [] }
+
+  var scratch = copy self
+  found = scratch.take_search(@held.size - 1)
+  @passages_with(found.best_marks() + [Mark.nothing], ends_sentence: false)
+}
+
 // Whether a silence after the last word ends its sentence.
 fn Stream.is_ended_by(self, silence: Duration) -> Bool {
   limit = @options.silence_limit else return false
@@ -259,7 +269,7 @@ fn Stream.reach(self) -> Int { min(2, @options.lookahead) }
 // Takes the search out, and gives it the gaps after the first `count` held words, apart from those
 // that it has.
 fn Stream.take_search(edit self, count: Int) -> Search {
-  proved require 0 < count <= @held.size
+  proved require 0 <= count <= @held.size and not @held.is_empty()
   proved require if @search is some(found) { found.gap_count() <= count }
   claim result.gap_count() == count and suits(result, @held)
   claim identical(self, Stream { ..old self, search: none })
@@ -323,8 +333,7 @@ fn choices_between(word: Token, next: Token?) -> Choices {
   }
 }
 
-// Takes a held word for each mark, and splits them into passages at the ends of sentences. The last
-// word of all ends one whatever its mark.
+// Takes a held word for each mark. The last word of all ends a sentence whatever its mark.
 fn Stream.release(edit self, chosen: [Mark]) -> List<Passage> {
   proved require @search is none and 0 < chosen.size <= @held.size
   proved require every at, mark in chosen { may_follow(@held, at, mark) }
@@ -341,6 +350,17 @@ fn Stream.release(edit self, chosen: [Mark]) -> List<Passage> {
   claim if every mark in chosen { not mark.ends_sentence } { result.size == 1 }
 
   is_last = chosen.size == @held.size
+  passages = @passages_with(chosen, ends_sentence: is_last)
+  @previous = if is_last { no_word } else { @held[chosen.size - 1].token.id }
+  @held.remove_range(0, chosen.size)
+  passages
+}
+
+// Gives each of the first held words its mark, and splits them into passages at the ends of
+// sentences. `ends_sentence` says that the last of them ends one whatever its mark.
+fn Stream.passages_with(self, chosen: [Mark], ends_sentence: Bool) -> List<Passage> {
+  proved require chosen.size <= @held.size
+
   var passages = List<Passage>(), words = List<MarkedWord>()
   for at, mark in chosen {
     invariant texts_in(passages) + words.map(word => word.text)
@@ -365,9 +385,7 @@ fn Stream.release(edit self, chosen: [Mark]) -> List<Passage> {
     }
   }
 
-  if not words.is_empty() { passages.push(Passage { words, ends_sentence: is_last }) }
-  @previous = if is_last { no_word } else { @held[chosen.size - 1].token.id }
-  @held.remove_range(0, chosen.size)
+  if not words.is_empty() { passages.push(Passage { words, ends_sentence }) }
   passages
 }
 

@@ -202,6 +202,31 @@ test "a reported silence releases what finishing would, or else changes nothing"
   }
 }
 
+// A bar follows each passage that ends a sentence.
+fn shown(passages: [Passage]) -> Text {
+  passages.map(passage => passage.text() + if passage.ends_sentence { "|" } else { " " }).join("")
+}
+
+test "a draft has the plain version's best marks for the waiting words, and changes nothing" (
+  seed: Int,
+  lookahead: Lookahead,
+) {
+  trial = draw_trial(seed, lookahead)
+  var stream = Stream.new(trial.model, trial.options)
+  var undrafted = Stream.new(trial.model, trial.options)
+  for run in trial.runs() {
+    marks = (Trial { ..trial, words: run }).plain_marks()
+    for at, word in run {
+      expect stream.push(word) == undrafted.push(word)
+
+      so_far = Trial { ..trial, words: run[..=at] }
+      expect shown(stream.draft()) == so_far.plain_draft(marks[..at + 1 - stream.waiting()])
+    }
+  }
+
+  expect stream.finish() == undrafted.finish()
+}
+
 const openers: List<Text> = ["«", "“", "(", "'"]
 
 test "no mark is added next to another, or straight after an opening quote" (
@@ -443,6 +468,22 @@ fn Trial.plain_releases(self) -> List<Int> {
   }
 
   counts
+}
+
+// The words that follow those whose marks were released, as `shown` would write their draft.
+fn Trial.plain_draft(self, released: [Mark]) -> Text {
+  if released.size == @words.size { return "" }
+  ways = @best_ways(@score_table(min(2, @options.lookahead)), released, @words.size - 1)
+  best = ways.first_where(way => not ways.any(rival => rival.beats(way))) else panic("no way")
+
+  var text = ""
+  for at in released.size..@words.size {
+    mark = best.marks.get(at) else :nothing
+    text.add(@words[at].text + if is_bare(@acts_as(at)) { mark.symbol } else { "" })
+    text.add(if mark.ends_sentence { "|" } else { " " })
+  }
+
+  text
 }
 
 // The best way to mark the gaps before `end` that begins with `fixed`, for each word at which the
