@@ -82,6 +82,8 @@ pub fn Model.learn(edit self, sample: Str) {
 }
 
 internal fn Model.token(self, word: Str) -> Token {
+  claim if result.ending == :closer { result.is_lone_mark }
+
   spelled = spelling_of(word, @counts.abbreviations)
   Token {
     id: @counts.ids.get(spelled.key) else no_word,

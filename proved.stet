@@ -3,20 +3,24 @@ import ./punctuate {
   Model, Options, Passage, Stream, Word, marks_suit_roles, one_by_one, roles_of, texts_in,
 }
 
-// Whatever the batches, a new stream gives back all the words, and is never more than the lookahead
-// behind.
-pub fn whole_run(trained: Model, options: Options, batches: [List<Word>]) -> List<Passage> {
-  claim texts_in(result) == batches.flat_map(batch => batch.map(word => word.text))
+// Some words, and the silence that's reported after them, if one is.
+pub data Batch { words: List<Word>, silence: Duration? }
+
+// Whatever the batches and silences, a new stream gives back all the words, and is never more than
+// the lookahead behind.
+pub fn whole_run(trained: Model, options: Options, batches: [Batch]) -> List<Passage> {
+  claim texts_in(result) == batches.flat_map(batch => batch.words.map(word => word.text))
 
   var stream = Stream.new(trained, options), passages = List<Passage>()
   for at, batch in batches {
     invariant texts_in(passages) + stream.waiting_texts()
-      == batches[..at].flat_map(each => each.map(word => word.text))
+      == batches[..at].flat_map(each => each.words.map(word => word.text))
 
     // This is the law's second half, though the claim above doesn't need it.
     invariant stream.waiting() <= options.lookahead
 
-    passages.append(stream.push_all(batch))
+    passages.append(stream.push_all(batch.words))
+    if batch.silence is some(silence) { passages.append(stream.report_silence(silence)) }
   }
 
   passages + stream.finish()
@@ -24,7 +28,7 @@ pub fn whole_run(trained: Model, options: Options, batches: [List<Word>]) -> Lis
 
 // From a new stream to its `finish`, the marks suit the roles that the words' texts alone give
 // them. `finish` leaves a stream as new, and batches make no difference, so this covers every use
-// of one.
+// of one that reports no silence.
 pub fn marked_run(trained: Model, options: Options, words: [Word]) -> List<Passage> {
   claim marks_suit_roles(result, roles_of([], false, words.map(word => word.text), trained))
 
@@ -44,6 +48,27 @@ pub fn cut_changes_nothing(stream: Stream, words: [Word], cut: Size) -> ProofOnl
   rest = split.push_all(words[cut..])
   proof runs_join(stream, words[..cut], words[cut..])
   proof_only(at_once == first + rest and identical(whole, split))
+}
+
+// A silence that's reported before a word with at least that pause changes neither the passages nor
+// the stream that's left. So no number of such reports does.
+pub fn report_changes_nothing(stream: Stream, silence: Duration, word: Word) -> ProofOnly<Bool> {
+  require word.pause_before is some(pause) and pause >= silence
+  claim stream.takes_for_lone_mark(word.text) or result
+
+  var live = copy stream, replayed = copy stream
+  early = live.report_silence(silence)
+  late = live.push(word)
+  at_once = replayed.push(word)
+  proof_only(at_once == early + late and identical(live, replayed))
+}
+
+// Nor does one before `finish`. So what a silence releases has the marks that finishing would give.
+pub fn last_report_changes_nothing(stream: Stream, silence: Duration) -> Bool {
+  claim result
+
+  var live = copy stream, replayed = copy stream
+  live.report_silence(silence) + live.finish() == replayed.finish()
 }
 
 proof fn runs_join(stream: Stream, first: [Word], rest: [Word]) {

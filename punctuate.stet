@@ -117,22 +117,57 @@ pub fn Stream.push(edit self, take word: Word) -> List<Passage> {
   // Every gap that has enough words after it has been scored, so none could settle more.
   claim @scored_count() == max(@waiting() - min(2, @options.lookahead), 0)
 
+  // Nothing that was said before a pause that ends its sentence is left waiting.
+  claim if (old self).yields_to_pause(old word) { @waiting() <= 1 }
+
+  // Such a pause ends the sentence just as a reported silence does.
+  claim if (old self).yields_to_pause(old word) {
+    (silent, first) = ended(old self)
+    (after, rest) = with_word(silent, old word)
+    identical(self, after) and result == first + rest
+  } else {
+    identical((self, result), with_word(old self, old word))
+  }
+
+  claim if @model.token(old word.text) returns token {
+    if has_own_end(token) { @waiting() == 0 }
+  }
+
+  // A mark or closer on its own belongs to the word before, however late it comes.
+  if word.pause_before is some(pause)
+      and @is_ended_by(pause)
+      and not @next_token(word.text).is_lone_mark {
+    return @end_sentence() + @hold(word)
+  }
+
+  @hold(word)
+}
+
+// Puts a word after those that are waiting, and releases what that settles or makes due.
+fn Stream.hold(edit self, take word: Word) -> List<Passage> {
+  spec roles = (old self).roles_with([old word.text])
+
+  claim texts_in(result) + @waiting_texts() == (old self).waiting_texts() + [old word.text]
+  claim marks_suit_roles(result, roles) and @holds_rest(result, roles)
+  claim every passage in result { is_well_formed(passage, @model) }
+  claim if (old self).waiting() <= @options.lookahead { @waiting() <= @options.lookahead }
+  claim @options == old @options and identical(@model, old @model)
+  claim @is_in_quote == (old @is_in_quote != has_odd_quotes([old word.text]))
+  claim @waiting() <= (old self).waiting() + 1
+  claim every passage in result {
+    passage.ends_sentence or (result.size == 1 and (old self).waiting() >= @options.lookahead)
+  }
+
+  claim @scored_count() == max(@waiting() - min(2, @options.lookahead), 0)
   claim if @model.token(old word.text) returns token {
     if has_own_end(token) { @waiting() == 0 }
   }
 
   token = @next_token(word.text)
-
-  // A mark or closer on its own belongs to the word before, however late it comes.
-  var passages = List<Passage>()
-  if word.pause_before is some(pause) and not token.is_lone_mark {
-    passages = @report_silence(pause)
-  }
-
   if word.text.count(`"`) % 2 == 1 { @is_in_quote = not @is_in_quote }
   @held.push(Held { word, token })
-  if token.ending is :given(mark) and mark.ends_sentence { return passages + @end_sentence() }
-  if @held.size <= @reach() { return passages }
+  if token.ending is :given(mark) and mark.ends_sentence { return @end_sentence() }
+  if @held.size <= @reach() { return [] }
 
   var found = @take_search(@held.size - @reach())
   is_due = @held.size > @options.lookahead
@@ -147,8 +182,9 @@ pub fn Stream.push(edit self, take word: Word) -> List<Passage> {
     0
   }
 
+  var passages = List<Passage>()
   if count > 0 {
-    passages.append(@release(settled[..count]))
+    passages = @release(settled[..count])
     found.drop_first(count)
   }
 
@@ -194,6 +230,33 @@ pub fn Stream.push_all(edit self, words: [Word]) -> List<Passage> {
 // Takes the time that has passed since the last word, and returns the passages that this releases.
 // Call it as often as you like, since reports aren't added up.
 pub fn Stream.report_silence(edit self, silence: Duration) -> List<Passage> {
+  claim terminates
+  claim never panics except [mark_is_impossible, total_is_too_large]
+  claim texts_in(result) + @waiting_texts() == (old self).waiting_texts()
+  claim marks_suit_roles(result, (old self).waiting_roles())
+  claim every passage in result { passage.ends_sentence and is_well_formed(passage, @model) }
+
+  // It starts afresh, apart from an open quotation, or else it changes nothing.
+  claim if (old self).yields_to(silence) {
+    identical(self, Stream {
+      model: old @model,
+      options: old @options,
+      is_in_quote: old @is_in_quote,
+    })
+  } else {
+    result.is_empty() and identical(self, old self)
+  }
+
+  claim if (old self).yields_to(silence) { identical((self, result), ended(old self)) }
+
+  // A speaker who has shown that more is coming is never cut off.
+  claim if (old self).waiting_texts().last() is some(last) and @model.token(last) returns token {
+    if token.ending is :given(_)
+        or (token.ending == :bare and not token.is_lone_mark and @model.leads_on(token.id)) {
+      result.is_empty()
+    }
+  }
+
   if @is_ended_by(silence) { @end_sentence() } else { [] }
 }
 
@@ -217,6 +280,15 @@ pub fn Stream.finish(edit self) -> List<Passage> {
 // The waiting words, with the marks that look best so far. Later words may change any of those. The
 // last word gets none, and the last passage doesn't end a sentence.
 pub fn Stream.draft(self) -> List<Passage> {
+  claim terminates
+  claim never panics except [mark_is_impossible, total_is_too_large]
+  claim texts_in(result) == @waiting_texts() and marks_suit_roles(result, @waiting_roles())
+  claim every at, passage in result {
+    not passage.words.is_empty() and passage.ends_sentence == (at < result.size - 1)
+  }
+
+  claim if places_in(result).last() is some(place) { place.added == :nothing }
+
   if @held.is_empty() { return [] }
 
   var scratch = copy self
@@ -359,14 +431,37 @@ fn Stream.release(edit self, chosen: [Mark]) -> List<Passage> {
 // Gives each of the first held words its mark, and splits them into passages at the ends of
 // sentences. `ends_sentence` says that the last of them ends one whatever its mark.
 fn Stream.passages_with(self, chosen: [Mark], ends_sentence: Bool) -> List<Passage> {
-  proved require chosen.size <= @held.size
+  // A draft's last word has no mark, whatever a release would have to give it.
+  spec is_release = ends_sentence == (chosen.size == @held.size)
+    and every at, mark in chosen { may_follow(@held, at, mark) }
+
+  proved require 0 < chosen.size <= @held.size
+  claim texts_in(result) == @held[..chosen.size].map(each => each.word.text)
+  claim places_in(result).size == chosen.size and every at, place in places_in(result) {
+    place.ends_sentence == (chosen[at].ends_sentence or (ends_sentence and at == chosen.size - 1))
+      and place.added == if @held[at].token.ending == :bare { chosen[at] } else { :nothing }
+  }
+
+  claim every at, passage in result {
+    not passage.words.is_empty()
+      and passage.ends_sentence
+        == (at < result.size - 1 or ends_sentence or chosen[chosen.size - 1].ends_sentence)
+  }
+
+  claim if is_release {
+    every passage in result { is_well_formed(passage, @model) }
+  }
+
+  claim if every mark in chosen { not mark.ends_sentence } { result.size == 1 }
 
   var passages = List<Passage>(), words = List<MarkedWord>()
   for at, mark in chosen {
     invariant texts_in(passages) + words.map(word => word.text)
       == @held[..at].map(each => each.word.text)
     invariant every passage in passages {
-      passage.ends_sentence and is_well_formed(passage, @model)
+      passage.ends_sentence
+        and not passage.words.is_empty()
+        and if is_release { is_well_formed(passage, @model) }
     }
 
     invariant at == 0 or words.is_empty() == chosen[at - 1].ends_sentence
@@ -399,6 +494,27 @@ pub spec fn Stream.waiting_texts(self) -> [Text] { @held.map(each => each.word.t
 
 spec fn Stream.scored_count(self) -> Int {
   if @search is some(found) { found.gap_count() } else { 0 }
+}
+
+// Whether a silence reaches the limit, after a waiting word that a sentence can end with.
+spec fn Stream.yields_to(self, silence: Duration) -> Bool {
+  @options.silence_limit is some(limit)
+    and silence >= limit
+    and @held.last()?.token is some(last)
+    and match last.ending {
+      :bare => last.is_lone_mark or not @model.leads_on(last.id)
+      :dots => true
+      else => false
+    }
+}
+
+spec fn Stream.yields_to_pause(self, word: Word) -> Bool {
+  word.pause_before is some(pause) and @yields_to(pause) and not @takes_for_lone_mark(word.text)
+}
+
+// Whether this would be a mark, closing quote or closing bracket on its own, if it came next.
+internal spec fn Stream.takes_for_lone_mark(self, word: Str) -> Bool {
+  role_after(@waiting_roles(), @is_in_quote, word, @model).is_lone_mark
 }
 
 // What a word is taken for, given the words before it. A closer that stands in for a bare word is
@@ -528,8 +644,21 @@ internal spec fn one_by_one(stream: Stream, words: [Word]) -> Run? {
   Run { stream: after, passages: before.passages + passages }
 }
 
+// A claim can't call a method that edits, so these three call one on a copy.
 fn pushed(stream: Stream, word: Word) -> (Stream, List<Passage>)? {
   var after = copy stream
   passages = after.push(word)
+  (after, passages)
+}
+
+fn ended(stream: Stream) -> (Stream, List<Passage>) {
+  var after = copy stream
+  passages = after.end_sentence()
+  (after, passages)
+}
+
+fn with_word(stream: Stream, word: Word) -> (Stream, List<Passage>) {
+  var after = copy stream
+  passages = after.hold(word)
   (after, passages)
 }

@@ -124,10 +124,14 @@ fn is_blank(c: Char) -> Bool {
 // The last mark counts, even if a quote or a bracket follows it. `is_alone` says that the tail is
 // the whole word.
 fn ending_of(tail: Str, is_alone: Bool) -> Ending {
+  claim result != :closer
+
   if is_alone and tail.chars.all(is_blank) { return :given(:nothing) }
 
   var ending = Ending.bare, previous = ' '
   for c in tail.chars {
+    invariant ending != :closer
+
     ending = match c {
       '.' if previous == '.' => :dots
       '…' | '‥' | '︙' | '᠁' => :dots
