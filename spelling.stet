@@ -130,8 +130,6 @@ fn ending_of(tail: Str, is_alone: Bool) -> Ending {
 
   var ending = Ending.bare, previous = ' '
   for c in tail.chars {
-    invariant ending != :closer
-
     ending = match c {
       '.' if previous == '.' => :dots
       '…' | '‥' | '︙' | '᠁' => :dots
