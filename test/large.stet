@@ -25,4 +25,28 @@ fn main() {
   if released + stream.finish().sum(passage => passage.words.size) != 1_000_000 {
     panic("words were lost")
   }
+
+  caption_live(model)
+}
+
+// Asks for a draft and reports a silence after every word. If either one's cost grew with the words
+// already released, this would take hours.
+fn caption_live(model: Model) {
+  words = punctuate.words_of("did you call the hotel")
+  var stream = Stream.new(model, Options { silence_limit: 1500ms }), released = 0
+  for _ in 0..200_000 {
+    for word in words {
+      if not stream.push(word).is_empty() { panic("a sentence was released too soon") }
+      if stream.draft().sum(passage => passage.words.size) != stream.waiting() {
+        panic("a draft hasn't the waiting words")
+      }
+
+      for passage in stream.report_silence(if word.text is "the" | "hotel" { 2s } else { 1s }) {
+        if passage.text() != "did you call the hotel?" { panic("a caption is wrong") }
+        released += 1
+      }
+    }
+  }
+
+  if released != 200_000 { panic("captions were lost") }
 }
