@@ -377,10 +377,8 @@ fn Stream.pause_scores_after(self, at: Int) -> Scores {
   proved require 0 <= at < @held.size
 
   pause = @held.get(at + 1)?.word.pause_before else return Scores {}
-  pause_scores(
-    if @is_hesitation_after(@held[at].token) { 0s } else { pause },
-    @options.sentence_pause,
-  )
+  is_hesitation = pause > 0s and @is_hesitation_after(@held[at].token)
+  pause_scores(if is_hesitation { 0s } else { pause }, @options.sentence_pause)
 }
 
 // Whether a speaker who pauses here is only hunting for the next word. A closer has the id of the
