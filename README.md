@@ -34,7 +34,9 @@ demo/main.stet shows when each sentence of some speech is released. demo/filter.
 | `model.learn(sample)` | Learns from a sentence or a whole book. Call it as often as you like. |
 | `Stream.new(model, options)` | Starts a stream. Many streams can share one model, without copying its counts. |
 | `stream.push(word)`, `push_all(words)` | Takes words, and returns the passages that they release. `words_of(text)` splits a text into words. |
-| `stream.finish()` | Ends the sentence and releases the rest. Call it at the end, or when the speaker falls silent. The stream can then be used again. |
+| `stream.report_silence(duration)` | Takes the time since the last word, and returns the passages that this releases. Call it as often as you like, since reports aren't added up. |
+| `stream.draft()` | Returns the waiting words as passages, with the marks that look best so far. It changes nothing. |
+| `stream.finish()` | Ends the sentence and releases the rest. Call it at the end. The stream can then be used again. |
 | `stream.waiting()` | Counts the words that haven't been released. |
 | `passage.text()` | Joins a passage's words and marks. `passage.words` has them one by one. |
 
@@ -44,12 +46,40 @@ A passage is a whole sentence, unless its first word comes due before its ending
 |-|-|-|
 | `lookahead` | 64 | A word is released, at the latest, when this many more have been pushed. The least is 1. |
 | `sentence_pause` | 700ms | How long the speaker usually pauses between sentences. About a third of it suggests a comma. |
+| `silence_limit` | none | A silence this long ends the sentence. It can be any length of time above zero. |
 
-The lookahead counts words, and not time, since the package has no clock. If you hear a long silence, call `finish`.
+The lookahead counts words, and not time, since the package has no clock. To go by time too, set a silence limit and report silences.
+
+## Live captions
+Push each word as it's heard, report the silence from a timer, and show the draft after the text that has been released. This loop is from demo/captions.stet, where `events()` stands for your recognizer and timer.
+
+```stet
+type Event = heard(Word) | quiet(Duration)
+```
+```stet
+var stream = Stream.new(model, Options { silence_limit: 1500ms })
+for event in events() {
+  released = match event {
+    :heard(word) => stream.push(word)
+    :quiet(since_last_word) => stream.report_silence(since_last_word)
+  }
+
+  for passage in released { Console.print("caption: {passage.text()}") }
+  Console.print("draft: {stream.draft().map(passage => passage.text()).join(" ")}")
+}
+
+for passage in stream.finish() { Console.print("caption: {passage.text()}") }
+```
+
+- **A hesitation** is a measured pause after a bare word that *leads on*, such as "the". The samples have such a word at least 20 times, and fewer than one in fifty of those has a mark after it. A hesitation is scored as a pause of zero, with or without a silence limit. A pause after an abbreviation, or after a closing quote or bracket on its own, is never one.
+- **A silence** that reaches the limit releases every waiting word, with the marks that `finish` would give, but a quotation stays open. It changes nothing if it's a hesitation, or if the last word's own punctuation counts as a comma, or that word takes no mark, as with `wh-` or `“`. Those words wait for the next word, or for `finish`.
+- **A word's pause** acts as a silence that was reported just before it, so a recording replays as it was captioned live. For that, give each word a pause that's at least the silence that you reported before it. The exception is a mark, closing quote or closing bracket on its own, whose pause never triggers the limit.
+- **The draft** has exactly the waiting words. Its last word gets no mark, and its last passage doesn't end a sentence. Later words may change its marks. Its cost grows with the words that are waiting, and not with those already released.
 
 ## Limits
 - A footnote is digits 0 to 9 in square brackets, or superscript digits. Any number of them may follow a word's punctuation, as in `left.[2][13]` or `left?”¹²`, and the word is read as if they weren't there. `left[1]` and `m²` are bare. Any other letter, digit or symbol after a mark, apart from an emoji, makes that mark part of the word, as in `3.5`, `!=`, `left.</i>` and `left.[1,2]`. Such a word is bare, and may get a mark.
 - A `"` on its own closes a quotation if the words before it hold an odd number of `"` characters, attached or not, and otherwise opens one. They're counted across sentences, so a stray `"`, as in `12"`, upsets the pairing until you call `finish`. Other straight quotes on their own, such as `'`, take no mark.
+- A mark, closing quote or closing bracket on its own is too late once a reported silence has ended the sentence. It begins the next passage, as it does after `finish`. So `we left`, a report of 2 s and `?` give `we left.` and then `?`, where a replay with no reports gives `we left ?`.
 - Leave blank words out. A blank word or an opening quote is a word that takes no mark, so there can be a mark on each side of it, as in `key? “ ?`, and a stream that ends in one may get no last period.
 - In a sample, an abbreviation never ends a sentence. So "etc. They" teaches that "etc they" has no ending.
 - Any lookahead is allowed, even one that's slow. With no limit and no endings, time grows with the square of the input (40,000 words take 2.5 s). With a lookahead of 1,000, one word repeated can slow it to about 1,500 words a second.
@@ -59,19 +89,22 @@ Each gap is scored by the two words on either side, the pause, and its sentence'
 
 Counts only go so far, so use plenty of samples that resemble your input. With no pauses, and 40,000 to 150,000 words of samples from a book or from manuals, it found about half of the sentence endings in unseen text of the same kind, and about two thirds of those that it chose were right. It found 30 to 60% of the commas, and about half of its commas were right. With 15,000 words of Newton's long sentences it does worse, as quality.tests measures: it finds 31% of the endings, 22% of the question marks and 55% of the commas, and is right in 47%, 25% and 53% of those that it adds. The weights for pauses were set by hand, and haven't been tried on recorded speech.
 
-It punctuates about a million words a second, and learns a few million. A stream's memory, and its work for each word, grow with the number of words that are waiting, and not with the length of the input. So a lookahead in the thousands can be very slow where endings don't settle, as on unknown words with no pauses, or one word over and over.
+It punctuates about a million words a second, or half that with a draft after each word, and learns a few million. A stream's memory, and its work for each word, grow with the number of words that are waiting, and not with the length of the input. So a lookahead in the thousands can be very slow where endings don't settle, as on unknown words with no pauses, or one word over and over.
 
 ## What's proved
-These are proved for any model, options, words and pauses:
+These are proved for any model, options, words, pauses and reported silences:
 - The passages have exactly the words that were pushed, unchanged, once each and in order. A word that has been released is never released again, so it can't be revised.
 - No word waits for more later words than the lookahead. Part of a sentence is released only when its first word can wait no longer.
 - Cutting a batch in two changes neither the passages nor the state of the stream.
-- No mark is added to a word that was found to end in punctuation, or to one that's followed, with no `finish` between, by what was found to be a mark, closing quote or closing bracket on its own. Finding that punctuation is only tested.
+- No mark is added to a word that was found to end in punctuation, or to one that's followed, with no `finish` between and no report that ends the sentence, by what was found to be a mark, closing quote or closing bracket on its own. Finding that punctuation is only tested.
 - A closing quote or bracket on its own gets a mark only if it stands in for a word that was found to be bare, which means that only other such closers come between them. It then gets a period or a question mark if it ends a sentence. For this rule and the one above, what was found to be a `"` on its own is a closing quote just when the words since the last `finish` hold an odd number of `"` characters. Otherwise it gets no mark.
 - A passage has at least one word, and no sentence ends before its last. If that word gets a period or a question mark, or was found to have one, the passage has `ends_sentence`. If it has `ends_sentence` and that word was found to be bare, the word gets a period or a question mark.
 - `finish` releases every word, in passages that all have `ends_sentence`, and leaves the stream just as a new one is.
 - A sentence never waits once all the sequences that are still in the running agree on it, and a word that was found to end its own sentence is released at once. Which sequences are still in the running is only tested, except that there's always at least one.
-- `push`, `push_all`, `finish` and `text` always come to an end, and never panic unless memory runs out or one of the first two checks below fails. `learn` always comes to an end too.
+- A reported silence releases every waiting word if it reaches the limit, and the last of them was found to be an abbreviation, an ellipsis, a bare word that doesn't lead on, or a closer that stands in for a word. The passages are those that `finish` would give, and the stream is left as a new one is, except that a quotation stays open. Any other report changes nothing. Finding which words lead on is only tested.
+- A word's pause ends the sentence just as a report would, unless the word was found to be a mark, closing quote or closing bracket on its own. Before any other word, reporting a silence that's no longer than its pause changes neither the passages nor the state of the stream.
+- A draft has exactly the waiting words, in passages that aren't empty. All but the last passage have `ends_sentence`, the last word gets no mark, and the rules above on which words may get a mark hold for it too. It only reads the stream, so the compiler rules out its changing anything.
+- `push`, `push_all`, `report_silence`, `draft`, `finish` and `text` always come to an end, and never panic unless memory runs out or one of the first two checks below fails. `learn` always comes to an end too.
 
 These are checked at run time, and panic if they fail. What's proved above says nothing of such a call.
 - No mark's probability is rounded to zero. Tests with the largest possible counts don't come near that.
@@ -80,6 +113,7 @@ These are checked at run time, and panic if they fail. What's proved above says 
 
 These are only tested:
 - The marks are the best sequence within the lookahead, and releasing early doesn't change them. They're compared with trying every sequence, and with a plain version that always waits.
+- A draft's marks are the best sequence for the words that have come, and a hesitation is scored as a pause of zero. Both are compared with the plain version. A draft's cost is tested by asking for one after each of a million words.
 - A sequence is dropped as soon as it's beaten for good. A plain version says which push should release each word.
 - Learning and the scores. They're compared with a plain version that counts through the samples afresh for each score. The scores for pauses are tested by examples.
 - How well unseen prose is punctuated, on one text with no pauses.
