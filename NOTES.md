@@ -34,12 +34,12 @@ None.
 - A blank word, a word that ends in a hyphen, and an opening bracket or any other quote on its own are passed through and get no mark. Each is still a word, so marks on either side of it aren't piled on each other.
 - `finish` gives the last word a period or a question mark, unless it has punctuation of its own or takes no mark. Either way the sentence counts as ended.
 - A pause belongs to the gap before its word. One that's left out is no evidence, one of zero or less counts against a mark, and one before a stream's first word is ignored.
-- A word leads on if the samples have it at least 20 times, and fewer than one in fifty of those has a mark after it. Where a sample stops with no mark, its last word isn't counted.
-- A measured pause after a bare word that leads on is a hesitation, and is scored as a pause of zero, with or without a silence limit. A pause after an abbreviation, or after a closing quote or bracket on its own, never is. "dr" with no period is a bare word, and can lead on.
-- A silence that reaches the silence limit releases every waiting word, with the marks that `finish` would give. What follows is scored as a new stream would be, except that a quotation stays open. Reports aren't added up, and one that ends nothing isn't remembered as a pause.
-- But a silence changes nothing if it's a hesitation, or if the last word's own punctuation counts as a comma, or that word takes no mark. That includes a closing quote or bracket on its own after such a comma or such a word.
-- A word's pause acts as a silence that was reported just before it, unless the word is a mark, closing quote or closing bracket on its own. An ellipsis, a dash or a closing `"` on its own is one of those.
-- A draft has exactly the waiting words, with the best-scoring marks for the gaps between them. The gap after the last word isn't scored, even if that word has a comma of its own. That word gets no mark, and the last passage doesn't end a sentence.
+- Where a sample stops with no mark, its last word isn't counted toward leading on, just as nothing else is learned about that gap.
+- "dr" with no period is a bare word, and so is "the)". Both can lead on.
+- What follows a silence that ends a sentence is scored as a new stream would be, except that a quotation stays open. A report that ends nothing isn't remembered as the next word's pause.
+- A silence changes nothing after a closing quote or bracket on its own that follows a comma, or a word that takes no mark.
+- An ellipsis, a dash or a closing `"` on its own belongs to the word before, so its pause never triggers the silence limit. The pause of an opening quote or a blank word does.
+- A draft has the best-scoring marks for the gaps between the waiting words. The gap after the last word isn't scored, even if that word has a comma of its own.
 - Where two sequences score the same, the one with the weaker mark at the first difference wins: nothing, then comma, period, question mark.
 - With a lookahead of 1, a gap is scored by only one word after it. Its sentence's first two words still count.
 - Each sample is taken to begin a sentence, and to follow the last sample's ending. If it stops with no mark, nothing is learned about its last gap.

@@ -97,12 +97,12 @@ These are proved for any model, options, words, pauses and reported silences:
 - No word waits for more later words than the lookahead. Part of a sentence is released only when its first word can wait no longer.
 - Cutting a batch in two changes neither the passages nor the state of the stream.
 - No mark is added to a word that was found to end in punctuation, or to one that's followed, with no `finish` between and no report that ends the sentence, by what was found to be a mark, closing quote or closing bracket on its own. Finding that punctuation is only tested.
-- A closing quote or bracket on its own gets a mark only if it stands in for a word that was found to be bare, which means that only other such closers come between them. It then gets a period or a question mark if it ends a sentence. For this rule and the one above, what was found to be a `"` on its own is a closing quote just when the words since the last `finish` hold an odd number of `"` characters. Otherwise it gets no mark.
-- A passage has at least one word, and no sentence ends before its last. If that word gets a period or a question mark, or was found to have one, the passage has `ends_sentence`. If it has `ends_sentence` and that word was found to be bare, the word gets a period or a question mark.
+- A closing quote or bracket on its own gets a mark only if it stands in for a word that was found to be bare, which means that only other such closers come between them, and no `finish` or report that ends the sentence. It then gets a period or a question mark if it ends a sentence. For this rule and the one above, what was found to be a `"` on its own is a closing quote just when the words since the last `finish` hold an odd number of `"` characters. Otherwise it gets no mark.
+- A released passage has at least one word, and no sentence ends before its last. If that word gets a period or a question mark, or was found to have one, the passage has `ends_sentence`. If it has `ends_sentence` and that word was found to be bare, the word gets a period or a question mark.
 - `finish` releases every word, in passages that all have `ends_sentence`, and leaves the stream just as a new one is.
 - A sentence never waits once all the sequences that are still in the running agree on it, and a word that was found to end its own sentence is released at once. Which sequences are still in the running is only tested, except that there's always at least one.
 - A reported silence releases every waiting word if it reaches the limit, and the last of them was found to be an abbreviation, an ellipsis, a bare word that doesn't lead on, or a closer that stands in for a word. The passages are those that `finish` would give, and the stream is left as a new one is, except that a quotation stays open. Any other report changes nothing. Finding which words lead on is only tested.
-- A word's pause ends the sentence just as a report would, unless the word was found to be a mark, closing quote or closing bracket on its own. Before any other word, reporting a silence that's no longer than its pause changes neither the passages nor the state of the stream.
+- A word's pause ends the sentence just as a report would, unless the word was found to be a mark, closing quote or closing bracket on its own. Before any other word, reporting a silence that's no longer than its pause changes neither the passages nor the state that its push leaves.
 - A draft has exactly the waiting words, in passages that aren't empty. All but the last passage have `ends_sentence`, the last word gets no mark, and the rules above on which words may get a mark hold for it too. It only reads the stream, so the compiler rules out its changing anything.
 - `push`, `push_all`, `report_silence`, `draft`, `finish` and `text` always come to an end, and never panic unless memory runs out or one of the first two checks below fails. `learn` always comes to an end too.
 
