@@ -1,20 +1,22 @@
 # Notes
 
 ## Open questions
-None.
+- Should a waiting word be refused when taking it back, if a release has relied on it? The ticket says "as many as can be", and "as if I had never pushed those words". Today every waiting word can be taken back, and what was released stands, by rule 3. So after `we left 2000 it rained` has released `we left.`, taking back 2 answers 2 and the period stays, even if `early` or `?` comes next. Refusing would avoid that, but would leave mistakes in the draft that can't be corrected, and with a lookahead of 1 nothing could be taken back.
 
 ## Rules that must always hold
-1. My words come back exactly as I gave them, once each and in order.
-2. Punctuation that was already there is kept, and no mark is piled on top of it. A mark on its own that comes after `finish`, or after a reported silence has ended the sentence, is too late to count.
-3. Text that has been released is never revised.
-4. No word waits for more later words than the lookahead.
+1. The words that I didn't take back come out exactly as I gave them, once each and in order.
+2. Punctuation that was already there is kept, and no mark is piled on top of it. A mark on its own that comes after the word before it was released is too late to count. That takes a `finish`, a reported silence that ends the sentence, or taking back every waiting word.
+3. Text that has been released is never revised, or taken back.
+4. No word waits for more later words than the lookahead, not counting those that were taken back.
 5. I get the same result however I batch the words.
-6. The marks are the best-scoring sequence that the lookahead can see, and releasing a sentence early never changes them.
+6. The marks are the best-scoring sequence that the lookahead can see, and releasing a sentence early never changes them. A released mark was the best for the words that stood when it was released.
 7. A sentence is released by the very push that settles its ending, or by the silence that ends it. Part of one is released only when its first word can wait no longer.
 8. A passage is never empty, and never runs past the end of a sentence. One that reaches an ending has `ends_sentence`, and if its last word is bare, or is a closing quote or bracket that stands in for a bare word, that word gets a period or a question mark.
 9. No words, pauses, silences or samples make a stream or its draft panic or hang, which would lose the words that are waiting.
-10. Reporting silences changes when passages come out, and never what they are, so long as each word's pause is at least the silence reported before it, and no mark, closing quote or closing bracket on its own comes too late.
+10. Reporting silences changes when passages come out, and never what they are, so long as each word's pause is at least the silence reported before it, and no mark, closing quote or closing bracket on its own comes too late, nor any call to take back words that a report has released.
 11. Asking for a draft changes nothing that's released, or when, and its cost doesn't grow with the words already released.
+12. After words are taken back, the stream goes on as if they had never been pushed, except that what was released stands, and so does an ending that a silence or a pause made.
+13. Taking back releases nothing, and its cost doesn't grow with the words already released. Taking back several words at once is the same as taking them back one at a time.
 
 ## Other rules that a user would notice
 - An ending is settled once every sequence that disagrees up to that ending trails one other sequence, and would go on trailing it whatever marks came next. That errs toward waiting: a sequence stays open even if no real words could give it the marks that it needs, or if each future would see it beaten by a different rival.
@@ -40,6 +42,8 @@ None.
 - A silence changes nothing after a closing quote or bracket on its own that follows a comma, or a word that takes no mark.
 - An ellipsis, a dash or a closing `"` on its own belongs to the word before, so its pause never triggers the silence limit. The pause of an opening quote or a blank word does.
 - A draft has the best-scoring marks for the gaps between the waiting words. The gap after the last word isn't scored, even if that word has a comma of its own.
+- When every waiting word has been taken back, the last released word is the last word. Its sentence goes on, and if it began that sentence, the next word is the opening's second. A closing quote or bracket on its own stands in for it only if it was released with no mark.
+- A silence is then judged by that word as it was pushed. One that ends the sentence has nothing to release, but what follows is scored as a new stream would be.
 - Where two sequences score the same, the one with the weaker mark at the first difference wins: nothing, then comma, period, question mark.
 - With a lookahead of 1, a gap is scored by only one word after it. Its sentence's first two words still count.
 - Each sample is taken to begin a sentence, and to follow the last sample's ending. If it stops with no mark, nothing is learned about its last gap.
