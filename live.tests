@@ -1,4 +1,4 @@
-// Examples of captioning live speech: hesitations, silences and drafts.
+// Examples of captioning live speech: hesitations, silences, drafts and corrections.
 import ./punctuate { Model, Options, Passage, Stream, Word }
 
 const demo_sample: [u8] = embed "demo/sample.txt"
@@ -200,4 +200,90 @@ test "a draft keeps to the punctuation that's there" {
   expect draft_after(Model.new(), "( we left ) 2000 it") == "( we left ). | it"
   expect draft_after(Model.new(), "ask Dr.") == "ask Dr."
   expect draft_after(Model.new(), "ask Dr. 2000 it") == "ask Dr. | it"
+}
+
+// Pushes the rest of the words, and finishes.
+fn Stream.go_on(edit self, script: Str) -> Text { shown(@push_all(spoken(script)) + @finish()) }
+
+test "a word that's taken back is no longer waiting, and a count of zero changes nothing" {
+  var stream = waiting_with(Model.new(), "we left it", Options {})
+  expect stream.take_back(0) == 0 and stream.waiting() == 3
+  expect stream.take_back(1) == 1 and stream.waiting() == 2
+  expect shown(stream.draft()) == "we left"
+  expect shown(stream.finish()) == "we left. |"
+}
+
+test "the right word can be pushed in place of the wrong ones" {
+  var stream = waiting_with(demo_model(), "did you call the whole tell", Options {})
+  expect stream.take_back(2) == 2 and shown(stream.draft()) == "did you call the"
+  expect stream.go_on("hotel") == "did you call the hotel? |"
+}
+
+test "a word's pause is taken back with it" {
+  var stream = waiting_with(Model.new(), "we left 2000 it", Options {})
+  expect shown(stream.draft()) == "we left. | it"
+  expect stream.take_back(1) == 1 and shown(stream.draft()) == "we left"
+  expect stream.go_on("300 and ran") == "we left, and ran. |"
+}
+
+test "a mark goes with the words that called for it, whether they go at once or one at a time" {
+  var stream = waiting_with(Model.new(), "we left 300 it rained all day", Options {})
+  expect shown(stream.draft()) == "we left, it rained all day"
+  count = each(4, 1)
+  for _ in 0..4 / count { expect stream.take_back(count) == count }
+  expect stream.go_on("early") == "we left early. |"
+}
+
+test "a straight quote that's taken back no longer counts in the pairing" {
+  (script, count) = each((`she said " we`, 2), (`she said "we`, 1), (`she said "we" " so"`, 3))
+  var stream = waiting_with(Model.new(), script, Options {})
+  expect stream.take_back(count) == count
+  expect stream.go_on(`" we left "`) == `she said " we left ". |`
+}
+
+test "a mark or closer on its own is taken back as a word" {
+  (script, rest, expected) = each(
+    ("we left ,", "2000 it rained", "we left. | it rained. |"),
+    ("( we left )", "", "( we left. |"),
+  )
+  var stream = waiting_with(Model.new(), script, Options {})
+  expect stream.take_back(1) == 1 and stream.go_on(rest) == expected
+}
+
+test "a blank word is taken back as a word" {
+  var stream = waiting_with(Model.new(), "we left", Options {})
+  expect stream.push(Word { text: "" }).is_empty()
+  expect stream.take_back(1) == 1 and shown(stream.finish()) == "we left. |"
+}
+
+test "a silence is judged by the word that's last once others are taken back" {
+  var stream = waiting_with(demo_model(), "did you call the hotel")
+  expect stream.take_back(1) == 1 and stream.report_silence(3000ms).is_empty()
+  expect stream.take_back(1) == 1 and shown(stream.report_silence(1500ms)) == "did you call? |"
+}
+
+test "a count that's too large takes back as many words as can be" {
+  var stream = Stream.new(Model.new())
+  expect stream.take_back(3) == 0
+  expect stream.push_all(spoken("we left")).is_empty()
+  expect stream.take_back(each(5, Int.max_value())) == 2
+  expect stream.draft().is_empty() and stream.waiting() == 0 and stream.finish().is_empty()
+}
+
+test "words that were released can't be taken back, and their marks stand" {
+  (script, options) = each(
+    ("we left. it rained", Options {}),
+    ("we left 2000 it rained", Options {}),
+    ("we left 2000 it rained", live),
+  )
+  var stream = Stream.new(Model.new(), options)
+  expect shown(stream.push_all(spoken(script))) == "we left. |"
+  expect stream.take_back(3) == 2 and stream.take_back(1) == 0
+  expect stream.go_on("early") == "early. |"
+}
+
+test "a sentence's opening is scored by the words that replace those taken back" {
+  trained = learned("Do you see it? Do not see it. ".repeat(5))
+  var stream = waiting_with(trained, "do not see", Options {})
+  expect stream.take_back(2) == 2 and stream.go_on("you see it") == "do you see it? |"
 }

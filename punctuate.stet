@@ -27,6 +27,9 @@ pub type Lookahead = Int where it >= 1
 
 pub type SilenceLimit = Duration where it > 0s
 
+// Unlike a Size, this has no upper limit.
+pub type WordCount = Int where it >= 0
+
 pub data Options {
   // A word is released, at the latest, when this many more have been pushed.
   lookahead: Lookahead = 64,
@@ -80,8 +83,9 @@ pub type Stream {
   previous: WordId = no_word,
   is_in_quote: Bool = false,
 }
-  claim if @search is some(found) { found.gap_count() < @held.size and suits(found, @held) }
-  claim if @held.is_empty() { @previous == no_word }
+  claim if @search is some(found) {
+    found.gap_count() < max(@held.size, 1) and suits(found, @held)
+  }
 
   // No sentence is held back once its ending is settled.
   claim if @search is some(found) { not found.has_settled_ending() }
@@ -92,7 +96,7 @@ pub fn Stream.new(trained: Model, options: Options = Options {}) -> Stream {
   Stream { model: trained, options }
 }
 
-// The number of words that have been pushed and not yet released.
+// The number of words that have been pushed, and not yet released or taken back.
 pub fn Stream.waiting(self) -> Size { @held.size }
 
 // Takes the next word, and returns the passages that this releases. Its pause acts as a silence
@@ -227,6 +231,27 @@ pub fn Stream.push_all(edit self, words: [Word]) -> List<Passage> {
   passages
 }
 
+// Takes back the last `count` words, or all that are waiting if those are fewer, and returns how
+// many. The stream goes on as if they had never been pushed, but what has been released stands.
+pub fn Stream.take_back(edit self, count: WordCount) -> Size {
+  taken = min(count, @held.size)
+  if taken == 0 { return 0 }
+
+  kept = @held.size - taken
+  for each in @held[kept..] {
+    if each.word.text.count(`"`) % 2 == 1 { @is_in_quote = not @is_in_quote }
+  }
+
+  @held.truncate(kept)
+
+  // Those words may have ruled out readings that would now be the best, so the gaps have to be
+  // scored afresh. So does the sentence's opening, if it has lost one of its two words.
+  if @search is some(found) and found.words_before() + kept < 2 { @search = none }
+  if edit @search is some(found) { found.rewind() }
+
+  taken
+}
+
 // Takes the time that has passed since the last word, and returns the passages that this releases.
 // Call it as often as you like, since reports aren't added up.
 pub fn Stream.report_silence(edit self, silence: Duration) -> List<Passage> {
@@ -305,7 +330,12 @@ fn Stream.is_ended_by(self, silence: Duration) -> Bool {
 
 // Releases every word. A quotation may go on into the next sentence.
 fn Stream.end_sentence(edit self) -> List<Passage> {
-  if @held.is_empty() { return [] }
+  // Words may have been taken back, and left a sentence under way with none waiting.
+  if @held.is_empty() {
+    (@search, @previous) = (none, no_word)
+    return []
+  }
+
   found = @take_search(@held.size)
   @release(found.best_marks())
 }

@@ -6,7 +6,7 @@
 part proofs/search
 
 import ./marks { BoundedScores, Mark, Scores, score_limit }
-import ./sentence { LengthScores, Opening, Sentence }
+import ./sentence { Length, LengthScores, Opening, Sentence }
 
 // The marks that a gap may have.
 pub type Choices = any_mark | any_ending | period_or_nothing | only(Mark)
@@ -173,6 +173,17 @@ pub fn Search.drop_first(edit self, count: Size) {
   for edit reading in @readings { reading.marks.remove_range(0, count) }
   prove every i in 0..@readings.size { @readings[i].marks == (old @readings)[i].marks[count..] }
 }
+
+// Forgets every gap, and goes back to the sentence that was under way before the first.
+pub fn Search.rewind(edit self) {
+  claim @gap_count() == 0
+
+  @gaps.clear()
+  @readings = [Reading { marks: [], score: 0, sentence: @origin }]
+}
+
+// How many words that sentence has before the first gap's.
+pub fn Search.words_before(self) -> Length { @origin.length }
 
 fn sentence_after(sentence: Sentence, gap: Gap, mark: Mark) -> Sentence {
   if mark.ends_sentence { Sentence { opening: gap.next_opening } } else { sentence.extended() }
