@@ -287,3 +287,57 @@ test "a sentence's opening is scored by the words that replace those taken back"
   var stream = waiting_with(trained, "do not see", Options {})
   expect stream.take_back(2) == 2 and stream.go_on("you see it") == "do you see it? |"
 }
+
+// Pushes the words, and takes back all that are left waiting.
+fn emptied(trained: Model, script: Str, options: Options, released: Str) -> Stream {
+  var stream = Stream.new(trained, options)
+  expect shown(stream.push_all(spoken(script))) == released
+  expect stream.take_back(99) > 0 and stream.waiting() == 0 and stream.draft().is_empty()
+  stream
+}
+
+const hasty = Options { ..live, lookahead: 1 }
+
+test "a sentence goes on from its released words when the rest are taken back" {
+  trained = learned("Do you see it? Do not see it. ".repeat(5))
+  var stream = emptied(trained, "do you not", hasty, released: "do you")
+  expect stream.go_on("see it") == "see it? |"
+}
+
+test "an opening takes a new second word even if its first has been released" {
+  trained = learned("Do you see it? Do not see it. ".repeat(5))
+  (script, lookahead) = each(("do not", 1), ("do not see", 2))
+  var stream = emptied(trained, script, Options { lookahead }, released: "do")
+  expect stream.go_on("you see it") == "you see it? |"
+}
+
+test "a closer stands in for a released word, unless that word got a mark" {
+  (script, released, expected) = each(
+    ("( we left it", "( we left", "). |"),
+    ("( we left 300 it", "( we left,", ") |"),
+    ("( we left 1000 it", "( we left. |", ") |"),
+  )
+  var stream = emptied(Model.new(), script, hasty, released)
+  expect stream.go_on(")") == expected
+}
+
+test "a mark on its own is too late once the word before it has been released" {
+  var stream = emptied(Model.new(), "we left 2000 it rained", Options {}, released: "we left. |")
+  expect stream.go_on("?") == "? |"
+}
+
+test "a silence is judged by a released word if none is waiting" {
+  trained = learned("Did you see the sea? We saw the sea. ".repeat(20))
+  (script, released, expected) = each(
+    ("did you swim it", "did you swim", "sea. |"),
+    ("did you see the sky", "did you see the", "sea? |"),
+  )
+  var stream = emptied(trained, script, hasty, released)
+  expect stream.report_silence(1500ms).is_empty() and stream.go_on("sea") == expected
+}
+
+test "`finish` forgets a sentence whose waiting words were all taken back" {
+  trained = learned("Do you see it? Do not see it. ".repeat(5))
+  var stream = emptied(trained, "do you not", hasty, released: "do you")
+  expect stream.finish().is_empty() and stream.go_on("do not see it") == "do not see it. |"
+}

@@ -72,15 +72,18 @@ pub fn text(trained: Model, bare: Str, options: Options = Options {}) -> Text {
 
 type Held { word: Word, token: Token }
 
-// The search has a gap for each of the first held words, but not the last. It's none if they begin
-// a sentence and no gap has been scored. `previous` is the word before the held ones.
+data Released { token: Token, mark: Mark }
+
+// The search has a gap for each of the first held words, but not the last. It's none if their
+// sentence's opening is yet to be scored. `previous` is the word before the held ones, unless they
+// start afresh. It's only the last word of all if every later one was taken back.
 // `is_in_quote` says that the words since the last `finish` hold an odd number of `"` characters.
 pub type Stream {
   model: Model,
   options: Options,
   held: List<Held> = [],
   search: Search? = none,
-  previous: WordId = no_word,
+  previous: Released? = none,
   is_in_quote: Bool = false,
 }
   claim if @search is some(found) {
@@ -324,15 +327,17 @@ pub fn Stream.draft(self) -> List<Passage> {
 // Whether a silence after the last word ends its sentence.
 fn Stream.is_ended_by(self, silence: Duration) -> Bool {
   limit = @options.silence_limit else return false
-  last = @held.last()?.token else return false
+  last = @last_token() else return false
   silence >= limit and last.ending is :bare | :dots and not @is_hesitation_after(last)
 }
+
+fn Stream.last_token(self) -> Token? { @held.last()?.token else @previous?.token }
 
 // Releases every word. A quotation may go on into the next sentence.
 fn Stream.end_sentence(edit self) -> List<Passage> {
   // Words may have been taken back, and left a sentence under way with none waiting.
   if @held.is_empty() {
-    (@search, @previous) = (none, no_word)
+    (@search, @previous) = (none, none)
     return []
   }
 
@@ -348,11 +353,16 @@ fn Stream.next_token(self, word: Str) -> Token {
 
   token = paired(@model.token(word), @is_in_quote)
   if token.ending != :closer { return token }
-  if @held.last()?.token is some(before) and before.ending is :bare | :dots {
+  if @last_token() is some(before) and before.ending is :bare | :dots and not @is_last_marked() {
     return Token { ..token, id: before.id, ending: before.ending }
   }
 
   Token { ..token, ending: :given(:nothing) }
+}
+
+// Whether the last word has been released with a mark, which a closer mustn't get again.
+fn Stream.is_last_marked(self) -> Bool {
+  @held.is_empty() and @previous is some(last) and last.mark != :nothing
 }
 
 // Reads a straight quote on its own as `”` inside a quotation, and as `“` outside one.
@@ -376,11 +386,16 @@ fn Stream.take_search(edit self, count: Int) -> Search {
   claim result.gap_count() == count and suits(result, @held)
   claim identical(self, Stream { ..old self, search: none })
 
-  var found =
-    @search.take() else Search.new(@model.opening(@id_at(0), @id_at(1)), @model.length_scores())
+  var found = @search.take() else @new_search()
   for at in found.gap_count()..count { found.add(@gap_after(at)) }
 
   found
+}
+
+// The sentence begins with the held words, unless its first was released and its second taken back.
+fn Stream.new_search(self) -> Search {
+  before = Int(@previous is some(last) and not last.mark.ends_sentence)
+  Search.new(@model.opening(@id_at(-before), @id_at(1 - before)), @model.length_scores(), before)
 }
 
 fn Stream.gap_after(self, at: Int) -> Gap {
@@ -390,7 +405,7 @@ fn Stream.gap_after(self, at: Int) -> Gap {
   }
 
   nearby = Nearby {
-    previous: if at == 0 { @previous } else { @id_at(at - 1) },
+    previous: @id_at(at - 1),
     word: @id_at(at),
     next: @id_at(at + 1),
     second_next: @id_at(at + 2),
@@ -417,7 +432,10 @@ fn Stream.is_hesitation_after(self, token: Token) -> Bool {
   token.ending == :bare and not token.is_lone_mark and @model.leads_on(token.id)
 }
 
-fn Stream.id_at(self, at: Int) -> WordId { @held.get(at)?.token.id else no_word }
+// The word before the held ones is at -1.
+fn Stream.id_at(self, at: Int) -> WordId {
+  if at == -1 { @previous?.token.id else no_word } else { @held.get(at)?.token.id else no_word }
+}
 
 // `next` is none after the last word.
 fn choices_between(word: Token, next: Token?) -> Choices {
@@ -451,7 +469,8 @@ fn Stream.release(edit self, chosen: [Mark]) -> List<Passage> {
 
   is_last = chosen.size == @held.size
   passages = @passages_with(chosen, ends_sentence: is_last)
-  @previous = if is_last { no_word } else { @held[chosen.size - 1].token.id }
+  last = Released { token: @held[chosen.size - 1].token, mark: chosen[chosen.size - 1] }
+  @previous = if is_last { none } else { last }
   @held.remove_range(0, chosen.size)
   passages
 }

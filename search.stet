@@ -60,10 +60,11 @@ pub spec fn Search.allows(self, at: Int, mark: Mark) -> Bool {
   0 <= at < @gaps.size and @gaps[at].choices.allows(mark)
 }
 
-pub fn Search.new(opening: Opening, lengths: LengthScores) -> Search {
+// `words_before` is how many words the sentence has before the first gap's.
+pub fn Search.new(opening: Opening, lengths: LengthScores, words_before: Length = 0) -> Search {
   claim result.gap_count() == 0
 
-  origin = Sentence { opening }
+  origin = Sentence { opening, length: words_before }
   Search {
     lengths,
     origin,
