@@ -293,6 +293,79 @@ test "a straight quote on its own behaves as the curly one that pairing gives" (
   expect marks_of(straight.finish()) == marks_of(curly.finish())
 }
 
+fn draw_mistake(edit rng: random.Rng, texts: [Text]) -> Word {
+  Word {
+    text: if rng.below(2) == 0 { bare[rng.below(bare.size)] } else { texts[rng.below(texts.size)] },
+    pause_before: if rng.below(3) == 0 { Duration.from_ms(rng.below(900)) } else { none },
+  }
+}
+
+test "words that released nothing leave no trace once they're taken back" (
+  seed: Int,
+  lookahead: Lookahead,
+) {
+  trial = draw_trial(seed, lookahead)
+  texts = odd + closers + straight_quotes + with_quotes
+  var rng = random.new(seed), corrected = Stream.new(trial.model, trial.options)
+  var untouched = Stream.new(trial.model, trial.options)
+  for drawn in trial.words {
+    word = if rng.below(5) == 0 { draw_mistake(edit rng, straight_quotes) } else { drawn }
+    expect corrected.push(word) == untouched.push(word)
+
+    var mistaken = copy corrected, mistakes = List<Word>()
+    for _ in 0..rng.below(5) { mistakes.push(draw_mistake(edit rng, texts)) }
+    if mistaken.push_all(mistakes).is_empty() {
+      first = rng.below(mistakes.size + 1)
+      expect mistaken.take_back(first) == first
+      for _ in first..mistakes.size { expect mistaken.take_back(1) == 1 }
+      corrected = mistaken
+    }
+
+    expect corrected.draft() == untouched.draft()
+    if rng.below(8) == 0 {
+      expect corrected.report_silence(1s) == untouched.report_silence(1s)
+    }
+  }
+
+  expect corrected.finish() == untouched.finish()
+}
+
+test "whatever is taken back, each call answers as the plain version does" (
+  seed: Int,
+  lookahead: Lookahead,
+  is_hasty: Bool,
+) {
+  // A short lookahead releases the most words that later ones then have to follow.
+  trial = draw_trial(seed, if is_hasty { lookahead % 4 + 1 } else { lookahead })
+  var stream = Stream.new(trial.model, trial.options), rng = random.new(seed)
+  var plain = PlainStream { run: Trial { ..trial, words: [] } }
+  for word in trial.words {
+    expect without_closers(shown(stream.push(word))) == without_closers(plain.push(word))
+    if rng.below(3) == 0 {
+      count = [0, 1, 1, 2, 3, 99][rng.below(6)]
+      expect stream.take_back(count) == plain.take_back(count)
+    }
+
+    expect without_closers(shown(stream.draft()))
+      == without_closers(plain.run.plain_draft(plain.released))
+    if rng.below(8) == 0 {
+      expect without_closers(shown(stream.report_silence(400ms)))
+        == without_closers(plain.report_silence(400ms))
+    }
+
+    if rng.below(30) == 0 {
+      expect without_closers(shown(stream.finish())) == without_closers(plain.finish())
+    }
+  }
+}
+
+// The plain version keeps a blank in place of a closer that comes too late. Their marks are left.
+fn without_closers(text: Str) -> Text {
+  var rest: Text = text
+  for closer in closers { rest = rest.replace(closer, "") }
+  rest
+}
+
 // The plain version. It takes its scores from the package, and nothing else.
 
 fn is_bare(word: Text) -> Bool { word == "Zoë" or bare.has(word) }
@@ -473,16 +546,78 @@ fn Trial.plain_releases(self) -> List<Int> {
 // The words that follow those whose marks were released, as `shown` would write their draft.
 fn Trial.plain_draft(self, released: [Mark]) -> Text {
   if released.size == @words.size { return "" }
-  ways = @best_ways(@score_table(min(2, @options.lookahead)), released, @words.size - 1)
-  best = ways.first_where(way => not ways.any(rival => rival.beats(way))) else panic("no way")
+  @written(@best_marks(released, @words.size - 1) + [Mark.nothing], from: released.size)
+}
 
+fn Trial.best_marks(self, fixed: [Mark], end: Int) -> List<Mark> {
+  ways = @best_ways(@score_table(min(2, @options.lookahead)), fixed, end)
+  best = ways.first_where(way => not ways.any(rival => rival.beats(way))) else panic("no way")
+  best.marks
+}
+
+fn Trial.written(self, marks: [Mark], from: Int) -> Text {
   var text = ""
-  for at in released.size..@words.size {
-    mark = best.marks.get(at) else :nothing
-    text.add(@words[at].text + if is_bare(@acts_as(at)) { mark.symbol } else { "" })
-    text.add(if mark.ends_sentence { "|" } else { " " })
+  for at in from..marks.size {
+    text.add(@words[at].text + if is_bare(@acts_as(at)) { marks[at].symbol } else { "" })
+    text.add(if marks[at].ends_sentence { "|" } else { " " })
   }
 
+  text
+}
+
+// The words that stand since the last fresh start, and the marks of those that were released. It
+// keeps nothing else, so a word that's taken back can leave no trace. Calls answer as `shown` does.
+type PlainStream { run: Trial, released: List<Mark> = [] }
+
+fn PlainStream.take_back(edit self, count: Int) -> Int {
+  var taken = 0
+  while taken < count and @run.words.size > @released.size {
+    _ = @run.words.pop()
+    taken += 1
+  }
+
+  taken
+}
+
+fn PlainStream.push(edit self, word: Word) -> Text {
+  var ended = ""
+  if word.pause_before is some(pause) and not belongs_to_word_before(word.text) {
+    ended = @report_silence(pause)
+  }
+
+  follows_mark = @released.size == @run.words.size and (@released.last() else :nothing) != :nothing
+  @run.words.push(if follows_mark and closers.has(word.text) { Word { text: "" } } else { word })
+  if word.text is "end." | "why?" { return ended + @finish() }
+
+  (from, reach) = (@released.size, min(2, @run.options.lookahead))
+  end = @run.words.size - reach
+  if end <= from { return ended }
+
+  is_due = @run.words.size - from > @run.options.lookahead
+  best = @run.best_marks(@released, end)
+  ways = @run.best_ways(@run.score_table(reach), best[..from + Int(is_due)], end)
+  (openings, lengths) = (@run.openings(), @run.model.length_scores())
+  settled = shared_marks(
+    ways.filter(way => not ways.any(rival => always_beats(rival, way, openings, lengths)))
+  )
+
+  var until = if is_due { settled.size } else { from }
+  for at in from..settled.size {
+    if settled[at].ends_sentence { until = at + 1 }
+  }
+
+  @released = settled[..until]
+  ended + @run.written(@released, from)
+}
+
+fn PlainStream.report_silence(edit self, silence: Duration) -> Text {
+  if @run.is_ended_by(silence) { @finish() } else { "" }
+}
+
+fn PlainStream.finish(edit self) -> Text {
+  var text = @run.written(@run.best_marks(@released, @run.words.size), from: @released.size)
+  if text.pop() is not none { text.add("|") }
+  (@run.words, @released) = ([], [])
   text
 }
 
