@@ -27,6 +27,7 @@ fn main() {
   }
 
   caption_live(model)
+  correct_each_word(model)
 }
 
 // Asks for a draft and reports a silence after every word. If either one's cost grew with the words
@@ -49,4 +50,19 @@ fn caption_live(model: Model) {
   }
 
   if released != 200_000 { panic("captions were lost") }
+}
+
+// Mishears every word of one endless sentence, so the stream never starts afresh. If the cost of a
+// correction grew with the words already released, this would take hours.
+fn correct_each_word(model: Model) {
+  var stream = Stream.new(model, Options { lookahead: 8 }), released = List<Text>()
+  for _ in 0..500_000 {
+    var passages = stream.push(Word { text: "misheard" })
+    if stream.take_back(1) != 1 { panic("a waiting word wasn't taken back") }
+    passages.append(stream.push(Word { text: "unheard" }))
+    released.append(passages.flat_map(passage => passage.words.map(word => word.text)))
+  }
+
+  if released.any(text => text != "unheard") { panic("a word that was taken back came out") }
+  if released.size + stream.waiting() != 500_000 { panic("corrected words were lost") }
 }
