@@ -34,10 +34,11 @@ demo/main.stet shows when each sentence of some speech is released. demo/filter.
 | `model.learn(sample)` | Learns from a sentence or a whole book. Call it as often as you like. |
 | `Stream.new(model, options)` | Starts a stream. Many streams can share one model, without copying its counts. |
 | `stream.push(word)`, `push_all(words)` | Takes words, and returns the passages that they release. `words_of(text)` splits a text into words. |
+| `stream.take_back(count)` | Takes back the last `count` words, or all that are waiting if those are fewer, and returns how many. It releases nothing. |
 | `stream.report_silence(duration)` | Takes the time since the last word, and returns the passages that this releases. Call it as often as you like, since reports aren't added up. |
 | `stream.draft()` | Returns the waiting words as passages, with the marks that look best so far. It changes nothing. |
 | `stream.finish()` | Ends the sentence and releases the rest. Call it at the end. The stream can then be used again. |
-| `stream.waiting()` | Counts the words that haven't been released. |
+| `stream.waiting()` | Counts the words that haven't been released or taken back. |
 | `passage.text()` | Joins a passage's words and marks. `passage.words` has them one by one. |
 
 A passage is a whole sentence, unless its first word comes due before its ending is settled. Then it comes in parts, and only the last has `ends_sentence`. That can happen to a sentence that's much shorter than the lookahead, so go by `ends_sentence`.
@@ -51,16 +52,20 @@ A passage is a whole sentence, unless its first word comes due before its ending
 The lookahead counts words, and not time, since the package has no clock. To go by time too, set a silence limit and report silences.
 
 ## Live captions
-Push each word as it's heard, report the silence from a timer, and show the draft after the text that has been released. This loop is from demo/captions.stet, where `events()` stands for your recognizer and timer.
+Push each word as it's heard, take back those that the recognizer changes its mind about, report the silence from a timer, and show the draft after the text that has been released. This loop is from demo/captions.stet, where `events()` stands for your recognizer and timer.
 
 ```stet
-type Event = heard(Word) | quiet(Duration)
+type Event = heard(Word) | corrected(wrong: Size, right: List<Word>) | quiet(Duration)
 ```
 ```stet
 var stream = Stream.new(model, Options { silence_limit: 1500ms })
 for event in events() {
   released = match event {
     :heard(word) => stream.push(word)
+    :corrected(wrong, right) => {
+      if stream.take_back(wrong) < wrong { Console.print("too late to correct a caption") }
+      stream.push_all(right)
+    }
     :quiet(since_last_word) => stream.report_silence(since_last_word)
   }
 
@@ -75,11 +80,14 @@ for passage in stream.finish() { Console.print("caption: {passage.text()}") }
 - **A silence** that reaches the limit releases every waiting word, with the marks that `finish` would give, but a quotation stays open. It changes nothing if it's a hesitation, or if the last word's own punctuation counts as a comma, or that word takes no mark, as with `wh-` or `“`. Those words wait for the next word, or for `finish`.
 - **A word's pause** acts as a silence that was reported just before it, so a recording replays as it was captioned live. For that, give each word a pause that's at least the silence that you reported before it. The exception is a mark, closing quote or closing bracket on its own, whose pause never triggers the limit.
 - **The draft** has exactly the waiting words. Its last word gets no mark, and its last passage doesn't end a sentence. Later words may change its marks. Its cost grows with the words that are waiting, and not with those already released.
+- **Taking back** words leaves the stream as if they had never been pushed, along with their pauses and their straight quotes. A blank word, or a mark or quote on its own, counts as a word. Only waiting words can be taken back, and what has been released stands, so look at the count that's returned. Its cost doesn't grow with the words already released.
 
 ## Limits
 - A footnote is digits 0 to 9 in square brackets, or superscript digits. Any number of them may follow a word's punctuation, as in `left.[2][13]` or `left?”¹²`, and the word is read as if they weren't there. `left[1]` and `m²` are bare. Any other letter, digit or symbol after a mark, apart from an emoji, makes that mark part of the word, as in `3.5`, `!=`, `left.</i>` and `left.[1,2]`. Such a word is bare, and may get a mark.
 - A `"` on its own closes a quotation if the words before it hold an odd number of `"` characters, attached or not, and otherwise opens one. They're counted across sentences, so a stray `"`, as in `12"`, upsets the pairing until you call `finish`. Other straight quotes on their own, such as `'`, take no mark.
 - A mark, closing quote or closing bracket on its own is too late once a reported silence has ended the sentence. It begins the next passage, as it does after `finish`. So `we left`, a report of 2 s and `?` give `we left.` and then `?`, where a replay with no reports gives `we left ?`.
+- A release can't be undone by taking back the words that led to it. `we left`, a pause of 2 s and `it rained` release `we left.`, and the period stays if both later words are taken back. A mark on its own is then too late, as above. A word that ends its own sentence, such as `left.`, is released at once, so it can never be taken back.
+- If part of a sentence has been released and all the rest is taken back, a silence or `finish` has no word to release. That sentence then gets no last mark, and no passage with `ends_sentence`.
 - Leave blank words out. A blank word or an opening quote is a word that takes no mark, so there can be a mark on each side of it, as in `key? “ ?`, and a stream that ends in one may get no last period.
 - In a sample, an abbreviation never ends a sentence. So "etc. They" teaches that "etc they" has no ending.
 - Any lookahead is allowed, even one that's slow. With no limit and no endings, time grows with the square of the input (40,000 words take 2.5 s). With a lookahead of 1,000, one word repeated can slow it to about 1,500 words a second.
@@ -89,7 +97,7 @@ Each gap is scored by the two words on either side, the pause, and its sentence'
 
 Counts only go so far, so use plenty of samples that resemble your input. With no pauses, and 40,000 to 150,000 words of samples from a book or from manuals, it found about half of the sentence endings in unseen text of the same kind, and about two thirds of those that it chose were right. It found 30 to 60% of the commas, and about half of its commas were right. With 15,000 words of Newton's long sentences it does worse, as quality.tests measures: it finds 31% of the endings, 22% of the question marks and 55% of the commas, and is right in 47%, 25% and 53% of those that it adds. The weights for pauses were set by hand, and haven't been tried on recorded speech.
 
-It punctuates about a million words a second, or half that with a draft after each word, and learns a few million. A stream's memory, and its work for each word, grow with the number of words that are waiting, and not with the length of the input. So a lookahead in the thousands can be very slow where endings don't settle, as on unknown words with no pauses, or one word over and over.
+It punctuates about a million words a second, or half that with a draft after each word, and learns a few million. After words are taken back, the waiting ones are scored again, so with a correction after each word it does about 40,000 a second. A stream's memory, and its work for each word, grow with the number of words that are waiting, and not with the length of the input. So a lookahead in the thousands can be very slow where endings don't settle, as on unknown words with no pauses, or one word over and over.
 
 ## What's proved
 These are proved for any model, options, words, pauses and reported silences:

@@ -3,14 +3,17 @@ import punctuate { Model, Options, Stream, Word }
 
 const sample: [u8] = embed "sample.txt"
 
-// What a recognizer sends: a word, or from a timer, the time since the last word.
-type Event = heard(Word) | quiet(Duration)
+// What a recognizer sends: a word, the words to put in place of its last few, or from a timer, the
+// time since the last word.
+type Event = heard(Word) | corrected(wrong: Size, right: List<Word>) | quiet(Duration)
 
 fn events() -> List<Event> {
   all = punctuate.words_of("did you call the").map(word => Event.heard(word))
   all + [
     Event.quiet(1500ms),
-    :heard(Word { text: "hotel", pause_before: 1800ms }),
+    :heard(Word { text: "whole", pause_before: 1800ms }),
+    :heard(Word { text: "tell" }),
+    :corrected(wrong: 2, right: [Word { text: "hotel", pause_before: 1800ms }]),
     :quiet(1000ms),
     :quiet(1500ms),
     :heard(Word { text: "yes", pause_before: 2s }),
@@ -26,6 +29,10 @@ fn main() {
   for event in events() {
     released = match event {
       :heard(word) => stream.push(word)
+      :corrected(wrong, right) => {
+        if stream.take_back(wrong) < wrong { Console.print("too late to correct a caption") }
+        stream.push_all(right)
+      }
       :quiet(since_last_word) => stream.report_silence(since_last_word)
     }
 
