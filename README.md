@@ -100,19 +100,20 @@ Counts only go so far, so use plenty of samples that resemble your input. With n
 It punctuates about a million words a second, or half that with a draft after each word, and learns a few million. After words are taken back, the waiting ones are scored again, so with a correction after each word it does about 40,000 a second. A stream's memory, and its work for each word, grow with the number of words that are waiting, and not with the length of the input. So a lookahead in the thousands can be very slow where endings don't settle, as on unknown words with no pauses, or one word over and over.
 
 ## What's proved
-These are proved for any model, options, words, pauses and reported silences:
-- The passages have exactly the words that were pushed, unchanged, once each and in order. A word that has been released is never released again, so it can't be revised.
+These are proved for any model, options, words, pauses, reported silences and corrections. Once a word has been taken back, it no longer counts in them.
+- The passages have exactly the words that were pushed and not taken back, unchanged, once each and in order. A word that has been released is never released again, so it can't be revised.
 - No word waits for more later words than the lookahead. Part of a sentence is released only when its first word can wait no longer.
 - Cutting a batch in two changes neither the passages nor the state of the stream.
-- No mark is added to a word that was found to end in punctuation, or to one that's followed, with no `finish` between and no report that ends the sentence, by what was found to be a mark, closing quote or closing bracket on its own. Finding that punctuation is only tested.
+- No mark is added to a word that was found to end in punctuation, or to one that's followed, while it's still waiting, by what was found to be a mark, closing quote or closing bracket on its own. A bare word waits until another has been pushed, unless `finish` or a report ends the sentence. Finding that punctuation is only tested.
 - A closing quote or bracket on its own gets a mark only if it stands in for a word that was found to be bare, which means that only other such closers come between them, and no `finish` or report that ends the sentence. It then gets a period or a question mark if it ends a sentence. For this rule and the one above, what was found to be a `"` on its own is a closing quote just when the words since the last `finish` hold an odd number of `"` characters. Otherwise it gets no mark.
 - A released passage has at least one word, and no sentence ends before its last. If that word gets a period or a question mark, or was found to have one, the passage has `ends_sentence`. If it has `ends_sentence` and that word was found to be bare, the word gets a period or a question mark.
 - `finish` releases every word, in passages that all have `ends_sentence`, and leaves the stream just as a new one is.
 - A sentence never waits once all the sequences that are still in the running agree on it, and a word that was found to end its own sentence is released at once. Which sequences are still in the running is only tested, except that there's always at least one.
-- A reported silence releases every waiting word if it reaches the limit, and the last of them was found to be an abbreviation, an ellipsis, a bare word that doesn't lead on, or a closer that stands in for a word. The passages are those that `finish` would give, and the stream is left as a new one is, except that a quotation stays open. Any other report changes nothing. Finding which words lead on is only tested.
+- A reported silence releases every waiting word if it reaches the limit, and the last word was found to be an abbreviation, an ellipsis, a bare word that doesn't lead on, or a closer that stands in for a word. The passages are those that `finish` would give, and the stream is left as a new one is, except that a quotation stays open. Any other report changes nothing. Finding which words lead on is only tested.
 - A word's pause ends the sentence just as a report would, unless the word was found to be a mark, closing quote or closing bracket on its own. Before any other word, reporting a silence that's no longer than its pause changes neither the passages nor the state that its push leaves.
 - A draft has exactly the waiting words, in passages that aren't empty. All but the last passage have `ends_sentence`, the last word gets no mark, and the rules above on which words may get a mark hold for it too. It only reads the stream, so the compiler rules out its changing anything.
-- `push`, `push_all`, `report_silence`, `draft`, `finish` and `text` always come to an end, and never panic unless memory runs out or one of the first two checks below fails. `learn` always comes to an end too.
+- `take_back` takes as many words as were asked for, or all that are waiting if those are fewer, and returns that number. The others wait as they were, with their pauses, and the `"` characters of those that went no longer count. Taking none changes nothing, and two calls leave the same stream as one call for their sum.
+- `push`, `push_all`, `take_back`, `report_silence`, `draft`, `finish` and `text` always come to an end, and never panic unless memory runs out or one of the first two checks below fails. `learn` always comes to an end too.
 
 These are checked at run time, and panic if they fail. What's proved above says nothing of such a call.
 - No mark's probability is rounded to zero. Tests with the largest possible counts don't come near that.
@@ -122,6 +123,7 @@ These are checked at run time, and panic if they fail. What's proved above says 
 These are only tested:
 - The marks are the best sequence within the lookahead, and releasing early doesn't change them. They're compared with trying every sequence, and with a plain version that always waits.
 - A draft's marks are the best sequence for the words that have come, and a hesitation is scored as a pause of zero. Both are compared with the plain version. A draft's cost is tested by asking for one after each of a million words.
+- After words are taken back, the marks are those that the rest would have had. Where the words released nothing, the stream is compared with one that never had them. Otherwise it's compared with the plain version, which also covers what's remembered of the last released word. The cost is tested by correcting each of half a million words.
 - A sequence is dropped as soon as it's beaten for good. A plain version says which push should release each word.
 - Learning and the scores. They're compared with a plain version that counts through the samples afresh for each score. The scores for pauses are tested by examples.
 - How well unseen prose is punctuated, on one text with no pauses.

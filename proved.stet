@@ -1,6 +1,7 @@
 // Laws about several calls. This file is only here for its proofs, and users can't import it.
 import ./punctuate {
-  Model, Options, Passage, Stream, Word, marks_suit_roles, one_by_one, roles_of, texts_in,
+  Model, Options, Passage, Stream, Word, WordCount, has_odd_quotes, marks_suit_roles, one_by_one,
+  roles_of, texts_in,
 }
 
 // Some words, and the silence that's reported after them, if one is.
@@ -26,11 +27,55 @@ pub fn whole_run(trained: Model, options: Options, batches: [Batch]) -> List<Pas
   passages + stream.finish()
 }
 
+// A batch, and how many words the caller then asks to take back.
+pub data Correction { batch: Batch, count: WordCount }
+
+// `kept` is the caller's own record: what it pushed, less as many as it was told were taken back.
+pub data CorrectedRun { passages: List<Passage>, kept: List<Text> }
+
+// The same holds with corrections, for the words that weren't taken back.
+pub fn corrected_run(trained: Model, options: Options, steps: [Correction]) -> CorrectedRun {
+  claim texts_in(result.passages) == result.kept
+
+  var stream = Stream.new(trained, options), passages = List<Passage>(), kept = List<Text>()
+  for step in steps {
+    invariant texts_in(passages) + stream.waiting_texts() == kept
+
+    // This is the law's second half, though the claim above doesn't need it.
+    invariant stream.waiting() <= options.lookahead
+
+    passages.append(stream.push_all(step.batch.words))
+    kept.append(step.batch.words.map(word => word.text))
+    if step.batch.silence is some(silence) { passages.append(stream.report_silence(silence)) }
+    taken = stream.take_back(step.count)
+    kept.truncate(kept.size - taken)
+  }
+
+  CorrectedRun { passages: passages + stream.finish(), kept }
+}
+
+// Taking back words in two goes takes as many as one go does, and leaves the same stream. So does
+// taking them one at a time.
+pub fn two_take_backs_are_one(stream: Stream, count: WordCount, cut: WordCount) -> ProofOnly<Bool> {
+  require cut <= count
+  claim result
+
+  var whole = copy stream, split = copy stream
+  at_once = whole.take_back(count)
+  first = split.take_back(cut)
+  rest = split.take_back(count - cut)
+  spec gone = stream.waiting_texts()[stream.waiting() - at_once..]
+  prove at_once == first + rest
+  proof quotes_add_up(gone[..rest], gone[rest..])
+  prove gone[..rest] + gone[rest..] == gone
+  proof_only(at_once == first + rest and identical(whole, split))
+}
+
 // From a new stream to its `finish`, the marks suit the roles that the words' texts alone give
 // them. `finish` leaves a stream as new, and batches make no difference, so this covers every use
-// of one that reports no silence.
+// of one that reports no silence and takes nothing back.
 pub fn marked_run(trained: Model, options: Options, words: [Word]) -> List<Passage> {
-  claim marks_suit_roles(result, roles_of([], false, words.map(word => word.text), trained))
+  claim marks_suit_roles(result, roles_of([], false, false, words.map(word => word.text), trained))
 
   var stream = Stream.new(trained, options)
   stream.push_all(words) + stream.finish()
@@ -79,4 +124,8 @@ proof fn runs_join(stream: Stream, first: [Word], rest: [Word]) {
   }
 
   if rest.size > 0 { runs_join(stream, first, rest[..rest.size - 1]) }
+}
+
+proof fn quotes_add_up(first: [Text], rest: [Text]) {
+  claim has_odd_quotes(first + rest) == (has_odd_quotes(first) != has_odd_quotes(rest))
 }

@@ -237,6 +237,25 @@ pub fn Stream.push_all(edit self, words: [Word]) -> List<Passage> {
 // Takes back the last `count` words, or all that are waiting if those are fewer, and returns how
 // many. The stream goes on as if they had never been pushed, but what has been released stands.
 pub fn Stream.take_back(edit self, count: WordCount) -> Size {
+  spec texts = (old self).waiting_texts()
+
+  claim terminates
+  claim never panics
+  claim result == min(count, (old self).waiting())
+  claim if result == 0 { identical(self, old self) }
+
+  // The other words wait as they were, with their pauses, and nothing that was released changes.
+  claim @waiting_texts() == texts[..texts.size - result]
+  claim identical(self, Stream {
+    ..old self,
+    held: (old @held)[..texts.size - result],
+    search: @search,
+    is_in_quote: old @is_in_quote != has_odd_quotes(texts[texts.size - result..]),
+  })
+
+  // No gap keeps a score that a word which is gone could have had a part in.
+  claim result == 0 or @scored_count() == 0
+
   taken = min(count, @held.size)
   if taken == 0 { return 0 }
 
@@ -349,7 +368,7 @@ fn Stream.end_sentence(edit self) -> List<Passage> {
 // word before it, and takes the mark that would have gone there.
 fn Stream.next_token(self, word: Str) -> Token {
   claim if @model.token(word) returns own { stands_for(result, own) }
-  claim role_of_token(result) == role_after(@waiting_roles(), @is_in_quote, word, @model)
+  claim role_of_token(result) == @next_role(word)
 
   token = paired(@model.token(word), @is_in_quote)
   if token.ending != :closer { return token }
@@ -456,6 +475,7 @@ fn Stream.release(edit self, chosen: [Mark]) -> List<Passage> {
   proved require @search is none and 0 < chosen.size <= @held.size
   proved require every at, mark in chosen { may_follow(@held, at, mark) }
   claim @held == (old @held)[chosen.size..] and @search is none
+  claim if @held.is_empty() { @previous is none }
   claim @options == old @options and identical(@model, old @model)
   claim texts_in(result) == (old @held)[..chosen.size].map(each => each.word.text)
   claim marks_suit_roles(result, (old self).waiting_roles())
@@ -543,11 +563,11 @@ spec fn Stream.scored_count(self) -> Int {
   if @search is some(found) { found.gap_count() } else { 0 }
 }
 
-// Whether a silence reaches the limit, after a waiting word that a sentence can end with.
+// Whether a silence reaches the limit, after a word that a sentence can end with.
 spec fn Stream.yields_to(self, silence: Duration) -> Bool {
   @options.silence_limit is some(limit)
     and silence >= limit
-    and @held.last()?.token is some(last)
+    and (if @held.last() is some(held) { held.token } else { @previous?.token }) is some(last)
     and match last.ending {
       :bare => last.is_lone_mark or not @model.leads_on(last.id)
       :dots => true
@@ -561,17 +581,26 @@ spec fn Stream.yields_to_pause(self, word: Word) -> Bool {
 
 // Whether this would be a mark, closing quote or closing bracket on its own, if it came next.
 internal spec fn Stream.takes_for_lone_mark(self, word: Str) -> Bool {
-  role_after(@waiting_roles(), @is_in_quote, word, @model).is_lone_mark
+  @next_role(word).is_lone_mark
+}
+
+spec fn Stream.next_role(self, word: Str) -> Role {
+  role_after(@follows_bare(), @is_in_quote, word, @model)
+}
+
+// Whether the last word is bare, and has no mark yet.
+spec fn Stream.follows_bare(self) -> Bool {
+  if @held.last() is some(last) { return last.token.ending == :bare }
+  @previous is some(last) and last.token.ending == :bare and last.mark == :nothing
 }
 
 // What a word is taken for, given the words before it. A closer that stands in for a bare word is
 // bare, and is a lone mark too.
 internal spec data Role { is_bare: Bool, is_lone_mark: Bool }
 
-spec fn role_after(before: [Role], is_in_quote: Bool, word: Str, trained: Model) -> Role {
+spec fn role_after(follows_bare: Bool, is_in_quote: Bool, word: Str, trained: Model) -> Role {
   if not (trained.token(word) returns _) { return Role { is_bare: false, is_lone_mark: false } }
   token = trained.token(word)
-  follows_bare = before.last()?.is_bare == true
   match token.ending {
     :closer => Role { is_bare: follows_bare, is_lone_mark: token.is_lone_mark }
     :straight_quote => Role { is_bare: is_in_quote and follows_bare, is_lone_mark: is_in_quote }
@@ -579,20 +608,25 @@ spec fn role_after(before: [Role], is_in_quote: Bool, word: Str, trained: Model)
   }
 }
 
-// The roles of some first words, and then those of the texts that follow them.
+// The roles of some first words, and then those of the texts that follow them. The two flags say
+// how things stand before the first text.
 internal spec fn roles_of(
   first: [Role],
+  follows_bare: Bool,
   is_in_quote: Bool,
   texts: [Text],
   trained: Model,
 ) -> [Role] {
   last = texts.last() else return first
   earlier = texts[..texts.size - 1]
-  before = roles_of(first, is_in_quote, earlier, trained)
-  before + [role_after(before, is_in_quote != has_odd_quotes(earlier), last, trained)]
+  before = roles_of(first, follows_bare, is_in_quote, earlier, trained)
+  is_after_bare = if earlier.is_empty() { follows_bare } else { before.last()?.is_bare == true }
+  before + [role_after(is_after_bare, is_in_quote != has_odd_quotes(earlier), last, trained)]
 }
 
-spec fn has_odd_quotes(texts: [Text]) -> Bool { texts.sum(text => text.count(`"`)) % 2 == 1 }
+internal spec fn has_odd_quotes(texts: [Text]) -> Bool {
+  texts.sum(text => text.count(`"`)) % 2 == 1
+}
 
 spec fn role_of_token(token: Token) -> Role {
   Role { is_bare: token.ending == :bare, is_lone_mark: token.is_lone_mark }
@@ -602,7 +636,7 @@ spec fn Stream.waiting_roles(self) -> [Role] { @held.map(each => role_of_token(e
 
 // The roles of the waiting words, and then of these.
 spec fn Stream.roles_with(self, texts: [Text]) -> [Role] {
-  roles_of(@waiting_roles(), @is_in_quote, texts, @model)
+  roles_of(@waiting_roles(), @follows_bare(), @is_in_quote, texts, @model)
 }
 
 // Whether the waiting words have the roles that are left after the passages. A bare word is never
@@ -612,6 +646,7 @@ spec fn Stream.holds_rest(self, passages: [Passage], roles: [Role]) -> Bool {
   released <= roles.size
     and @waiting_roles() == roles[released..]
     and (released < roles.size or roles.last()?.is_bare != true)
+    and (roles.is_empty() or @follows_bare() == (roles.last()?.is_bare == true))
 }
 
 // The mark that a released word got, and whether its passage says that a sentence ends there.
