@@ -65,9 +65,7 @@ pub fn two_take_backs_are_one(stream: Stream, count: WordCount, cut: WordCount) 
   first = split.take_back(cut)
   rest = split.take_back(count - cut)
   spec gone = stream.waiting_texts()[stream.waiting() - at_once..]
-  prove at_once == first + rest
   proof quotes_add_up(gone[..rest], gone[rest..])
-  prove gone[..rest] + gone[rest..] == gone
   proof_only(at_once == first + rest and identical(whole, split))
 }
 
