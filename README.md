@@ -100,20 +100,39 @@ Counts only go so far, so use plenty of samples that resemble your input. With n
 It punctuates about a million words a second, or half that with a draft after each word, and learns a few million. After words are taken back, the waiting ones are scored again, so with a correction after each word it does about 40,000 a second. A stream's memory, and its work for each word, grow with the number of words that are waiting, and not with the length of the input. So a lookahead in the thousands can be very slow where endings don't settle, as on unknown words with no pauses, or one word over and over.
 
 ## What's proved
-These are proved for any model, options, words, pauses, reported silences and corrections. Once a word has been taken back, it no longer counts in them.
-- The passages have exactly the words that were pushed and not taken back, unchanged, once each and in order. A word that has been released is never released again, so it can't be revised.
-- No word waits for more later words than the lookahead. Part of a sentence is released only when its first word can wait no longer.
-- Cutting a batch in two changes neither the passages nor the state of the stream.
-- No mark is added to a word that was found to end in punctuation, or to one that's followed, while it's still waiting, by what was found to be a mark, closing quote or closing bracket on its own. A bare word waits until another has been pushed, unless `finish` or a report ends the sentence. Finding that punctuation is only tested.
-- A closing quote or bracket on its own gets a mark only if it stands in for a word that was found to be bare, which means that only other such closers come between them, and no `finish` or report that ends the sentence. It then gets a period or a question mark if it ends a sentence. For this rule and the one above, what was found to be a `"` on its own is a closing quote just when the words since the last `finish` hold an odd number of `"` characters. Otherwise it gets no mark.
-- A released passage has at least one word, and no sentence ends before its last. If that word gets a period or a question mark, or was found to have one, the passage has `ends_sentence`. If it has `ends_sentence` and that word was found to be bare, the word gets a period or a question mark.
-- `finish` releases every word, in passages that all have `ends_sentence`, and leaves the stream just as a new one is.
-- A sentence never waits once all the sequences that are still in the running agree on it, and a word that was found to end its own sentence is released at once. Which sequences are still in the running is only tested, except that there's always at least one.
-- A reported silence releases every waiting word if it reaches the limit, and the last word was found to be an abbreviation, an ellipsis, a bare word that doesn't lead on, or a closer that stands in for a word. The passages are those that `finish` would give, and the stream is left as a new one is, except that a quotation stays open. Any other report changes nothing. Finding which words lead on is only tested.
-- A word's pause ends the sentence just as a report would, unless the word was found to be a mark, closing quote or closing bracket on its own. Before any other word, reporting a silence that's no longer than its pause changes neither the passages nor the state that its push leaves.
-- A draft has exactly the waiting words, in passages that aren't empty. All but the last passage have `ends_sentence`, the last word gets no mark, and the rules above on which words may get a mark hold for it too. It only reads the stream, so the compiler rules out its changing anything.
-- `take_back` takes as many words as were asked for, or all that are waiting if those are fewer, and returns that number. The others wait as they were, with their pauses, and the `"` characters of those that went no longer count. Taking none changes nothing, and two calls leave the same stream as one call for their sum.
+The rules below are proved for any model, options, words, pauses, reported silences and corrections. In them, a *bare* word is one that may be given a mark, since it has none of its own, and a *closer* is a closing quote or bracket on its own.
+
+They all take three things on trust, which are only tested:
+- How a word is read: whether it's bare, has its own mark, or is an abbreviation, a closer or a word that leads on. So a word that's misread can get a second mark, or end a sentence too soon.
+- Whether a closer stands in for an abbreviation or an ellipsis before it.
+- What's remembered of the last released word. Once every waiting word has been taken back, the next closer or silence is judged by that.
+
+**Your words**
+- The passages have exactly the words that were pushed and not taken back, unchanged, once each and in order. A word is never released twice, so it can't be revised.
+- Cutting a batch in two changes neither the passages nor the stream.
 - `push`, `push_all`, `take_back`, `report_silence`, `draft`, `finish` and `text` always come to an end, and never panic unless memory runs out or one of the first two checks below fails. `learn` always comes to an end too.
+
+**Marks**
+- A mark is added only to a bare word, or to a closer that stands in for one. A closer does so if only other closers come between them, and no `finish` or silence has ended the sentence.
+- No mark is added to a waiting word once a closer, or a mark on its own, has been pushed straight after it.
+- A `"` on its own is a closer just when the words since the last `finish` hold an odd number of `"` characters. Otherwise it gets no mark.
+- A released passage has at least one word, and no period or question mark ends a sentence before its last. If its last word has or gets one that does, the passage has `ends_sentence`.
+- If a passage with `ends_sentence` ends in a bare word, or in a closer that stands in for one, that word gets a period or a question mark.
+
+**When words are released**
+- No more words are ever waiting than the lookahead. Part of a sentence is released only by a push that would go over it, even if that word is later taken back.
+- A bare word waits until another has been pushed, unless `finish` or a reported silence ends the sentence. A word that ends its own sentence is released at once.
+- A push releases a sentence if all the sequences of marks that are still in the running agree on it. Which ones are still in the running is only tested.
+- `finish` releases every waiting word, in passages that all have `ends_sentence`, and leaves the stream as a new one is.
+
+**Silences**
+- A reported silence that reaches the limit ends the sentence if the last word is an abbreviation, an ellipsis, a bare word that doesn't lead on, or a closer that stands in for a word. It then does just what `finish` would, except that a quotation stays open. Any other report changes nothing.
+- A word's pause ends the sentence just as a report would, unless the word is a closer or a mark on its own. Before any other word, reporting a silence that's no longer than its pause changes only when the passages come out.
+
+**Drafts and corrections**
+- A draft has exactly the waiting words, in passages that aren't empty. All but the last passage have `ends_sentence`, the last word gets no mark, and the rules above on which words may get one hold for it too. Asking for it changes nothing.
+- `take_back` takes as many words as were asked for, or all that are waiting if those are fewer, and returns that number. The others wait as they were, with their pauses, and the `"` characters of those that went no longer count. That the others get the marks they'd have had is only tested.
+- Taking back no words changes nothing, and two calls leave the same stream as one call for their sum.
 
 These are checked at run time, and panic if they fail. What's proved above says nothing of such a call.
 - No mark's probability is rounded to zero. Tests with the largest possible counts don't come near that.
