@@ -1,11 +1,8 @@
 # Notes
 
-## Open questions
-- Should a waiting word be refused when taking it back, if a release has relied on it? The ticket says "as many as can be", and "as if I had never pushed those words". Today every waiting word can be taken back, and what was released stands, by rule 3. So after `we left 2000 it rained` has released `we left.`, taking back 2 answers 2 and the period stays, even if `early` or `?` comes next. Refusing would avoid that, but would leave mistakes in the draft that can't be corrected, and with a lookahead of 1 nothing could be taken back.
-
 ## Rules that must always hold
 1. The words that I didn't take back come out exactly as I gave them, once each and in order.
-2. Punctuation that was already there is kept, and no mark is piled on top of it. A mark on its own that comes after the word before it was released is too late to count. That takes a `finish`, a reported silence that ends the sentence, or taking back every waiting word.
+2. Punctuation that was already there is kept, and no mark is piled on top of it. A mark on its own that comes after the word before it was released is too late to count. That takes a `finish`, a reported silence that ends the sentence, or taking back every waiting word, and there may be no other exception.
 3. Text that has been released is never revised, or taken back.
 4. No word waits for more later words than the lookahead, not counting those that were taken back.
 5. I get the same result however I batch the words.
@@ -42,6 +39,7 @@
 - A silence changes nothing after a closing quote or bracket on its own that follows a comma, or a word that takes no mark.
 - An ellipsis, a dash or a closing `"` on its own belongs to the word before, so its pause never triggers the silence limit. The pause of an opening quote or a blank word does.
 - A draft has the best-scoring marks for the gaps between the waiting words. The gap after the last word isn't scored, even if that word has a comma of its own.
+- Any waiting word can be taken back, even if a release has relied on it, and what was released stands. So a mark on its own is too late once every waiting word has been taken back, and a sentence that was released in part may be left with no ending.
 - When every waiting word has been taken back, the last released word is the last word. Its sentence goes on, and if it began that sentence, the next word is the opening's second. A closing quote or bracket on its own stands in for it only if it was released with no mark.
 - A silence is then judged by that word as it was pushed. One that ends the sentence has nothing to release, but what follows is scored as a new stream would be.
 - Where two sequences score the same, the one with the weaker mark at the first difference wins: nothing, then comma, period, question mark.
