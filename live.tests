@@ -3,13 +3,13 @@ import ./punctuate { Model, Options, Passage, Stream, Word }
 
 const demo_sample: [u8] = embed "demo/sample.txt"
 
-fn learned(sample: Str) -> Model {
+pub fn learned(sample: Str) -> Model {
   var trained = Model.new()
   trained.learn(sample)
   trained
 }
 
-fn demo_model() -> Model { learned(demo_sample.utf8_lossy()) }
+pub fn demo_model() -> Model { learned(demo_sample.utf8_lossy()) }
 
 // A number is the next word's pause in milliseconds. The other pauses aren't measured.
 fn spoken(script: Str) -> List<Word> {
@@ -26,7 +26,7 @@ fn spoken(script: Str) -> List<Word> {
 }
 
 // A bar follows each passage that ends a sentence.
-fn shown(passages: [Passage]) -> Text {
+pub fn shown(passages: [Passage]) -> Text {
   passages.map(passage => passage.text() + if passage.ends_sentence { " |" } else { "" }).join(" ")
 }
 

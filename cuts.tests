@@ -1,0 +1,39 @@
+// Examples of where sentences are cut, around abbreviations, initials and quotes.
+import ./live { demo_model, shown }
+import ./punctuate { Model, Options, Stream, Word }
+
+// A number from 100 up is the next word's pause in milliseconds, and a smaller one is a word.
+fn heard(trained: Model, script: Str, options: Options = Options {}) -> Text {
+  var words = List<Word>(), pause: Duration? = none
+  for part in script.words() {
+    if part.to_int() is some(ms) and ms >= 100 {
+      pause = Duration.from_ms(ms)
+    } else {
+      words.push(Word { text: part, pause_before: pause.take() })
+    }
+  }
+
+  var stream = Stream.new(trained, options)
+  shown(stream.push_all(words) + stream.finish())
+}
+
+test "a question can end in an abbreviation, an ellipsis or an exclamation mark" {
+  question =
+    each("did you leave at 5 p.m.", "did you hear it tomorrow...", "did you hear it tomorrow!")
+  expect heard(demo_model(), question) == "{question} |"
+}
+
+test "the answer to such a question doesn't get its question mark" {
+  pause = each("", "900")
+  expect heard(demo_model(), "did you call the hotel at 5 p.m. {pause} yes they have a room")
+    == "did you call the hotel at 5 p.m. | yes, they have a room. |"
+}
+
+test "a question can go on past an abbreviation" {
+  expect heard(demo_model(), "did you call the hotel at 5 p.m. on sunday")
+    == "did you call the hotel at 5 p.m. on sunday? |"
+}
+
+test "a word's own plain period ends a statement" {
+  expect heard(demo_model(), "did you hear it tomorrow.") == "did you hear? | it tomorrow. |"
+}
