@@ -423,6 +423,11 @@ fn Stream.gap_after(self, at: Int) -> Gap {
     if result.choices.allows(mark) { may_follow(@held, at, mark) }
   }
 
+  // Only a word's own plain period rules out a question where a statement could end.
+  claim if result.choices.allows(:period) and @held[at].token.ending != :given(:period) {
+    result.choices.allows(:question)
+  }
+
   nearby = Nearby {
     previous: @id_at(at - 1),
     word: @id_at(at),

@@ -8,7 +8,7 @@ import ./punctuate { MarkedWord, Options, Passage, Stream, Word }
 import ./sentence { LengthScores, Opening, early_words, long_sentence }
 
 const bare: List<Text> = ["did", "we", "go", "yes", "but", "home"]
-const odd: List<Text> = ["so,", "end.", "why?", "Dr.", "wh-", ",", "...", "", "Zoë", "“"]
+const odd: List<Text> = ["so,", "end.", "why?", "wow!", "Dr.", "wh-", ",", "...", "", "Zoë", "“"]
 const closers: List<Text> = ["»", "”", ")", "]’"]
 
 type Lookahead = Int where 1 <= it <= 30
@@ -227,6 +227,43 @@ test "a draft has the plain version's best marks for the waiting words, and chan
   expect stream.finish() == undrafted.finish()
 }
 
+// Each ends its sentence just where the bare word would, unless that would get a comma. Nothing is
+// scored past an exclamation mark, so the stream stops there.
+test "an abbreviation's period, an ellipsis or an exclamation mark fits either kind of ending" (
+  seed: Int,
+) {
+  drawn = draw_trial(seed, 1)
+  var trial = Trial { ..drawn, model: Model.new(["dr", "go"]), options: Options {} }
+  trial.model.learn(drawn.sample.replace("go.", "go!"))
+  for at, word in drawn.words {
+    if word.text != "go" or drawn.hesitates_after("go") { continue }
+    for end in [".", "...", "…", "!", "！"] {
+      trial.words = if end is "!" | "！" { drawn.words[..=at] } else { drawn.words }
+      if closers.has(trial.words.get(at + 1)?.text else "") { continue }
+
+      var expected = trial.passages()
+      trial.words[at].text = "go{end}"
+      if replace_word(edit expected, at, "go{end}") != :comma {
+        expect trial.passages() == expected
+      }
+    }
+  }
+}
+
+// Puts a word with no mark in place of another, and returns the mark that the other had.
+fn replace_word(edit passages: [Passage], at: Int, text: Str) -> Mark {
+  var first = 0
+  for edit passage in passages {
+    if edit passage.words.get(at - first) is some(word) {
+      return replace(edit word, MarkedWord { text, added: :nothing }).added
+    }
+
+    first += passage.words.size
+  }
+
+  panic("there's no such word")
+}
+
 const openers: List<Text> = ["«", "“", "(", "'"]
 
 test "no mark is added next to another, or straight after an opening quote" (
@@ -370,6 +407,8 @@ fn without_closers(text: Str) -> Text {
 
 fn is_bare(word: Text) -> Bool { word == "Zoë" or bare.has(word) }
 
+fn ends_itself(word: Text) -> Bool { word is "end." | "why?" | "wow!" }
+
 // Nothing is carried past a word that ends its own sentence, or a pause that ends one.
 fn Trial.runs(self) -> List<List<Word>> {
   var runs: List<List<Word>> = [[]]
@@ -379,7 +418,7 @@ fn Trial.runs(self) -> List<List<Word>> {
     }
 
     runs[runs.size - 1].push(word)
-    if word.text is "end." | "why?" { runs.push([]) }
+    if ends_itself(word.text) { runs.push([]) }
   }
 
   runs
@@ -391,7 +430,7 @@ fn Trial.is_ended_by(self, silence: Duration) -> Bool {
   limit = @options.silence_limit else return false
   silence >= limit
     and not @hesitates_after(last.text)
-    and @acts_as(@words.size - 1) is not "so," | "," | "wh-" | "" | "“" | "end." | "why?"
+    and @acts_as(@words.size - 1) is not "so," | "," | "wh-" | "" | "“" | "end." | "why?" | "wow!"
 }
 
 // A closer acts as the last word before it that isn't one. If there's none, or that word's mark is
@@ -423,13 +462,14 @@ fn Trial.allowed(self, at: Int) -> List<Mark> {
     "so," | "," => [:comma]
     "end." => [:period]
     "why?" => [:question]
+    "wow!" => [:period, :question]
     "wh-" | "" | "“" => [:nothing]
     else => if not is_last and belongs_to_word_before(@words[at + 1].text) {
       [:nothing]
     } else if is_bare(@acts_as(at)) {
       if is_last { [:period, :question] } else { [:nothing, :comma, :period, :question] }
     } else {
-      if is_last { [:period] } else { [:nothing, :period] }
+      if is_last { [:period, :question] } else { [:nothing, :period, :question] }
     }
   }
 }
@@ -483,7 +523,7 @@ fn Trial.plain_marks(self) -> List<Mark> {
   var chosen = List<Mark>(), start = 0
   for at in 0..@words.size {
     newest = at + @options.lookahead
-    is_in_sight = newest >= @words.size or @words[newest].text is "end." | "why?"
+    is_in_sight = newest >= @words.size or ends_itself(@words[newest].text)
     end = if is_in_sight { @words.size } else { newest - reach + 1 }
 
     // Going backward, `rest` has the most that the later gaps can score, by where the sentence
@@ -525,7 +565,7 @@ fn Trial.plain_releases(self) -> List<Int> {
   var counts = List<Int>(), released = 0
   for newest, word in @words {
     var until = newest + 1
-    if word.text is not "end." | "why?" {
+    if not ends_itself(word.text) {
       is_due = newest - released == @options.lookahead
       ways = @best_ways(scores, marks[..released + Int(is_due)], newest + 1 - reach)
       open = ways.filter(way => not ways.any(rival => always_beats(rival, way, openings, lengths)))
@@ -587,7 +627,7 @@ fn PlainStream.push(edit self, word: Word) -> Text {
 
   follows_mark = @released.size == @run.words.size and (@released.last() else :nothing) != :nothing
   @run.words.push(if follows_mark and closers.has(word.text) { Word { text: "" } } else { word })
-  if word.text is "end." | "why?" { return ended + @finish() }
+  if ends_itself(word.text) { return ended + @finish() }
 
   (from, reach) = (@released.size, min(2, @run.options.lookahead))
   end = @run.words.size - reach
