@@ -21,11 +21,12 @@
 - The lookahead counts words, and not time. Any lookahead from 1 up is allowed, even one that's slow.
 - Nothing is capitalized. Words match the samples whatever their case, and whatever punctuation or emoji are around them.
 - An added mark goes straight after the word, even after its closing quote or bracket.
-- `;`, `:` and dashes count as commas, and `!` as a period. Other scripts' marks are recognized too, including all that Unicode lists as terminal punctuation, but only `,`, `.` and `?` are added.
+- `;`, `:` and dashes count as commas, and in a sample `!` counts as a period. Other scripts' marks are recognized too, including all that Unicode lists as terminal punctuation, but only `,`, `.` and `?` are added.
 - A word's own mark counts if only punctuation, emoji, spaces, invisible characters or footnotes follow it.
 - In streams and samples, a word is read as if the footnotes that follow its own punctuation weren't there. That includes a closing quote or bracket, a hyphen and any straight quote, so `"[1]"` is read as `""`. With no punctuation before it, or only an opening quote or bracket, a footnote is part of the word, so "left[1]" doesn't match "left".
 - A word that already ends a sentence is released at once, with all the words before it. What follows is scored as a new stream would be, except that a quotation stays open.
-- An ellipsis, or the period of an abbreviation or of initials ("Dr.", "p.m.", "J."), may or may not end a sentence in a stream, and nothing is added after it. In a sample it never ends one.
+- An ellipsis, or the period of an abbreviation or of initials ("Dr.", "p.m.", "J."), may or may not end a sentence in a stream. In a sample it never ends one.
+- In a stream, those and an exclamation mark can end a question as well as a statement, and nothing is added after them. A word's own plain period ends a statement.
 - A sign on its own, such as `%`, `&` or an emoji, is a word like any other.
 - A mark that's pushed as a word of its own stays a word of its own, and the word before it gets no mark.
 - So does a closing quote or bracket on its own, and it takes the mark that would have followed that word. If that word ended its own sentence, or a reported silence did, the quote or bracket begins the next passage.

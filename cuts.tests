@@ -18,8 +18,12 @@ fn heard(trained: Model, script: Str, options: Options = Options {}) -> Text {
 }
 
 test "a question can end in an abbreviation, an ellipsis or an exclamation mark" {
-  question =
-    each("did you leave at 5 p.m.", "did you hear it tomorrow...", "did you hear it tomorrow!")
+  question = each(
+    "did you leave at 5 p.m.",
+    "did you hear it tomorrow...",
+    "did you hear it tomorrow!",
+    "did you hear it tomorrow !",
+  )
   expect heard(demo_model(), question) == "{question} |"
 }
 

@@ -171,7 +171,12 @@ fn Counts.read_sample(edit self, sample: Str) -> List<Marked> {
   var words = List<Marked>()
   for word in unicode.words(sample) {
     spelled = spelling_of(word, @abbreviations)
-    mark: Mark = if spelled.ending is :given(given) { given } else { :nothing }
+    mark: Mark = match spelled.ending {
+      :given(given) => given
+      :exclamation => :period
+      else => :nothing
+    }
+
     if not spelled.key.is_empty() {
       words.push(Marked { id: @ids.get_or_insert(spelled.key, WordId(@ids.size + 1)), mark })
     } else if edit words.last() is some(last) and not last.mark.ends_sentence and mark != :nothing {

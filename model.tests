@@ -57,6 +57,10 @@ test "an ellipsis on its own doesn't undo the comma before it" {
   expect trained(["Well, ... yes."]).counts.tallies == trained(["Well, yes."]).counts.tallies
 }
 
+test "an exclamation mark teaches what a period does" {
+  expect trained(["Did it! It did !"]).counts.tallies == trained(["Did it. It did."]).counts.tallies
+}
+
 test "a sample is split at any kind of space" {
   expect trained(["Yes,\u{a0}we\u{3000}do."]).counts.tallies
     == trained(["Yes, we do."]).counts.tallies

@@ -173,7 +173,7 @@ fn Stream.hold(edit self, take word: Word) -> List<Passage> {
   token = @next_token(word.text)
   if word.text.count(`"`) % 2 == 1 { @is_in_quote = not @is_in_quote }
   @held.push(Held { word, token })
-  if token.ending is :given(mark) and mark.ends_sentence { return @end_sentence() }
+  if token.ending is :given(:period | :question) | :exclamation { return @end_sentence() }
   if @held.size <= @reach() { return [] }
 
   var found = @take_search(@held.size - @reach())
@@ -464,14 +464,14 @@ fn Stream.id_at(self, at: Int) -> WordId {
 // `next` is none after the last word.
 fn choices_between(word: Token, next: Token?) -> Choices {
   if word.ending is :given(mark) { return :only(mark) }
-  is_bare = word.ending == :bare
-  following = next else return if is_bare { :any_ending } else { :only(:period) }
+  if word.ending == :exclamation { return :any_ending }
+  following = next else return :any_ending
   if following.is_lone_mark {
     :only(:nothing)
-  } else if is_bare {
+  } else if word.ending == :bare {
     :any_mark
   } else {
-    :period_or_nothing
+    :ending_or_nothing
   }
 }
 
@@ -703,7 +703,9 @@ spec fn stands_for(held: Token, own: Token) -> Bool {
     and held.ending is :bare | :dots | :given(:nothing)
 }
 
-spec fn has_own_end(token: Token) -> Bool { token.ending is :given(:period | :question) }
+spec fn has_own_end(token: Token) -> Bool {
+  token.ending is :given(:period | :question) | :exclamation
+}
 
 // Whether the search gives its gaps only marks that may follow these words.
 spec fn suits(found: Search, held: [Held]) -> Bool {
@@ -717,7 +719,7 @@ spec fn suits(found: Search, held: [Held]) -> Bool {
 spec fn may_follow(held: [Held], at: Int, mark: Mark) -> Bool {
   if not (0 <= at < held.size) { return false }
   if held[at].token.ending is :given(own) { return mark == own }
-  if at == held.size - 1 { return mark.ends_sentence }
+  if at == held.size - 1 or held[at].token.ending == :exclamation { return mark.ends_sentence }
   mark == :nothing or not held[at + 1].token.is_lone_mark
 }
 

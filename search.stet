@@ -9,13 +9,13 @@ import ./marks { BoundedScores, Mark, Scores, score_limit }
 import ./sentence { Length, LengthScores, Opening, Sentence }
 
 // The marks that a gap may have.
-pub type Choices = any_mark | any_ending | period_or_nothing | only(Mark)
+pub type Choices = any_mark | any_ending | ending_or_nothing | only(Mark)
 
 pub fn Choices.allows(self, mark: Mark) -> Bool {
   match self {
     :any_mark => true
     :any_ending => mark.ends_sentence
-    :period_or_nothing => mark is :period | :nothing
+    :ending_or_nothing => mark != :comma
     :only(given) => mark == given
   }
 }

@@ -64,7 +64,7 @@ fn draw_puzzle(seed: Int, size: Int, ending_cost: Int) -> Puzzle {
   for edit score in lengths { score = rng.below(7) - 3 - ending_cost }
   for _ in 0..size {
     choices: Choices = match rng.below(30) {
-      0 => :period_or_nothing
+      0 => :ending_or_nothing
       1 => :only(:comma)
       2 => :only(:nothing)
       3 if ending_cost == 0 => :any_ending
@@ -88,7 +88,7 @@ fn Puzzle.total(self, marks: [Mark]) -> Int? {
     is_allowed = match gap.choices {
       :any_mark => true
       :any_ending => mark == :period or mark == :question
-      :period_or_nothing => mark == :period or mark == :nothing
+      :ending_or_nothing => mark == :period or mark == :question or mark == :nothing
       :only(given) => mark == given
     }
 

@@ -8,6 +8,7 @@ pub type Ending =
   | bare            // There is none, so a mark may be added.
   | given(Mark)     // It counts as this mark. A hyphen counts as `nothing`.
   | dots            // An abbreviation's period or an ellipsis, which may or may not end a sentence.
+  | exclamation     // It ends the sentence, which may be a statement or a question.
   | closer          // A closing quote or bracket on its own, which ends as the word before it does.
   | straight_quote  // A `"` on its own. The words before it decide whether it opens or closes.
 
@@ -134,7 +135,8 @@ fn ending_of(tail: Str, is_alone: Bool) -> Ending {
       '.' if previous == '.' => :dots
       '…' | '‥' | '︙' | '᠁' => :dots
       '!' | '！' if ending == :given(:question) => ending
-      '.' | '!' => :given(:period)
+      '!' | '！' | '‼' | '﹗' | '︕' | '\u{7f9}' | '᥄' | '⹓' => :exclamation
+      '.' => :given(:period)
       '?' | '？' | '﹖' | '︖' | '؟' | '⸮' | '‽' | '⁇' | '⁈' | '⁉' | '\u{37e}' => :given(:question)
       '፧' | '᥅' | '꘏' | '꛷' | '⹔' | '𑅃' => :given(:question)
       ',' | '՝' | '၊' | '–' | '—' | '―' | '‒' | '⸺' | '⸻' => :given(:comma)

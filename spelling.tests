@@ -14,15 +14,22 @@ test "quotes, brackets and inner punctuation leave a word bare" {
 
 test "each kind of punctuation counts as the nearest mark" {
   expect [",", ";", ":", "—", "--", "，"].all(end => read_word("so{end}").ending == :given(:comma))
-  expect [".", "!", "。", ".”", ".)", ". "].all(
+  expect [".", "!.", "。", ".”", ".)", ". "].all(
     end => read_word("so{end}").ending == :given(:period)
   )
   expect ["?", "?!", "؟", "?\""].all(end => read_word("so{end}").ending == :given(:question))
 }
 
-test "the full stops and exclamation marks of each script count as periods" {
-  for c in ".!。．！‼।॥۔։።｡﹒﹗။។᠃᙮꓿".chars {
+test "the full stops of each script count as periods" {
+  for c in ".。．।॥۔։።｡﹒။។᠃᙮꓿".chars {
     expect read_word("so{c}") == Spelling { key: "so", ending: :given(:period) }
+  }
+}
+
+test "the exclamation marks of each script are told from periods" {
+  for c in "!！‼﹗︕\u{7f9}᥄⹓".chars {
+    expect read_word("so{c}") == Spelling { key: "so", ending: :exclamation }
+    expect ["Dr{c}", "p.m.{c}", "so{c}”", "{c}"].all(word => read_word(word).ending == :exclamation)
   }
 }
 
@@ -113,7 +120,7 @@ test "any capital is an initial, however it's typed" {
 }
 
 test "words that only look like abbreviations do end one" {
-  word = each("I.", "a.", "3.5.", "example.com.", "bbc.com.", "a..b.", "Dr!", "p.m.!", "(Dr).")
+  word = each("I.", "a.", "3.5.", "example.com.", "bbc.com.", "a..b.", "(Dr).")
   expect read_word(word).ending == :given(:period)
 }
 
