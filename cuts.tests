@@ -1,5 +1,5 @@
 // Examples of where sentences are cut, around abbreviations, initials and quotes.
-import ./live { demo_model, shown }
+import ./live { demo_model, learned, shown }
 import ./punctuate { Model, Options, Stream, Word }
 
 // A number from 100 up is the next word's pause in milliseconds, and a smaller one is a word.
@@ -40,4 +40,27 @@ test "a question can go on past an abbreviation" {
 
 test "a word's own plain period ends a statement" {
   expect heard(demo_model(), "did you hear it tomorrow.") == "did you hear? | it tomorrow. |"
+}
+
+test "an abbreviation that's joined to something needn't end the sentence" {
+  script = each(
+    "the non-U.S. firms left",
+    "the U.K./U.S. talks ended",
+    "both U.S.- 2000 and U.K.-based firms left",
+    "we left at 10:30a.m. on monday",
+    "he told him—Mr. Darcy—to go",
+    "he told him--Mr. Darcy--to go",
+  )
+  expect heard(Model.new(), script) == script.replace(" 2000", "") + ". |"
+}
+
+test "a joined abbreviation doesn't teach an ending" {
+  expect heard(learned("We met--Mr. Darcy. ".repeat(10)), "we met mr darcy") == "we met mr darcy. |"
+}
+
+test "a joined abbreviation can still end a sentence, and its lookalikes always do" {
+  expect heard(Model.new(), "the firm is non-U.S. 2000 it left")
+    == "the firm is non-U.S. | it left. |"
+  expect heard(Model.new(), "we left on the 1st. it rained") == "we left on the 1st. | it rained. |"
+  expect heard(Model.new(), "it has USB-C. we left") == "it has USB-C. | we left. |"
 }
