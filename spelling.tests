@@ -1,6 +1,8 @@
 import random
 
-fn read_word(word: Str) -> Spelling { spelling_of(word, Set<Text>.of(["dr"])) }
+const listed: List<Text> = ["dr", "w/o", "dipl.-ing", "übers"]
+
+fn read_word(word: Str) -> Spelling { spelling_of(word, Set.of(listed)) }
 
 test "a key ignores case and the punctuation around a word" {
   expect read_word(each("don't", "Don’t", "(DON'T),", " don't ", "“don't?”")).key == "don't"
@@ -58,6 +60,7 @@ test "a bracket that's closed again leaves a word bare, and hides no mark" {
 
 test "a hyphen or an opening mark hides no mark before it" {
   expect read_word("so." + each("-", "(", "¿", "¡")).ending == :given(:period)
+  expect read_word("Dr." + each("(", "¿", "¡")).ending == :given(:period)
 }
 
 test "invisible characters around a word change nothing" {
@@ -143,6 +146,64 @@ test "a comma after any word is seen, and doesn't change its key" (word: Text) {
 }
 
 fn draw_from(edit rng: random.Rng, choices: [Str]) -> Text { choices[rng.below(choices.size)] }
+
+const shortened: [Str] = ["Dr", "DR", "w/o", "Dipl.-Ing", "Übers", "U\u{308}bers"]
+const initials: [Str] = ["U.S", "a.m", "Ph.D", "J.-P", "U.S.S.R", "E\u{301}.U", "ए.पी"]
+const lookalikes: [Str] = ["C", "cat", "odr", "ing", "bbc.com", "abc.de", "3.5", "Dr.x5", "a..b"]
+
+const joiners: [Str] = [
+  "-",
+  "--",
+  "‐",
+  "‑",
+  "–",
+  "—",
+  "―",
+  "－",
+  "/",
+  "\u{ff0f}",
+  ":--",
+  "—“",
+  "-(",
+]
+
+// Draws the start of a word, which may be joined already.
+fn draw_start(edit rng: random.Rng) -> Text {
+  var start = draw_from(edit rng, ["", "", "“", "("])
+  for _ in 0..rng.below(3) {
+    start.add(draw_from(edit rng, ["so", "U.K.", "Dr.", "5"]) + draw_from(edit rng, joiners))
+  }
+
+  start + draw_from(edit rng, ["non", "café", "U.K.x5", "Dr.x5", "1990", "Москва"])
+}
+
+test "after a hyphen, dash or slash, just an abbreviation or several initials count" (seed: Int) {
+  var rng = random.new(seed)
+  start = draw_start(edit rng) + draw_from(edit rng, joiners)
+  end = draw_from(edit rng, [".", ".”", ".)", ".[1]", ".😀"])
+  for last in shortened + initials { expect read_word(start + last + end).ending == :dots }
+  for last in lookalikes {
+    expect read_word(start + last + end).ending == :given(:period)
+  }
+}
+
+test "after a digit, just several initials count" (seed: Int) {
+  var rng = random.new(seed)
+  start = draw_start(edit rng) + draw_from(edit rng, ["1", ":30", ".30", "-5", "٣"])
+  for last in initials { expect read_word("{start}{last}.").ending == :dots }
+  for last in ["Dr", "w/o", "Übers"] + lookalikes {
+    expect read_word("{start}{last}.").ending == :given(:period)
+  }
+}
+
+test "an abbreviation with a hyphen after it ends as any word with that hyphen does" (seed: Int) {
+  var rng = random.new(seed)
+  start = if rng.below(2) == 0 { "" } else { draw_start(edit rng) + draw_from(edit rng, joiners) }
+  end = draw_from(edit rng, ["-", "‐", "‑", "－", "-”", "”-", "-[1]", "-,", "--", "—", "-?"])
+  for last in shortened + initials {
+    expect read_word("{start}{last}.{end}").ending == read_word("wh{end}").ending
+  }
+}
 
 // Draws up to three footnotes, of up to three digits each.
 fn draw_footnotes(edit rng: random.Rng) -> Text {
