@@ -27,6 +27,7 @@
 - A word that already ends a sentence is released at once, with all the words before it. What follows is scored as a new stream would be, except that a quotation stays open.
 - An ellipsis, or the period of an abbreviation or of initials ("Dr.", "p.m.", "J."), may or may not end a sentence in a stream. In a sample it never ends one.
 - In a stream, those and an exclamation mark can end a question as well as a statement, and nothing is added after them. A word's own plain period ends a statement.
+- A quote or bracket may come between a hyphen, dash or slash and the abbreviation that it joins, as in `said—“Mr.`
 - A sign on its own, such as `%`, `&` or an emoji, is a word like any other.
 - A mark that's pushed as a word of its own stays a word of its own, and the word before it gets no mark.
 - So does a closing quote or bracket on its own, and it takes the mark that would have followed that word. If that word ended its own sentence, or a reported silence did, the quote or bracket begins the next passage.

@@ -23,8 +23,7 @@ pub fn spelling_of(written: Str, abbreviations: Set<Text>) -> Spelling {
   (_, core) = unicode.split_prefix_where(head, is_around_word)
   key = key_of(if core.is_empty() { leading_signs(word) } else { core })
   ending: Ending = match ending_of(tail, is_alone: key.is_empty()) {
-    :given(:period) if is_one_period(tail) and (abbreviations.has(key) or is_initials(core)) =>
-      :dots
+    :given(:period) if is_abbreviation(core, key, abbreviations) => abbreviation_ending(tail)
 
     :bare if key.is_empty() and is_straight_quote(tail) => :straight_quote
 
@@ -176,10 +175,50 @@ fn chars_with(property: Str) -> Set<Int> {
   codes
 }
 
-// Whether a period comes straight after the word, and nothing that would end a sentence follows it.
-fn is_one_period(tail: Str) -> Bool {
-  tail.strip_prefix(".") is some(rest) and ending_of(rest, is_alone: false) == :bare
+// Reads a tail whose last mark is a period. It's the abbreviation's own only if it comes first.
+fn abbreviation_ending(tail: Str) -> Ending {
+  rest = tail.strip_prefix(".") else return :given(:period)
+  match ending_of(rest, is_alone: false) {
+    :bare => :dots
+    :given(:nothing) if rest.chars.any(is_dash) => :given(:nothing)
+    else => :given(:period)
+  }
 }
+
+fn is_abbreviation(core: Str, key: Str, abbreviations: Set<Text>) -> Bool {
+  abbreviations.has(key)
+    or is_initials(core)
+    or ends_in_listed(key, abbreviations)
+    or ends_in_initials(core)
+}
+
+// Whether this looks like "him—mr". A listed word may have hyphens of its own, and looking up what
+// follows each one would take quadratic time in a long word.
+fn ends_in_listed(key: Str, abbreviations: Set<Text>) -> Bool {
+  key.chars.any(is_joiner)
+    and abbreviations.any(listed => key.strip_suffix(listed) is some(front) and ends_in_join(front))
+}
+
+// Whether this looks like "non-U.S" or "10:30a.m". One letter isn't enough, as in "USB-C".
+fn ends_in_initials(core: Str) -> Bool {
+  (front, last) = core.cut_last('.')
+  last_part = last else return false
+  (before, parts) =
+    unicode.split_suffix_where(front, c => c == '.' or unicode.is_letter(c) or is_accent(c))
+  (_, digits) = unicode.split_suffix_where(before, unicode.is_digit)
+  (ends_in_join(before) or not digits.is_empty()) and is_initials("{parts}.{last_part}")
+}
+
+// A quote or bracket may follow the join, as in "said—“Mr.".
+fn ends_in_join(front: Str) -> Bool {
+  (_, between) = unicode.split_suffix_where(front, is_around_word)
+  between.chars.any(is_joiner)
+}
+
+fn is_joiner(c: Char) -> Bool { c is '/' | '\u{ff0f}' or is_dash(c) }
+
+// This includes hyphens.
+fn is_dash(c: Char) -> Bool { unicode.category(c) == :dash_punctuation }
 
 // Whether this looks like "J", "p.m", "Ph.D" or "J.-P". Many more sentences end with "I" than names
 // have it.
@@ -193,6 +232,8 @@ fn is_initials(core: Str) -> Bool {
 
 // A letter's accents and vowel signs aren't counted.
 fn is_letters(part: Str, at_most: Int) -> Bool {
-  letters = part.char_list().filter(c => not unicode.category(c).label.starts_with("M"))
+  letters = part.char_list().filter(c => not is_accent(c))
   1 <= letters.size <= at_most and letters.all(unicode.is_letter)
 }
+
+fn is_accent(c: Char) -> Bool { unicode.category(c).label.starts_with("M") }

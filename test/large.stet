@@ -28,6 +28,16 @@ fn main() {
 
   caption_live(model)
   correct_each_word(model)
+  read_long_words()
+}
+
+// If each join were tried against all the rest of its word, this would take hours.
+fn read_long_words() {
+  for part in ["a-", "a.-", "5a.", "dr/"] {
+    word = part.repeat(1_000_000) + "cat."
+    var stream = Stream.new(Model.new())
+    if stream.push(Word { text: word }).size != 1 { panic("a long word didn't end its sentence") }
+  }
 }
 
 // Asks for a draft and reports a silence after every word. If either one's cost grew with the words
