@@ -64,3 +64,19 @@ test "a joined abbreviation can still end a sentence, and its lookalikes always 
   expect heard(Model.new(), "we left on the 1st. it rained") == "we left on the 1st. | it rained. |"
   expect heard(Model.new(), "it has USB-C. we left") == "it has USB-C. | we left. |"
 }
+
+test "a lower-case initial needn't end the sentence" {
+  script = each("the u. s. army left", "we met john f. kennedy")
+  expect heard(Model.new(), script) == "{script}. |"
+}
+
+test "a lower-case initial doesn't teach an ending" {
+  expect heard(learned("We read Roe v. Wade. ".repeat(10)), "we read roe v wade")
+    == "we read roe v wade. |"
+}
+
+test "a lower-case initial can still end a sentence, and `i.` or a letter with no case always does" {
+  expect heard(Model.new(), "we chose plan b. 2000 it rained") == "we chose plan b. | it rained. |"
+  expect heard(Model.new(), "so did i. we left") == "so did i. | we left. |"
+  expect heard(Model.new(), "네. we left") == "네. | we left. |"
+}
