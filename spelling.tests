@@ -100,8 +100,8 @@ test "a broken word, an opening bracket and a blank take no mark" {
 }
 
 test "an abbreviation or an ellipsis needn't end a sentence" {
-  expect read_word(each("Dr.", "(dr.)", "J.", "É.", "p.m.", "Ph.D.", "well...", "well…")).ending
-    == :dots
+  word = each("Dr.", "(dr.)", "J.", "É.", "a.", "ß.", "p.m.", "Ph.D.", "well...", "well…")
+  expect read_word(word).ending == :dots
   expect read_word(each("well..", "well‥", "well︙", "well᠁")).ending == :dots
 }
 
@@ -110,20 +110,44 @@ test "initials may be hyphenated, or have their accents typed apart" {
 }
 
 test "any capital is an initial, however it's typed" {
-  ranges = unicode.category_ranges("Lu") else panic("Unicode has this category")
-  for range in ranges.chunks(2) {
-    for code in range[0]..=range[1] {
-      capital = "{Char.of(u32(code)) else panic("a capital is a character")}"
-      for letter in [unicode.nfc(capital), unicode.nfd(capital)] {
-        expect letter == "I" or read_word("{letter}.").ending == :dots
-        expect ["J.{letter}.", "J.-{letter}."].all(word => read_word(word).ending == :dots)
-      }
+  for capital in letters_in("Lu") {
+    for letter in [unicode.nfc("{capital}"), unicode.nfd("{capital}")] {
+      expect letter == "I" or read_word("{letter}.").ending == :dots
+      expect ["J.{letter}.", "J.-{letter}."].all(word => read_word(word).ending == :dots)
     }
   }
 }
 
+fn letters_in(category: Str) -> List<Char> {
+  ranges = unicode.category_ranges(category) else panic("Unicode has no such category")
+  var letters = List<Char>()
+  for range in ranges.chunks(2) {
+    for code in range[0]..=range[1] {
+      letters.push(Char.of(u32(code)) else panic("a letter is a character"))
+    }
+  }
+
+  letters
+}
+
+test "a lower-case letter ends as its capital does, however it's typed" {
+  for letter in letters_in("Ll") {
+    for (start, end) in [("", "."), ("(", ".)"), ("", ".-"), ("USB-", "."), ("non-U.", ".")] {
+      expected = read_word("{start}{unicode.upper_char(letter)}{end}").ending
+      expect read_word("{start}{letter}{end}").ending == expected
+      expect read_word(unicode.nfd("{start}{letter}{end}")).ending == expected
+    }
+  }
+}
+
+test "a letter that has no case isn't an initial" {
+  for letter in letters_in("Lo") + letters_in("Lm") {
+    expect read_word("{letter}.").ending == :given(:period)
+  }
+}
+
 test "words that only look like abbreviations do end one" {
-  word = each("I.", "a.", "3.5.", "example.com.", "bbc.com.", "a..b.", "(Dr).")
+  word = each("I.", "i.", "ı.", "3.5.", "example.com.", "bbc.com.", "a..b.", "(Dr).")
   expect read_word(word).ending == :given(:period)
 }
 
