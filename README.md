@@ -89,6 +89,7 @@ for passage in stream.finish() { Console.print("caption: {passage.text()}") }
 - A release can't be undone by taking back the words that led to it. `we left`, a pause of 2 s and `it rained` release `we left.`, and the period stays if both later words are taken back. A mark on its own is then too late, as above. A word that ends its own sentence, such as `left.`, is released at once, so it can never be taken back.
 - If part of a sentence has been released and all the rest is taken back, a silence or `finish` has no word to release. That sentence then gets no last mark, and no passage with `ends_sentence`.
 - Leave blank words out. A blank word or an opening quote is a word that takes no mark, so there can be a mark on each side of it, as in `key? “ ?`, and a stream that ends in one may get no last period.
+- One letter with a period is an initial, in upper or lower case, as in `john f. kennedy`. So `plan b.` may or may not end a sentence in a stream, and never does in a sample. `I.`, `i.` and `ı.` always end one, and so does a letter that has no case, such as `네.`
 - A listed abbreviation, or initials with two or more periods, also counts when it ends a word after a hyphen, dash or slash, as in `him—Mr.`, `non-U.S.` and `U.K./U.S.` After a digit only such initials count, as in `10:30a.m.` So `1st.` and `USB-C.` always end a sentence. An abbreviation with a hyphen after it, such as `U.S.-`, is a word that ends in a hyphen, so it takes no mark and ends nothing.
 - In a sample, an abbreviation never ends a sentence. So "etc. They" teaches that "etc they" has no ending.
 - Any lookahead is allowed, even one that's slow. With no limit and no endings, time grows with the square of the input (40,000 words take 2.5 s). With a lookahead of 1,000, one word repeated can slow it to about 1,500 words a second.

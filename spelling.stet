@@ -224,7 +224,7 @@ fn is_dash(c: Char) -> Bool { unicode.category(c) == :dash_punctuation }
 // have it.
 fn is_initials(core: Str) -> Bool {
   if not core.has('.') {
-    return core != "I" and is_letters(core, at_most: 1) and core.chars.any(unicode.is_upper)
+    return core is not "I" | "i" | "ı" and is_letters(core, at_most: 1) and core.chars.any(has_case)
   }
 
   core.split('.').all(part => is_letters(part.trim_prefix("-"), at_most: 2))
@@ -235,5 +235,7 @@ fn is_letters(part: Str, at_most: Int) -> Bool {
   letters = part.char_list().filter(c => not is_accent(c))
   1 <= letters.size <= at_most and letters.all(unicode.is_letter)
 }
+
+fn has_case(c: Char) -> Bool { unicode.category(c).label is "Lu" | "Ll" | "Lt" }
 
 fn is_accent(c: Char) -> Bool { unicode.category(c).label.starts_with("M") }
