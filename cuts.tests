@@ -80,3 +80,18 @@ test "a lower-case initial can still end a sentence, and `i.` or a letter with n
   expect heard(Model.new(), "so did i. we left") == "so did i. | we left. |"
   expect heard(Model.new(), "네. we left") == "네. | we left. |"
 }
+
+test "an opening quote or bracket on its own doesn't spoil the sentence that it opens" {
+  question = each(
+    "“ where did you leave the car ”",
+    "( did you sleep well )",
+    `" did you sleep well "`,
+    "“ ( did you sleep well ) ”",
+  )
+  expect heard(demo_model(), question) == "{question}? |"
+}
+
+test "nor does it spoil a later sentence" {
+  expect heard(demo_model(), "we are ready 2000 “ did you sleep well ”")
+    == "we are ready. | “ did you sleep well ”? |"
+}
