@@ -33,9 +33,12 @@ fn draw_trial(seed: Int, lookahead: Lookahead) -> Trial {
   }
 
   (has_pauses, has_closers) = (rng.below(2) == 0, rng.below(2) == 0)
+  has_openers = rng.below(3) == 0
   for _ in 0..rng.below(60) {
     text = if rng.below(rarity * 2) == 0 {
       odd[rng.below(odd.size)]
+    } else if has_openers and rng.below(3) == 0 {
+      "“"
     } else if has_closers and rng.below(5) == 0 {
       closers[rng.below(closers.size)]
     } else {
@@ -266,6 +269,28 @@ fn replace_word(edit passages: [Passage], at: Int, text: Str) -> Mark {
 
 const openers: List<Text> = ["«", "“", "(", "'"]
 
+test "no number of opening quotes and brackets before a sentence changes its marks" (
+  seed: Int,
+  lookahead: Lookahead,
+) {
+  trial = draw_trial(seed, lookahead)
+  var rng = random.new(seed), stream = Stream.new(trial.model, trial.options)
+  for run in trial.runs() {
+    var opening = List.filled_by(rng.below([4, 40][rng.below(2)]), _ => Word {
+      text: ["“", "«", "‘", "„", "(", "[", "「", "“(", " “\u{200f}"][rng.below(9)],
+    })
+
+    if run.is_empty() { continue }
+    if rng.below(3) == 0 {
+      opening.insert(rng.below(opening.size + 1), Word { text: `"` })
+    }
+
+    expect shown(stream.push_all(opening + run) + stream.finish())
+      == opening.map(word => "{word.text} ").join("")
+        + shown((Trial { ..trial, words: run }).passages())
+  }
+}
+
 test "no mark is added next to another, or straight after an opening quote" (
   seed: Int,
   lookahead: Lookahead,
@@ -478,7 +503,7 @@ fn Trial.allowed(self, at: Int) -> List<Mark> {
 fn Trial.score_table(self, reach: Int) -> List<List<Scores>> {
   ids = @ids()
   lengths = @model.length_scores()
-  openings = @openings()
+  starts = @starts()
   List.filled_by(ids.size, at => {
     var local = @model.nearby_scores(Nearby {
       previous: seen(ids, at - 1, at),
@@ -492,23 +517,30 @@ fn Trial.score_table(self, reach: Int) -> List<List<Scores>> {
       local = local.plus(pause_scores(counted, @options.sentence_pause))
     }
 
-    List.filled_by(
-      at + 1,
-      start => local.plus(sentence_scores(openings[start], at + 1 - start, lengths)),
-    )
+    starts[..=at].map(start => local.plus(start.scores_after(at, lengths)))
   })
 }
 
-// The opening of the sentence that would begin at each word.
-fn Trial.openings(self) -> List<Opening> {
+// Where a sentence's first word is, after any opening quotes, and what its first two words say.
+data Start { first: Int, opening: Opening }
+
+// The start of the sentence that would begin at each word.
+fn Trial.starts(self) -> List<Start> {
   ids = @ids()
-  List.filled_by(ids.size, at => @model.opening(ids[at], ids.get(at + 1) else no_word))
+  List.filled_by(ids.size, at => {
+    var first = at
+    while @words.get(first)?.text == "“" { first += 1 }
+    opening = @model.opening(ids.get(first) else no_word, ids.get(first + 1) else no_word)
+    Start { first, opening }
+  })
 }
 
-fn sentence_scores(opening: Opening, length: Int, lengths: LengthScores) -> Scores {
+fn Start.scores_after(self, at: Int, lengths: LengthScores) -> Scores {
+  if at < @first { return Scores {} }
+  length = at + 1 - @first
   ending = lengths[min(length, long_sentence) - 1]
-  scores = Scores { period: ending + opening.period, question: ending + opening.question }
-  if length <= early_words { scores.plus(opening.early[length - 1]) } else { scores }
+  scores = Scores { period: ending + @opening.period, question: ending + @opening.question }
+  if length <= early_words { scores.plus(@opening.early[length - 1]) } else { scores }
 }
 
 fn seen(ids: [WordId], at: Int, newest: Int) -> WordId {
@@ -560,7 +592,7 @@ fn Way.beats(self, other: Way) -> Bool {
 // The number of words that each push releases.
 fn Trial.plain_releases(self) -> List<Int> {
   reach = min(2, @options.lookahead)
-  (marks, scores, openings) = (@plain_marks(), @score_table(reach), @openings())
+  (marks, scores, starts) = (@plain_marks(), @score_table(reach), @starts())
   lengths = @model.length_scores()
   var counts = List<Int>(), released = 0
   for newest, word in @words {
@@ -568,7 +600,7 @@ fn Trial.plain_releases(self) -> List<Int> {
     if not ends_itself(word.text) {
       is_due = newest - released == @options.lookahead
       ways = @best_ways(scores, marks[..released + Int(is_due)], newest + 1 - reach)
-      open = ways.filter(way => not ways.any(rival => always_beats(rival, way, openings, lengths)))
+      open = ways.filter(way => not ways.any(rival => always_beats(rival, way, starts, lengths)))
       settled = shared_marks(open)
       until = if is_due { settled.size } else { released }
       for at in released..settled.size {
@@ -636,9 +668,9 @@ fn PlainStream.push(edit self, word: Word) -> Text {
   is_due = @run.words.size - from > @run.options.lookahead
   best = @run.best_marks(@released, end)
   ways = @run.best_ways(@run.score_table(reach), best[..from + Int(is_due)], end)
-  (openings, lengths) = (@run.openings(), @run.model.length_scores())
+  (starts, lengths) = (@run.starts(), @run.model.length_scores())
   settled = shared_marks(
-    ways.filter(way => not ways.any(rival => always_beats(rival, way, openings, lengths)))
+    ways.filter(way => not ways.any(rival => always_beats(rival, way, starts, lengths)))
   )
 
   var until = if is_due { settled.size } else { from }
@@ -691,14 +723,17 @@ fn Trial.best_ways(self, scores: [List<Scores>], fixed: [Mark], end: Int) -> Lis
 }
 
 // Whether the rival beats a way whatever marks they're both given from here on.
-fn always_beats(rival: Way, way: Way, openings: [Opening], lengths: LengthScores) -> Bool {
+fn always_beats(rival: Way, way: Way, starts: [Start], lengths: LengthScores) -> Bool {
   if not rival.beats(way) { return false }
+
+  // A sentence whose first word is still to come could score anything.
+  if max(starts[way.began].first, starts[rival.began].first) > way.marks.size { return false }
 
   // Going backward, `gain` is the most that the way can make up from this gap on.
   var gain = 0
-  for words in reverse way.marks.size + 1..=way.marks.size + long_sentence {
-    ours = sentence_scores(openings[way.began], words - way.began, lengths)
-    theirs = sentence_scores(openings[rival.began], words - rival.began, lengths)
+  for at in reverse way.marks.size..way.marks.size + long_sentence {
+    ours = starts[way.began].scores_after(at, lengths)
+    theirs = starts[rival.began].scores_after(at, lengths)
     later = gain
     for mark in Mark.all {
       gain = max(gain, ours.of(mark) - theirs.of(mark) + if mark.ends_sentence { 0 } else { later })
