@@ -1,5 +1,8 @@
 # Notes
 
+## Open questions
+- Should the words on each side of an opening quote on its own be scored as neighbors? Today the quote is left out of its sentence's first two words and length, as asked, but the gaps near it still see an unknown word there. So with the demo's 33 sentences in spaced quotes in one stream, 31 come out right, and the others give `“ of course, i have a free hand ” “ where.` | `did you leave the car ”?` Looking past it would also change the marks around quotes in the middle of a sentence, and make a gap wait for more words.
+
 ## Rules that must always hold
 1. The words that I didn't take back come out exactly as I gave them, once each and in order.
 2. Punctuation that was already there is kept, and no mark is piled on top of it. A mark on its own that comes after the word before it was released is too late to count. That takes a `finish`, a reported silence that ends the sentence, or taking back every waiting word, and there may be no other exception.
@@ -33,6 +36,8 @@
 - So does a closing quote or bracket on its own, and it takes the mark that would have followed that word. If that word ended its own sentence, or a reported silence did, the quote or bracket begins the next passage.
 - A `"` on its own behaves as `”` if the words before it hold an odd number of `"` characters, attached or not, and otherwise as `“`. They're counted across sentences, from when the stream began or the caller last called `finish`. It's still on its own with spaces or invisible characters around it, or a footnote after it, but `'` and `""` aren't paired.
 - A blank word, a word that ends in a hyphen, and an opening bracket or any other quote on its own are passed through and get no mark. Each is still a word, so marks on either side of it aren't piled on each other.
+- The opening quotes and brackets on their own that begin a sentence, including a `"` that opens, aren't among its first two words and add nothing to its length. They count for the lookahead. After any other word they count as words, and so do `'`, `¿`, a blank word and a closer that came too late, wherever they are.
+- An ending before such quotes isn't settled until the first two words after them have come.
 - `finish` gives the last word a period or a question mark, unless it has punctuation of its own or takes no mark. Either way the sentence counts as ended.
 - A pause belongs to the gap before its word. One that's left out is no evidence, one of zero or less counts against a mark, and one before a stream's first word is ignored.
 - Where a sample stops with no mark, its last word isn't counted toward leading on, just as nothing else is learned about that gap.
@@ -42,7 +47,7 @@
 - An ellipsis, a dash or a closing `"` on its own belongs to the word before, so its pause never triggers the silence limit. The pause of an opening quote or a blank word does.
 - A draft has the best-scoring marks for the gaps between the waiting words. The gap after the last word isn't scored, even if that word has a comma of its own.
 - Any waiting word can be taken back, even if a release has relied on it, and what was released stands. So a mark on its own is too late once every waiting word has been taken back, and a sentence that was released in part may be left with no ending.
-- When every waiting word has been taken back, the last released word is the last word. Its sentence goes on, and if it began that sentence, the next word is the opening's second. A closing quote or bracket on its own stands in for it only if it was released with no mark.
+- When every waiting word has been taken back, the last released word is the last word. Its sentence goes on, and if it was that sentence's first word, the next is the opening's second. A closing quote or bracket on its own stands in for it only if it was released with no mark.
 - A silence is then judged by that word as it was pushed. One that ends the sentence has nothing to release, but what follows is scored as a new stream would be.
 - Where two sequences score the same, the one with the weaker mark at the first difference wins: nothing, then comma, period, question mark.
 - With a lookahead of 1, a gap is scored by only one word after it. Its sentence's first two words still count.

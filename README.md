@@ -88,6 +88,7 @@ for passage in stream.finish() { Console.print("caption: {passage.text()}") }
 - A mark, closing quote or closing bracket on its own is too late once a reported silence has ended the sentence. It begins the next passage, as it does after `finish`. So `we left`, a report of 2 s and `?` give `we left.` and then `?`, where a replay with no reports gives `we left ?`.
 - A release can't be undone by taking back the words that led to it. `we left`, a pause of 2 s and `it rained` release `we left.`, and the period stays if both later words are taken back. A mark on its own is then too late, as above. A word that ends its own sentence, such as `left.`, is released at once, so it can never be taken back.
 - If part of a sentence has been released and all the rest is taken back, a silence or `finish` has no word to release. That sentence then gets no last mark, and no passage with `ends_sentence`.
+- Attach an opening quote to its word if you can, since on its own it hides that word from the gap before. In one stream with no pauses, 31 of the demo's 33 sentences come out right in spaced quotes, and all do in attached ones.
 - Leave blank words out. A blank word or an opening quote is a word that takes no mark, so there can be a mark on each side of it, as in `key? “ ?`, and a stream that ends in one may get no last period.
 - One letter with a period is an initial, in upper or lower case, as in `john f. kennedy`. So `plan b.` may or may not end a sentence in a stream, and never does in a sample. `I.`, `i.` and `ı.` always end one, and so does a letter that has no case, such as `네.`
 - A listed abbreviation, or initials with two or more periods, also counts when it ends a word after a hyphen, dash or slash, as in `him—Mr.`, `non-U.S.` and `U.K./U.S.` After a digit only such initials count, as in `10:30a.m.` So `1st.` and `USB-C.` always end a sentence. An abbreviation with a hyphen after it, such as `U.S.-`, is a word that ends in a hyphen, so it takes no mark and ends nothing.
@@ -95,7 +96,7 @@ for passage in stream.finish() { Console.print("caption: {passage.text()}") }
 - Any lookahead is allowed, even one that's slow. With no limit and no endings, time grows with the square of the input (40,000 words take 2.5 s). With a lookahead of 1,000, one word repeated can slow it to about 1,500 words a second.
 
 ## How it chooses
-Each gap is scored by the two words on either side, the pause, and its sentence's first two words and length so far. The marks are the sequence with the best total. An ending is settled when each sequence that disagrees with it trails another that it could never overtake, so that no later words could make it win. After a long pause that usually takes two more words, and with no pauses about sixteen. If a word comes due first, it gets its mark from the best sequence so far.
+Each gap is scored by the two words on either side, the pause, and its sentence's first two words and length so far. Opening quotes and brackets on their own that begin a sentence aren't counted in those last two. The marks are the sequence with the best total. An ending is settled when each sequence that disagrees with it trails another that it could never overtake, so that no later words could make it win. After a long pause that usually takes two more words, and with no pauses about sixteen. If a word comes due first, it gets its mark from the best sequence so far.
 
 Counts only go so far, so use plenty of samples that resemble your input. With no pauses, and 40,000 to 150,000 words of samples from a book or from manuals, it found about half of the sentence endings in unseen text of the same kind, and about two thirds of those that it chose were right. It found 30 to 60% of the commas, and about half of its commas were right. With 15,000 words of Newton's long sentences it does worse, as quality.tests measures: it finds 31% of the endings, 22% of the question marks and 55% of the commas, and is right in 47%, 25% and 53% of those that it adds. The weights for pauses were set by hand, and haven't been tried on recorded speech.
 

@@ -1,6 +1,6 @@
 // Examples of where sentences are cut, around abbreviations, initials and quotes.
-import ./live { demo_model, learned, shown }
-import ./punctuate { Model, Options, Stream, Word }
+import ./live { demo_model, demo_sample, learned, shown }
+import ./punctuate { Model, Options, Stream, Word, words_of }
 
 // A number from 100 up is the next word's pause in milliseconds, and a smaller one is a word.
 fn heard(trained: Model, script: Str, options: Options = Options {}) -> Text {
@@ -94,4 +94,35 @@ test "an opening quote or bracket on its own doesn't spoil the sentence that it 
 test "nor does it spoil a later sentence" {
   expect heard(demo_model(), "we are ready 2000 “ did you sleep well ”")
     == "we are ready. | “ did you sleep well ”? |"
+}
+
+test "the demo's sentences come out in spaced quotes as well as README.md says" {
+  var quoted = List<Text>(), sentence = "“"
+  for word in demo_sample.utf8_lossy().lower_ascii().words() {
+    bare = word.trim_chars(ascii_set(".?"))
+    sentence.add(" {bare}")
+    if bare != word {
+      quoted.push(replace(edit sentence, "“") + " ”" + word.last_bytes(1))
+    }
+  }
+
+  spoken = quoted.map(each => each.replace(",", "").replace(".", "").replace("?", ""))
+  expect quoted.size == 33
+  expect spoken.map(each => heard(demo_model(), each)) == quoted.map(each => "{each} |")
+
+  together = heard(demo_model(), spoken.join(" ")).split('|').map(each => each.trim())
+  expect quoted.count(each => together.has(each)) == 31
+}
+
+test "a quote that opens a sentence stays out of its opening when words are taken back" {
+  var stream = Stream.new(learned("Do you see it? Do not see it. ".repeat(5)), Options {
+    lookahead: each(1, 2, 64),
+  })
+
+  var passages = stream.push_all(words_of("“ ( oops"))
+  expect stream.take_back(1) == 1
+  passages.append(stream.push_all(words_of("do not")))
+  expect stream.take_back(1) == 1
+  passages.append(stream.push_all(words_of("you see it")) + stream.finish())
+  expect shown(passages) == "“ ( do you see it? |"
 }

@@ -1,7 +1,7 @@
 // Examples of captioning live speech: hesitations, silences, drafts and corrections.
 import ./punctuate { Model, Options, Passage, Stream, Word }
 
-const demo_sample: [u8] = embed "demo/sample.txt"
+pub const demo_sample: [u8] = embed "demo/sample.txt"
 
 pub fn learned(sample: Str) -> Model {
   var trained = Model.new()

@@ -14,6 +14,7 @@ import ./model { Nearby, Token, WordId, no_word }
 import ./odds { mark_is_impossible }
 import ./pauses { pause_scores }
 import ./search { Choices, Gap, Search, total_is_too_large }
+import ./sentence { Opening }
 
 pub type Mark = marks.Mark
 pub type Model = model.Model
@@ -195,9 +196,9 @@ fn Stream.hold(edit self, take word: Word) -> List<Passage> {
     found.drop_first(count)
   }
 
-  // With a lookahead of 1, an ending is chosen before the next sentence's second word has come. A
-  // new search will see both words of that opening.
-  is_between_sentences = found.gap_count() == 0 and passages.last()?.ends_sentence == true
+  // With a lookahead of 1, the gap before a sentence's first word is scored before its second has
+  // come. A new search will see both words of that opening.
+  is_between_sentences = found.gap_count() == 0 and found.words_before() == 0
   if not is_between_sentences { @search = found }
 
   passages
@@ -298,7 +299,7 @@ pub fn Stream.report_silence(edit self, silence: Duration) -> List<Passage> {
 
   // A speaker who has shown that more is coming is never cut off.
   claim if (old self).waiting_texts().last() is some(last) and @model.token(last) returns token {
-    if token.ending is :given(_)
+    if token.ending is :given(_) | :exclamation | :opener
         or (token.ending == :bare and not token.is_lone_mark and @model.leads_on(token.id)) {
       result.is_empty()
     }
@@ -387,11 +388,7 @@ fn Stream.is_last_marked(self) -> Bool {
 // Reads a straight quote on its own as `”` inside a quotation, and as `“` outside one.
 fn paired(token: Token, is_in_quote: Bool) -> Token {
   if token.ending != :straight_quote { return token }
-  Token {
-    ..token,
-    ending: if is_in_quote { :closer } else { :given(:nothing) },
-    is_lone_mark: is_in_quote,
-  }
+  Token { ..token, ending: if is_in_quote { :closer } else { :opener }, is_lone_mark: is_in_quote }
 }
 
 // How many of the words after a gap are used to score it.
@@ -412,9 +409,19 @@ fn Stream.take_search(edit self, count: Int) -> Search {
 }
 
 // The sentence begins with the held words, unless its first was released and its second taken back.
+// An opener is never that first word.
 fn Stream.new_search(self) -> Search {
-  before = Int(@previous is some(last) and not last.mark.ends_sentence)
-  Search.new(@model.opening(@id_at(-before), @id_at(1 - before)), @model.length_scores(), before)
+  before =
+    Int(@previous is some(last) and not last.mark.ends_sentence and last.token.ending != :opener)
+  Search.new(@opening_at(-before), @model.length_scores(), before)
+}
+
+// The opening of a sentence whose first word is this one. It's none for an opener, which can't be.
+fn Stream.opening_at(self, at: Int) -> Opening? {
+  proved require -1 <= at <= @held.size
+
+  if @held.get(at)?.token.ending == :opener { return none }
+  @model.opening(@id_at(at), @id_at(at + 1))
 }
 
 fn Stream.gap_after(self, at: Int) -> Gap {
@@ -438,7 +445,7 @@ fn Stream.gap_after(self, at: Int) -> Gap {
   Gap {
     choices: choices_between(@held[at].token, @held.get(at + 1)?.token),
     scores: @model.nearby_scores(nearby).plus(@pause_scores_after(at)),
-    next_opening: @model.opening(nearby.next, nearby.second_next),
+    next_opening: @opening_at(at + 1),
   }
 }
 
@@ -464,6 +471,7 @@ fn Stream.id_at(self, at: Int) -> WordId {
 // `next` is none after the last word.
 fn choices_between(word: Token, next: Token?) -> Choices {
   if word.ending is :given(mark) { return :only(mark) }
+  if word.ending == :opener { return :only(:nothing) }
   if word.ending == :exclamation { return :any_ending }
   following = next else return :any_ending
   if following.is_lone_mark {
@@ -700,7 +708,7 @@ spec fn goes_on(word: MarkedWord, trained: Model) -> Bool {
 spec fn stands_for(held: Token, own: Token) -> Bool {
   if own.ending is not :closer | :straight_quote { return held == own }
   (own.ending == :straight_quote or held.is_lone_mark == own.is_lone_mark)
-    and held.ending is :bare | :dots | :given(:nothing)
+    and held.ending is :bare | :dots | :opener | :given(:nothing)
 }
 
 spec fn has_own_end(token: Token) -> Bool {
@@ -719,6 +727,7 @@ spec fn suits(found: Search, held: [Held]) -> Bool {
 spec fn may_follow(held: [Held], at: Int, mark: Mark) -> Bool {
   if not (0 <= at < held.size) { return false }
   if held[at].token.ending is :given(own) { return mark == own }
+  if held[at].token.ending == :opener { return mark == :nothing }
   if at == held.size - 1 or held[at].token.ending == :exclamation { return mark.ends_sentence }
   mark == :nothing or not held[at + 1].token.is_lone_mark
 }

@@ -27,8 +27,9 @@ spec fn Choices.example(self) -> Mark {
   if self is :only(given) { given } else { :period }
 }
 
-// `next_opening` is the opening of the sentence that would begin after this gap.
-pub data Gap { choices: Choices, scores: BoundedScores, next_opening: Opening }
+// `next_opening` is the opening of the sentence that would begin after this gap. It's none before
+// an opening quote or bracket, since that sentence would take its opening from a later gap.
+pub data Gap { choices: Choices, scores: BoundedScores, next_opening: Opening? }
 
 // The sum of a reading's scores since the stream began. The difference of two fits in an Int.
 type Total = Int where -(1 << 61) <= it <= 1 << 61
@@ -36,13 +37,14 @@ type Total = Int where -(1 << 61) <= it <= 1 << 61
 // A word adds at most 4 * score_limit, so this takes over fifty billion words with no `finish`.
 internal fn total_is_too_large() -> never { panic("a stream's total score is too large") }
 
-// One way to mark every gap, and the sentence that it leaves under way.
-type Reading { marks: List<Mark>, score: Total, sentence: Sentence }
+// One way to mark every gap, and the sentence that it leaves under way. That's none until the
+// sentence's first word is next.
+type Reading { marks: List<Mark>, score: Total, sentence: Sentence? }
 
 // `origin` is the sentence that's under way before the first of the gaps.
 pub type Search {
   lengths: LengthScores,
-  origin: Sentence,
+  origin: Sentence?,
   gaps: List<Gap>,
   readings: List<Reading>,
 }
@@ -61,10 +63,10 @@ pub spec fn Search.allows(self, at: Int, mark: Mark) -> Bool {
 }
 
 // `words_before` is how many words the sentence has before the first gap's.
-pub fn Search.new(opening: Opening, lengths: LengthScores, words_before: Length = 0) -> Search {
+pub fn Search.new(opening: Opening?, lengths: LengthScores, words_before: Length = 0) -> Search {
   claim result.gap_count() == 0
 
-  origin = Sentence { opening, length: words_before }
+  origin = opening.map(known => Sentence { opening: known, length: words_before })
   Search {
     lengths,
     origin,
@@ -184,10 +186,11 @@ pub fn Search.rewind(edit self) {
 }
 
 // How many words that sentence has before the first gap's.
-pub fn Search.words_before(self) -> Length { @origin.length }
+pub fn Search.words_before(self) -> Length { @origin?.length else 0 }
 
-fn sentence_after(sentence: Sentence, gap: Gap, mark: Mark) -> Sentence {
-  if mark.ends_sentence { Sentence { opening: gap.next_opening } } else { sentence.extended() }
+fn sentence_after(sentence: Sentence?, gap: Gap, mark: Mark) -> Sentence? {
+  if sentence is some(begun) and not mark.ends_sentence { return begun.extended() }
+  gap.next_opening.map(opening => Sentence { opening })
 }
 
 // Ties go to the reading that has the weaker mark where they first differ.
@@ -223,11 +226,11 @@ spec fn is_weaker(a: [Mark], b: [Mark]) -> Bool {
 data Step { mark: Mark, score: Int } where -4 * score_limit <= score <= 4 * score_limit
 
 // The best of the marks that end the sentence, or the best of those that don't.
-fn best_step(sentence: Sentence, gap: Gap, lengths: LengthScores, ends_sentence: Bool) -> Step? {
+fn best_step(sentence: Sentence?, gap: Gap, lengths: LengthScores, ends_sentence: Bool) -> Step? {
   claim if result is some(step) { gap.choices.allows(step.mark) }
   claim if gap.choices.example().ends_sentence == ends_sentence { result is not none }
 
-  scores = gap.scores.plus(sentence.scores_ahead(1, lengths))
+  scores = gap.scores.plus(sentence?.scores_ahead(1, lengths) else Scores {})
   var best: Step? = none
   for mark in Mark.all {
     if mark.ends_sentence != ends_sentence or not gap.choices.allows(mark) { continue }
@@ -320,6 +323,10 @@ fn Reading.stays_ahead_of(self, other: Reading, lengths: LengthScores) -> Bool {
   claim if result { outranks(self, other) }
 
   if not @is_ahead_of(other) { return false }
+
+  // A sentence whose opening is still to come could score anything.
+  ours = @sentence else return false
+  theirs = other.sentence else return false
   to_overtake = @score - other.score + Int(@has_weaker_marks(other))
-  not other.sentence.can_gain(@sentence, to_overtake, lengths)
+  not theirs.can_gain(ours, to_overtake, lengths)
 }

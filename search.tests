@@ -36,6 +36,21 @@ test "a rival that could only draw level is dropped if it would lose the tie" {
   expect search.settled_marks().size == Int(lead == 10)
 }
 
+test "an ending isn't settled until the opening after it is known" {
+  lead = each(-900, 900)
+  var search = Search.new(no_opening, no_lengths)
+  search.add(Gap {
+    choices: :any_mark,
+    scores: Scores { ..unlikely, period: lead },
+    next_opening: none,
+  })
+
+  search.add(Gap { choices: :only(:nothing), scores: Scores {}, next_opening: none })
+  expect search.settled_marks().is_empty()
+  search.add(Gap { choices: :only(:nothing), scores: Scores {}, next_opening: no_opening })
+  expect search.settled_marks().first() == if lead > 0 { Mark.period } else { Mark.nothing }
+}
+
 // The rest compares the search with trying every sequence. Scores are small, so ties are common.
 
 fn draw_scores(edit rng: random.Rng, spread: Int) -> Scores {
@@ -99,7 +114,7 @@ fn Puzzle.total(self, marks: [Mark]) -> Int? {
     if mark.ends_sentence {
       total += @lengths[min(length, long_sentence) - 1]
       total += if mark == :period { opening.period } else { opening.question }
-      (opening, length) = (gap.next_opening, 0)
+      (opening, length) = (gap.next_opening else panic("every puzzle's gap has one"), 0)
     }
   }
 

@@ -9,6 +9,7 @@ pub type Ending =
   | given(Mark)     // It counts as this mark. A hyphen counts as `nothing`.
   | dots            // An abbreviation's period or an ellipsis, which may or may not end a sentence.
   | exclamation     // It ends the sentence, which may be a statement or a question.
+  | opener          // An opening quote or bracket on its own, which takes no mark.
   | closer          // A closing quote or bracket on its own, which ends as the word before it does.
   | straight_quote  // A `"` on its own. The words before it decide whether it opens or closes.
 
@@ -26,9 +27,11 @@ pub fn spelling_of(written: Str, abbreviations: Set<Text>) -> Spelling {
     :given(:period) if is_abbreviation(core, key, abbreviations) => abbreviation_ending(tail)
 
     :bare if key.is_empty() and is_straight_quote(tail) => :straight_quote
+    :bare if key.is_empty() and tail.chars.any(is_closing) => :closer
+    :bare | :given(:nothing) if key.is_empty() and tail.chars.any(is_opening) => :opener
 
-    // Any other quote may be an opening one, which takes no mark.
-    :bare if key.is_empty() => if tail.chars.any(is_closing) { :closer } else { :given(:nothing) }
+    // Any other quote may be an opening one, so it takes no mark.
+    :bare if key.is_empty() => :given(:nothing)
     other => other
   }
 
@@ -39,7 +42,7 @@ pub fn spelling_of(written: Str, abbreviations: Set<Text>) -> Spelling {
 // belongs to the word before, so no mark goes between them. A straight quote isn't yet known to
 // close.
 pub fn Spelling.is_lone_mark(self) -> Bool {
-  @key.is_empty() and @ending is not :given(:nothing) | :straight_quote
+  @key.is_empty() and @ending is not :given(:nothing) | :opener | :straight_quote
 }
 
 fn key_of(core: Str) -> Text {

@@ -95,8 +95,15 @@ test "the last mark is the one that counts" {
   expect read_word(each("Dr.,", "“why?”,")).ending == :given(:comma)
 }
 
-test "a broken word, an opening bracket and a blank take no mark" {
-  expect read_word(each("wh-", "(", "", " \t")).ending == :given(:nothing)
+test "a broken word, a blank and a quote that isn't paired take no mark" {
+  expect read_word(each("wh-", "", " \t", "'", "¿")).ending == :given(:nothing)
+}
+
+test "every opening quote or bracket on its own is an opener, unless it's closed again" {
+  for c in chars_in("Ps") + chars_in("Pi") {
+    expect ["{c}", "{c}{c}", "\"{c}", " {c}\u{200f}"].all(word => read_word(word).ending == :opener)
+    expect read_word("{c})").ending == :closer and not read_word("{c}").is_lone_mark()
+  }
 }
 
 test "an abbreviation or an ellipsis needn't end a sentence" {
@@ -110,7 +117,7 @@ test "initials may be hyphenated, or have their accents typed apart" {
 }
 
 test "any capital is an initial, however it's typed" {
-  for capital in letters_in("Lu") {
+  for capital in chars_in("Lu") {
     for letter in [unicode.nfc("{capital}"), unicode.nfd("{capital}")] {
       expect letter == "I" or read_word("{letter}.").ending == :dots
       expect ["J.{letter}.", "J.-{letter}."].all(word => read_word(word).ending == :dots)
@@ -118,20 +125,20 @@ test "any capital is an initial, however it's typed" {
   }
 }
 
-fn letters_in(category: Str) -> List<Char> {
+fn chars_in(category: Str) -> List<Char> {
   ranges = unicode.category_ranges(category) else panic("Unicode has no such category")
-  var letters = List<Char>()
+  var chars = List<Char>()
   for range in ranges.chunks(2) {
     for code in range[0]..=range[1] {
-      letters.push(Char.of(u32(code)) else panic("a letter is a character"))
+      chars.push(Char.of(u32(code)) else panic("this category has only characters"))
     }
   }
 
-  letters
+  chars
 }
 
 test "a lower-case letter ends as its capital does, however it's typed" {
-  for letter in letters_in("Ll") {
+  for letter in chars_in("Ll") {
     for (start, end) in [("", "."), ("(", ".)"), ("", ".-"), ("USB-", "."), ("non-U.", ".")] {
       expected = read_word("{start}{unicode.upper_char(letter)}{end}").ending
       expect read_word("{start}{letter}{end}").ending == expected
@@ -141,7 +148,7 @@ test "a lower-case letter ends as its capital does, however it's typed" {
 }
 
 test "a letter that has no case isn't an initial" {
-  for letter in letters_in("Lo") + letters_in("Lm") {
+  for letter in chars_in("Lo") + chars_in("Lm") {
     expect read_word("{letter}.").ending == :given(:period)
   }
 }

@@ -29,6 +29,12 @@ fn main() {
   caption_live(model)
   correct_each_word(model)
   read_long_words()
+
+  quotes = "“ ( ".repeat(500_000)
+  if punctuate.text(model, "good morning {quotes}did you sleep")
+      != "good morning. {quotes}did you sleep?" {
+    panic("opening quotes spoiled a sentence")
+  }
 }
 
 // If each join were tried against all the rest of its word, this would take hours.
