@@ -1,4 +1,4 @@
-// Examples of where sentences are cut, around abbreviations, initials and quotes.
+// Examples of where sentences are cut, around abbreviations, initials, quotes and capitals.
 import ./live { demo_model, demo_sample, learned, shown }
 import ./punctuate { Model, Options, Stream, Word, words_of }
 
@@ -125,4 +125,12 @@ test "a quote that opens a sentence stays out of its opening when words are take
   expect stream.take_back(1) == 1
   passages.append(stream.push_all(words_of("you see it")) + stream.finish())
   expect shown(passages) == "“ ( do you see it? |"
+}
+
+test "Turkish words match the samples in another case" {
+  expect heard(learned("Ali geldi mi? Ali geldi. ".repeat(50)), "ALİ GELDİ Mİ") == "ALİ GELDİ Mİ? |"
+
+  (written, spoken) = each(("İşte", "işte"), ("Işık", "ışık"))
+  expect heard(learned("{written}, Ali geldi. Ben geldim. ".repeat(50)), "{spoken} ben geldim")
+    == "{spoken}, ben geldim. |"
 }
