@@ -10,6 +10,27 @@ test "a key ignores case and the punctuation around a word" {
   expect read_word("$3.50").key == "$3.50"
 }
 
+test "every letter has the same key in each of its cases, however it's typed" {
+  for letter in chars_in("Lu") + chars_in("Ll") + chars_in("Lt") {
+    word = "x{letter}x"
+    cases = [unicode.upper_char(letter), unicode.lower_char(letter), unicode.title_char(letter)]
+    for other in cases.map(c => "X{c}X") + [unicode.nfd(word), unicode.lower(word)] {
+      expect read_word(other).key == read_word(word).key
+    }
+  }
+}
+
+test "a key is the same whichever i a word has, but other letters and accents count" (seed: Int) {
+  var rng = random.new(seed), plain = "", varied = ""
+  for _ in 0..=rng.below(5) {
+    rest = draw_from(edit rng, ["", "k", "ş", "\u{302}", "ż", "-", "'"])
+    plain.add("i{rest}")
+    varied.add(draw_from(edit rng, ["i", "ı", "I", "İ", "I\u{307}", "i\u{307}"]) + rest)
+  }
+
+  expect read_word("{varied}n").key == unicode.nfc("{plain}n")
+}
+
 test "quotes, brackets and inner punctuation leave a word bare" {
   expect read_word(each("cat", "(cat)", "dogs'", "“cat”", "3.5", "50%", "&", "f()")).ending == :bare
 }
