@@ -90,6 +90,7 @@ for passage in stream.finish() { Console.print("caption: {passage.text()}") }
 - If part of a sentence has been released and all the rest is taken back, a silence or `finish` has no word to release. That sentence then gets no last mark, and no passage with `ends_sentence`.
 - Attach an opening quote to its word if you can, since on its own it hides that word from the gap before. In one stream with no pauses, 31 of the demo's 33 sentences come out right in spaced quotes, and all do in attached ones.
 - Leave blank words out. A blank word or an opening quote is a word that takes no mark, so there can be a mark on each side of it, as in `key? “ ?`, and a stream that ends in one may get no last period.
+- For matching words, `i`, `ı`, `I` and `İ` are one letter, whatever the language. So Turkish words match in any case, but `sır` and `sir` aren't told apart.
 - One letter with a period is an initial, in upper or lower case, as in `john f. kennedy`. So `plan b.` may or may not end a sentence in a stream, and never does in a sample. `I.`, `i.` and `ı.` always end one, and so does a letter that has no case, such as `네.`
 - A listed abbreviation, or initials with two or more periods, also counts when it ends a word after a hyphen, dash or slash, as in `him—Mr.`, `non-U.S.` and `U.K./U.S.` After a digit only such initials count, as in `10:30a.m.` So `1st.` and `USB-C.` always end a sentence. An abbreviation with a hyphen after it, such as `U.S.-`, is a word that ends in a hyphen, so it takes no mark and ends nothing.
 - In a sample, an abbreviation never ends a sentence. So "etc. They" teaches that "etc they" has no ending.

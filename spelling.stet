@@ -45,8 +45,13 @@ pub fn Spelling.is_lone_mark(self) -> Bool {
   @key.is_empty() and @ending is not :given(:nothing) | :opener | :straight_quote
 }
 
+// Turkish pairs i with İ and ı with I, so all four are one letter. `name_key` turns İ into an i and
+// a combining dot.
 fn key_of(core: Str) -> Text {
-  if core.is_ascii() { core.lower_ascii() } else { unicode.name_key(core.replace("’", "'")) }
+  if core.is_ascii() { return core.lower_ascii() }
+  key = unicode.name_key(core.replace("’", "'"))
+  if not key.chars.any(c => c is 'ı' | '\u{307}') { return key }
+  unicode.nfc(key.replace("ı", "i").replace("i\u{307}", "i"))
 }
 
 // Removes the footnotes that are among or after the punctuation at a word's end. Most words can't
