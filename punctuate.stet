@@ -174,6 +174,10 @@ fn Stream.hold(edit self, take word: Word) -> List<Passage> {
   token = @next_token(word.text)
   if word.text.count(`"`) % 2 == 1 { @is_in_quote = not @is_in_quote }
   @held.push(Held { word, token })
+
+  // The prover is slow to find this by itself.
+  prove @waiting_roles() == roles
+
   if token.ending is :given(:period | :question) | :exclamation { return @end_sentence() }
   if @held.size <= @reach() { return [] }
 
