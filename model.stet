@@ -129,14 +129,15 @@ internal fn Model.opening(self, first: WordId, second: WordId) -> Opening {
     early[length - 1] = by_word.scores().minus(known)
   }
 
-  Opening { early, period, question }
+  Opening { early, period: i32(period), question: i32(question) }
 }
 
 internal fn Model.length_scores(self) -> LengthScores {
   base = @overall_odds()
   var scores: LengthScores = [0; long_sentence]
   for length in 1..=long_sentence {
-    scores[length - 1] = @length_odds(base, length).any_ending_score() - base.any_ending_score()
+    scores[length - 1] =
+      i32(@length_odds(base, length).any_ending_score() - base.any_ending_score())
   }
 
   scores

@@ -68,7 +68,7 @@ fn draw_opening(edit rng: random.Rng) -> Opening {
     draw_scores(edit rng, 5),
     draw_scores(edit rng, 5),
   ]
-  Opening { early, period: ending.period, question: ending.question }
+  Opening { early, period: i32(ending.period), question: i32(ending.question) }
 }
 
 data Puzzle { opening: Opening, lengths: LengthScores, gaps: List<Gap> }
@@ -76,7 +76,7 @@ data Puzzle { opening: Opening, lengths: LengthScores, gaps: List<Gap> }
 // With `ending_cost`, sentences get long.
 fn draw_puzzle(seed: Int, size: Int, ending_cost: Int) -> Puzzle {
   var rng = random.new(seed), lengths = no_lengths, gaps = List<Gap>()
-  for edit score in lengths { score = rng.below(7) - 3 - ending_cost }
+  for edit score in lengths { score = i32(rng.below(7) - 3 - ending_cost) }
   for _ in 0..size {
     choices: Choices = match rng.below(30) {
       0 => :ending_or_nothing

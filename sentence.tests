@@ -6,7 +6,7 @@ const yes = Opening {
 
 fn rising() -> LengthScores {
   var lengths: LengthScores = [0; long_sentence]
-  for i in 0..long_sentence { lengths[i] = 100 * (i + 1) }
+  for i in 0..long_sentence { lengths[i] = i32(100 * (i + 1)) }
   lengths
 }
 
