@@ -36,8 +36,8 @@
 - So does a closing quote or bracket on its own, and it takes the mark that would have followed that word. If that word ended its own sentence, or a reported silence did, the quote or bracket begins the next passage.
 - A `"` on its own behaves as `”` if the words before it hold an odd number of `"` characters, attached or not, and otherwise as `“`. They're counted across sentences, from when the stream began or the caller last called `finish`. It's still on its own with spaces or invisible characters around it, or a footnote after it, but `'` and `""` aren't paired.
 - A blank word, a word that ends in a hyphen, and an opening bracket or any other quote on its own are passed through and get no mark. Each is still a word, so marks on either side of it aren't piled on each other.
-- The opening quotes and brackets on their own that begin a sentence, including a `"` that opens, aren't among its first two words and add nothing to its length. They count for the lookahead. After any other word they count as words, and so do `'`, `¿`, a blank word and a closer that came too late, wherever they are.
-- An ending before such quotes isn't settled until the first two words after them have come.
+- The opening quotes and brackets on their own that begin a sentence, including a `"` that opens, count for the lookahead, though not for its first two words or its length. After any other word they count for all three. So do `'`, `¿`, a blank word and a closer that came too late, wherever they are.
+- An ending that's chosen by its score waits for the first two words after such quotes, as far as the lookahead allows.
 - `finish` gives the last word a period or a question mark, unless it has punctuation of its own or takes no mark. Either way the sentence counts as ended.
 - A pause belongs to the gap before its word. One that's left out is no evidence, one of zero or less counts against a mark, and one before a stream's first word is ignored.
 - Where a sample stops with no mark, its last word isn't counted toward leading on, just as nothing else is learned about that gap.

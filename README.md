@@ -107,7 +107,7 @@ It punctuates about a million words a second, or half that with a draft after ea
 The rules below are proved for any model, options, words, pauses, reported silences and corrections. In them, a *bare* word is one that may be given a mark, since it has none of its own, and a *closer* is a closing quote or bracket on its own.
 
 They all take three things on trust, which are only tested:
-- How a word is read: whether it's bare, has its own mark, or is an abbreviation, a closer or a word that leads on. So a word that's misread can get a second mark, or end a sentence too soon.
+- How a word is read: whether it's bare, has its own mark, or is an abbreviation, an opening quote or bracket, a closer or a word that leads on. So a word that's misread can get a second mark, or end a sentence too soon.
 - Whether a closer stands in for an abbreviation or an ellipsis before it.
 - What's remembered of the last released word. Once every waiting word has been taken back, the next closer or silence is judged by that.
 
@@ -120,8 +120,9 @@ They all take three things on trust, which are only tested:
 - A mark is added only to a bare word, or to a closer that stands in for one. A closer does so if only other closers come between them, and no `finish` or silence has ended the sentence.
 - No mark is added to a waiting word once a closer, or a mark on its own, has been pushed straight after it.
 - A `"` on its own is a closer just when the words since the last `finish` hold an odd number of `"` characters. Otherwise it gets no mark.
-- A released passage has at least one word, and no period or question mark ends a sentence before its last. If its last word has or gets one that does, the passage has `ends_sentence`.
+- A released passage has at least one word, and no period, question mark or exclamation mark ends a sentence before its last. If its last word has or gets one that does, the passage has `ends_sentence`.
 - If a passage with `ends_sentence` ends in a bare word, or in a closer that stands in for one, that word gets a period or a question mark.
+- A gap that's offered the end of a statement is offered the end of a question too, unless its word has a plain period of its own. So a question can end in an abbreviation, an ellipsis or an exclamation mark, and nothing is added after it. Which ending is chosen is only tested.
 
 **When words are released**
 - No more words are ever waiting than the lookahead. Part of a sentence is released only by a push that would go over it, even if that word is later taken back.
@@ -151,6 +152,8 @@ These are only tested:
 - Learning and the scores. They're compared with a plain version that counts through the samples afresh for each score. The scores for pauses are tested by examples.
 - How well unseen prose is punctuated, on one text with no pauses.
 - Finding a word's own punctuation, for every mark that Unicode lists as terminal and for examples of the rest.
+- Reading joined abbreviations, on drawn words, and reading initials and matching case, for every letter in Unicode.
+- That the opening quotes and brackets which begin a sentence stay out of its first two words and its length. That's compared with the plain version, and with the same words unquoted.
 - Reading a word without its footnotes, on drawn words, and matching it whatever emoji are around it.
 - Which mark a closing quote or bracket on its own gets, by comparison with the plain version, and that a `"` on its own is scored as `”` or `“` is.
 - Splitting text into words, joining words into text, and that `text` gives what a stream would.
