@@ -1,8 +1,5 @@
 # Notes
 
-## Open questions
-- Should the words on each side of an opening quote on its own be scored as neighbors? Today the quote is left out of its sentence's first two words and length, as asked, but the gaps near it still see an unknown word there. So with the demo's 33 sentences in spaced quotes in one stream, 31 come out right, and the others give `“ of course, i have a free hand ” “ where.` | `did you leave the car ”?` Looking past it would also change the marks around quotes in the middle of a sentence, and make a gap wait for more words.
-
 ## Rules that must always hold
 1. The words that I didn't take back come out exactly as I gave them, once each and in order.
 2. Punctuation that was already there is kept, and no mark is piled on top of it. A mark on its own that comes after the word before it was released is too late to count. That takes a `finish`, a reported silence that ends the sentence, or taking back every waiting word, and there may be no other exception.
@@ -25,10 +22,10 @@
 - Nothing is capitalized. Words match the samples whatever their case, and whatever punctuation or emoji are around them.
 - An added mark goes straight after the word, even after its closing quote or bracket.
 - `;`, `:` and dashes count as commas, and in a sample `!` counts as a period. Other scripts' marks are recognized too, including all that Unicode lists as terminal punctuation, but only `,`, `.` and `?` are added.
-- A word's own mark counts if only punctuation, emoji, spaces, invisible characters or footnotes follow it.
+- A word's own mark counts if only punctuation, spaces, invisible characters, footnotes or emoji other than keycaps follow it.
 - In streams and samples, a word is read as if the footnotes that follow its own punctuation weren't there. That includes a closing quote or bracket, a hyphen and any straight quote, so `"[1]"` is read as `""`. With no punctuation before it, or only an opening quote or bracket, a footnote is part of the word, so "left[1]" doesn't match "left".
 - A word that already ends a sentence is released at once, with all the words before it. What follows is scored as a new stream would be, except that a quotation stays open.
-- An ellipsis, or the period of an abbreviation or of initials ("Dr.", "p.m.", "J."), may or may not end a sentence in a stream. In a sample it never ends one.
+- An ellipsis, or the period of an abbreviation or of initials ("Dr.", "p.m.", "J."), may or may not end a sentence in a stream. In a sample it never ends one. An ellipsis is `…` or periods with no space between them, so `. . .` isn't one.
 - In a stream, those and an exclamation mark can end a question as well as a statement, and nothing is added after them. A word's own plain period ends a statement.
 - A quote or bracket may come between a hyphen, dash or slash and the abbreviation that it joins, as in `said—“Mr.`
 - A sign on its own, such as `%`, `&` or an emoji, is a word like any other.
