@@ -1,21 +1,6 @@
 // Examples of where sentences are cut, around abbreviations, initials, quotes and capitals.
-import ./live { demo_model, demo_sample, learned, shown }
+import ./helpers { demo_model, demo_sample, heard, learned, shown }
 import ./punctuate { Model, Options, Stream, Word, words_of }
-
-// A number from 100 up is the next word's pause in milliseconds, and a smaller one is a word.
-fn heard(trained: Model, script: Str, options: Options = Options {}) -> Text {
-  var words = List<Word>(), pause: Duration? = none
-  for part in script.words() {
-    if part.to_int() is some(ms) and ms >= 100 {
-      pause = Duration.from_ms(ms)
-    } else {
-      words.push(Word { text: part, pause_before: pause.take() })
-    }
-  }
-
-  var stream = Stream.new(trained, options)
-  shown(stream.push_all(words) + stream.finish())
-}
 
 test "a question can end in an abbreviation, an ellipsis or an exclamation mark" {
   question = each(
@@ -28,7 +13,7 @@ test "a question can end in an abbreviation, an ellipsis or an exclamation mark"
 }
 
 test "the answer to such a question doesn't get its question mark" {
-  pause = each("", "900")
+  pause = each("", "900ms")
   expect heard(demo_model(), "did you call the hotel at 5 p.m. {pause} yes they have a room")
     == "did you call the hotel at 5 p.m. | yes, they have a room. |"
 }
@@ -46,20 +31,21 @@ test "an abbreviation that's joined to something needn't end the sentence" {
   script = each(
     "the non-U.S. firms left",
     "the U.K./U.S. talks ended",
-    "both U.S.- 2000 and U.K.-based firms left",
+    "both U.S.- 2000ms and U.K.-based firms left",
     "we left at 10:30a.m. on monday",
     "he told him—Mr. Darcy—to go",
     "he told him--Mr. Darcy--to go",
   )
-  expect heard(Model.new(), script) == script.replace(" 2000", "") + ". |"
+  expect heard(Model.new(), script) == script.replace(" 2000ms", "") + ". |"
 }
 
 test "a joined abbreviation doesn't teach an ending" {
-  expect heard(learned("We met--Mr. Darcy. ".repeat(10)), "we met mr darcy") == "we met mr darcy. |"
+  expect heard(learned(["We met--Mr. Darcy. ".repeat(10)]), "we met mr darcy")
+    == "we met mr darcy. |"
 }
 
 test "a joined abbreviation can still end a sentence, and its lookalikes always do" {
-  expect heard(Model.new(), "the firm is non-U.S. 2000 it left")
+  expect heard(Model.new(), "the firm is non-U.S. 2000ms it left")
     == "the firm is non-U.S. | it left. |"
   expect heard(Model.new(), "we left on the 1st. it rained") == "we left on the 1st. | it rained. |"
   expect heard(Model.new(), "it has USB-C. we left") == "it has USB-C. | we left. |"
@@ -71,12 +57,13 @@ test "a lower-case initial needn't end the sentence" {
 }
 
 test "a lower-case initial doesn't teach an ending" {
-  expect heard(learned("We read Roe v. Wade. ".repeat(10)), "we read roe v wade")
+  expect heard(learned(["We read Roe v. Wade. ".repeat(10)]), "we read roe v wade")
     == "we read roe v wade. |"
 }
 
 test "a lower-case initial can still end a sentence, and `i.` or a letter with no case always does" {
-  expect heard(Model.new(), "we chose plan b. 2000 it rained") == "we chose plan b. | it rained. |"
+  expect heard(Model.new(), "we chose plan b. 2000ms it rained")
+    == "we chose plan b. | it rained. |"
   expect heard(Model.new(), "so did i. we left") == "so did i. | we left. |"
   expect heard(Model.new(), "네. we left") == "네. | we left. |"
 }
@@ -92,7 +79,7 @@ test "an opening quote or bracket on its own doesn't spoil the sentence that it 
 }
 
 test "nor does it spoil a later sentence" {
-  expect heard(demo_model(), "we are ready 2000 “ did you sleep well ”")
+  expect heard(demo_model(), "we are ready 2000ms “ did you sleep well ”")
     == "we are ready. | “ did you sleep well ”? |"
 }
 
@@ -115,7 +102,7 @@ test "the demo's sentences come out in spaced quotes as well as README.md says" 
 }
 
 test "a quote that opens a sentence stays out of its opening when words are taken back" {
-  var stream = Stream.new(learned("Do you see it? Do not see it. ".repeat(5)), Options {
+  var stream = Stream.new(learned(["Do you see it? Do not see it. ".repeat(5)]), Options {
     lookahead: each(1, 2, 64),
   })
 
@@ -128,9 +115,10 @@ test "a quote that opens a sentence stays out of its opening when words are take
 }
 
 test "Turkish words match the samples in another case" {
-  expect heard(learned("Ali geldi mi? Ali geldi. ".repeat(50)), "ALİ GELDİ Mİ") == "ALİ GELDİ Mİ? |"
+  expect heard(learned(["Ali geldi mi? Ali geldi. ".repeat(50)]), "ALİ GELDİ Mİ")
+    == "ALİ GELDİ Mİ? |"
 
   (written, spoken) = each(("İşte", "işte"), ("Işık", "ışık"))
-  expect heard(learned("{written}, Ali geldi. Ben geldim. ".repeat(50)), "{spoken} ben geldim")
+  expect heard(learned(["{written}, Ali geldi. Ben geldim. ".repeat(50)]), "{spoken} ben geldim")
     == "{spoken}, ben geldim. |"
 }

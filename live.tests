@@ -1,60 +1,25 @@
 // Examples of captioning live speech: hesitations, silences, drafts and corrections.
-import ./punctuate { Model, Options, Passage, Stream, Word }
-
-pub const demo_sample: [u8] = embed "demo/sample.txt"
-
-pub fn learned(sample: Str) -> Model {
-  var trained = Model.new()
-  trained.learn(sample)
-  trained
-}
-
-pub fn demo_model() -> Model { learned(demo_sample.utf8_lossy()) }
-
-// A number is the next word's pause in milliseconds. The other pauses aren't measured.
-fn spoken(script: Str) -> List<Word> {
-  var words = List<Word>(), pause: Duration? = none
-  for part in script.words() {
-    if part.to_int() is some(ms) {
-      pause = Duration.from_ms(ms)
-    } else {
-      words.push(Word { text: part, pause_before: pause.take() })
-    }
-  }
-
-  words
-}
-
-// A bar follows each passage that ends a sentence.
-pub fn shown(passages: [Passage]) -> Text {
-  passages.map(passage => passage.text() + if passage.ends_sentence { " |" } else { "" }).join(" ")
-}
-
-fn finished(trained: Model, script: Str, options: Options) -> Text {
-  var stream = Stream.new(trained, options)
-  shown(stream.push_all(spoken(script)) + stream.finish())
-}
+import ./helpers { demo_model, heard, learned, shown, spoken }
+import ./punctuate { Model, Options, Stream, Word }
 
 test "a long pause after a word that leads on is a hesitation" {
-  expect finished(demo_model(), "did you call the 1500 hotel", Options {})
-    == "did you call the hotel? |"
+  expect heard(demo_model(), "did you call the 1500ms hotel") == "did you call the hotel? |"
 }
 
 test "a hesitation counts against a mark as a pause of zero does, unless it wasn't measured" {
   // "so" leads on, but the words after it just outweigh that.
-  trained = learned("It is so big. ".repeat(20) + "Go. Then we left. ".repeat(5))
-  expect finished(trained, "say so then we left", Options {}) == "say so. | then we left. |"
-  expect finished(trained, "say so {each(0, 300, 5000)} then we left", Options {})
-    == "say so then we left. |"
+  trained = learned(["It is so big. ".repeat(20) + "Go. Then we left. ".repeat(5)])
+  expect heard(trained, "say so then we left") == "say so. | then we left. |"
+  expect heard(trained, "say so {each(0, 300, 5000)}ms then we left") == "say so then we left. |"
 }
 
 test "a pause after an abbreviation, or a closer on its own, is never a hesitation" {
-  trained = learned("We saw the sea. Ask Dr. Lee. ".repeat(20))
-  expect finished(trained, "ask dr 5000 lee", Options {}) == "ask dr lee. |"
-  expect finished(trained, "ask Dr. 5000 lee", Options {}) == "ask Dr. | lee. |"
-  expect finished(trained, "( we saw the) 5000 sea", Options {}) == "( we saw the) sea. |"
-  expect finished(trained, "( we saw the ) 5000 sea", Options {}) == "( we saw the ). | sea. |"
-  expect finished(trained, `" we saw the " 5000 sea`, Options {}) == `" we saw the ". | sea. |`
+  trained = learned(["We saw the sea. Ask Dr. Lee. ".repeat(20)])
+  expect heard(trained, "ask dr 5000ms lee") == "ask dr lee. |"
+  expect heard(trained, "ask Dr. 5000ms lee") == "ask Dr. | lee. |"
+  expect heard(trained, "( we saw the) 5000ms sea") == "( we saw the) sea. |"
+  expect heard(trained, "( we saw the ) 5000ms sea") == "( we saw the ). | sea. |"
+  expect heard(trained, `" we saw the " 5000ms sea`) == `" we saw the ". | sea. |`
 }
 
 const live = Options { silence_limit: 1500ms }
@@ -93,7 +58,7 @@ test "a silence releases the rest of a sentence that came in parts" {
 test "a hesitation ends nothing, however long it is" {
   var stream = waiting_with(demo_model(), "did you call the")
   expect stream.report_silence(3000ms).is_empty()
-  expect stream.push_all(spoken("3000 hotel")).is_empty()
+  expect stream.push_all(spoken("3000ms hotel")).is_empty()
   expect shown(stream.report_silence(1500ms)) == "did you call the hotel? |"
 }
 
@@ -112,7 +77,7 @@ test "a silence ends the sentence after an abbreviation, an ellipsis or a closer
     ("( we left )", "( we left ). |"),
     ("( we saw the )", "( we saw the ). |"),
   )
-  trained = each(Model.new(), learned("We saw the sea with Dr. Lee. ".repeat(20)))
+  trained = each(Model.new(), learned(["We saw the sea with Dr. Lee. ".repeat(20)]))
   var stream = waiting_with(trained, script)
   expect shown(stream.report_silence(1500ms)) == expected
 }
@@ -128,8 +93,8 @@ test "a quotation stays open across a silence" {
 }
 
 test "a mark or closer on its own is too late once a silence has ended the sentence" {
-  expect with_report("we left", 2000ms, "2000 ?") == "we left. | ? |"
-  expect with_report("( we left", 2000ms, "2000 )") == "( we left. | ) |"
+  expect with_report("we left", 2000ms, "2000ms ?") == "we left. | ? |"
+  expect with_report("( we left", 2000ms, "2000ms )") == "( we left. | ) |"
 }
 
 test "a report that ends nothing isn't taken for the next word's pause" {
@@ -138,18 +103,18 @@ test "a report that ends nothing isn't taken for the next word's pause" {
 
 test "a pushed pause that reaches the limit ends the sentence at once" {
   var stream = waiting_with(Model.new(), "we left")
-  expect shown(stream.push_all(spoken("1500 it"))) == "we left. |" and stream.waiting() == 1
+  expect shown(stream.push_all(spoken("1500ms it"))) == "we left. |" and stream.waiting() == 1
 }
 
 test "a pushed pause ends a sentence just when it reaches the limit" {
   options = Options { silence_limit: 200ms }
-  expect finished(Model.new(), "we left 200 it rained", options) == "we left. | it rained. |"
-  expect finished(Model.new(), "we left 199 it rained", options) == "we left it rained. |"
+  expect heard(Model.new(), "we left 200ms it rained", options) == "we left. | it rained. |"
+  expect heard(Model.new(), "we left 199ms it rained", options) == "we left it rained. |"
 }
 
 test "one push can end a sentence by its pause, and another by its own mark" {
   var stream = waiting_with(Model.new(), "we left")
-  expect shown(stream.push_all(spoken("1500 why?"))) == "we left. | why? |"
+  expect shown(stream.push_all(spoken("1500ms why?"))) == "we left. | why? |"
 }
 
 test "a pushed pause ends the sentence unless the samples show that its word leads on" {
@@ -159,19 +124,19 @@ test "a pushed pause ends the sentence unless the samples show that its word lea
     (49, "We saw the, sea.", "we saw the. | sea. |"),
     (50, "We saw the, sea.", "we saw the sea. |"),
   )
-  trained = learned("We saw the sea. ".repeat(times) + last)
-  expect finished(trained, "we saw the 5000 sea", live) == expected
+  trained = learned(["We saw the sea. ".repeat(times) + last])
+  expect heard(trained, "we saw the 5000ms sea", live) == expected
 }
 
 test "the pause of a mark or closer on its own never triggers the limit" {
-  expect finished(Model.new(), "we left 2000 ?", live) == "we left ? |"
-  expect finished(Model.new(), "( we left 2000 )", live) == "( we left ). |"
-  expect finished(Model.new(), `" we left 2000 "`, live) == `" we left ". |`
+  expect heard(Model.new(), "we left 2000ms ?", live) == "we left ? |"
+  expect heard(Model.new(), "( we left 2000ms )", live) == "( we left ). |"
+  expect heard(Model.new(), `" we left 2000ms "`, live) == `" we left ". |`
 }
 
 test "the pause of an opening quote does" {
   var stream = waiting_with(Model.new(), "we left")
-  expect shown(stream.push_all(spoken("1500 " + each("“", `"`)))) == "we left. |"
+  expect shown(stream.push_all(spoken("1500ms " + each("“", `"`)))) == "we left. |"
 }
 
 fn draft_after(trained: Model, script: Str) -> Text {
@@ -188,18 +153,18 @@ test "with no word waiting, the draft is empty" {
 test "a draft marks the gaps between the waiting words, and not the one after them" {
   expect draft_after(Model.new(), "we") == "we"
   expect draft_after(Model.new(), "we left") == "we left"
-  expect draft_after(Model.new(), "we left 300 it") == "we left, it"
-  expect draft_after(Model.new(), "we left 2000 it") == "we left. | it"
+  expect draft_after(Model.new(), "we left 300ms it") == "we left, it"
+  expect draft_after(Model.new(), "we left 2000ms it") == "we left. | it"
   expect draft_after(demo_model(), "did you sleep well") == "did you sleep well"
   expect draft_after(demo_model(), "did you sleep well yes") == "did you sleep well? | yes"
 }
 
 test "a draft keeps to the punctuation that's there" {
-  expect draft_after(Model.new(), "we left 2000 ,") == "we left ,"
-  expect draft_after(Model.new(), "( we left 2000 )") == "( we left )"
-  expect draft_after(Model.new(), "( we left ) 2000 it") == "( we left ). | it"
+  expect draft_after(Model.new(), "we left 2000ms ,") == "we left ,"
+  expect draft_after(Model.new(), "( we left 2000ms )") == "( we left )"
+  expect draft_after(Model.new(), "( we left ) 2000ms it") == "( we left ). | it"
   expect draft_after(Model.new(), "ask Dr.") == "ask Dr."
-  expect draft_after(Model.new(), "ask Dr. 2000 it") == "ask Dr. | it"
+  expect draft_after(Model.new(), "ask Dr. 2000ms it") == "ask Dr. | it"
 }
 
 // Pushes the rest of the words, and finishes.
@@ -220,14 +185,14 @@ test "the right word can be pushed in place of the wrong ones" {
 }
 
 test "a word's pause is taken back with it" {
-  var stream = waiting_with(Model.new(), "we left 2000 it", Options {})
+  var stream = waiting_with(Model.new(), "we left 2000ms it", Options {})
   expect shown(stream.draft()) == "we left. | it"
   expect stream.take_back(1) == 1 and shown(stream.draft()) == "we left"
-  expect stream.go_on("300 and ran") == "we left, and ran. |"
+  expect stream.go_on("300ms and ran") == "we left, and ran. |"
 }
 
 test "a mark goes with the words that called for it, whether they go at once or one at a time" {
-  var stream = waiting_with(Model.new(), "we left 300 it rained all day", Options {})
+  var stream = waiting_with(Model.new(), "we left 300ms it rained all day", Options {})
   expect shown(stream.draft()) == "we left, it rained all day"
   count = each(4, 1)
   for _ in 0..4 / count { expect stream.take_back(count) == count }
@@ -243,7 +208,7 @@ test "a straight quote that's taken back no longer counts in the pairing" {
 
 test "a mark or closer on its own is taken back as a word" {
   (script, rest, expected) = each(
-    ("we left ,", "2000 it rained", "we left. | it rained. |"),
+    ("we left ,", "2000ms it rained", "we left. | it rained. |"),
     ("( we left )", "", "( we left. |"),
   )
   var stream = waiting_with(Model.new(), script, Options {})
@@ -273,8 +238,8 @@ test "a count that's too large takes back as many words as can be" {
 test "words that were released can't be taken back, and their marks stand" {
   (script, options) = each(
     ("we left. it rained", Options {}),
-    ("we left 2000 it rained", Options {}),
-    ("we left 2000 it rained", live),
+    ("we left 2000ms it rained", Options {}),
+    ("we left 2000ms it rained", live),
   )
   var stream = Stream.new(Model.new(), options)
   expect shown(stream.push_all(spoken(script))) == "we left. |"
@@ -283,7 +248,7 @@ test "words that were released can't be taken back, and their marks stand" {
 }
 
 test "a sentence's opening is scored by the words that replace those taken back" {
-  trained = learned("Do you see it? Do not see it. ".repeat(5))
+  trained = learned(["Do you see it? Do not see it. ".repeat(5)])
   var stream = waiting_with(trained, "do not see", Options {})
   expect stream.take_back(2) == 2 and stream.go_on("you see it") == "do you see it? |"
 }
@@ -299,13 +264,13 @@ fn emptied(trained: Model, script: Str, options: Options, released: Str) -> Stre
 const hasty = Options { ..live, lookahead: 1 }
 
 test "a sentence goes on from its released words when the rest are taken back" {
-  trained = learned("Do you see it? Do not see it. ".repeat(5))
+  trained = learned(["Do you see it? Do not see it. ".repeat(5)])
   var stream = emptied(trained, "do you not", hasty, released: "do you")
   expect stream.go_on("see it") == "see it? |"
 }
 
 test "an opening takes a new second word even if its first has been released" {
-  trained = learned("Do you see it? Do not see it. ".repeat(5))
+  trained = learned(["Do you see it? Do not see it. ".repeat(5)])
   (script, lookahead) = each(("do not", 1), ("do not see", 2))
   var stream = emptied(trained, script, Options { lookahead }, released: "do")
   expect stream.go_on("you see it") == "you see it? |"
@@ -314,20 +279,20 @@ test "an opening takes a new second word even if its first has been released" {
 test "a closer stands in for a released word, unless that word got a mark" {
   (script, released, expected) = each(
     ("( we left it", "( we left", "). |"),
-    ("( we left 300 it", "( we left,", ") |"),
-    ("( we left 1000 it", "( we left. |", ") |"),
+    ("( we left 300ms it", "( we left,", ") |"),
+    ("( we left 1000ms it", "( we left. |", ") |"),
   )
   var stream = emptied(Model.new(), script, hasty, released)
   expect stream.go_on(")") == expected
 }
 
 test "a mark on its own is too late once the word before it has been released" {
-  var stream = emptied(Model.new(), "we left 2000 it rained", Options {}, released: "we left. |")
+  var stream = emptied(Model.new(), "we left 2000ms it rained", Options {}, released: "we left. |")
   expect stream.go_on("?") == "? |"
 }
 
 test "a silence is judged by a released word if none is waiting" {
-  trained = learned("Did you see the sea? We saw the sea. ".repeat(20))
+  trained = learned(["Did you see the sea? We saw the sea. ".repeat(20)])
   (script, released, expected) = each(
     ("did you swim it", "did you swim", "sea. |"),
     ("did you see the sky", "did you see the", "sea? |"),
@@ -337,7 +302,7 @@ test "a silence is judged by a released word if none is waiting" {
 }
 
 test "`finish` forgets a sentence whose waiting words were all taken back" {
-  trained = learned("Do you see it? Do not see it. ".repeat(5))
+  trained = learned(["Do you see it? Do not see it. ".repeat(5)])
   var stream = emptied(trained, "do you not", hasty, released: "do you")
   expect stream.finish().is_empty() and stream.go_on("do not see it") == "do not see it. |"
 }

@@ -1,6 +1,7 @@
 // Measures how well real prose is punctuated when the model hasn't seen it. The plain versions
 // can't tell that, since they follow the same recipe as the package.
-import ./punctuate { Mark, Model, Stream, Word }
+import ./helpers { learned }
+import ./punctuate { Mark, Stream, Word }
 
 // The Queries from the end of Newton's Opticks (1730), which is in the public domain, without their
 // numbers and side notes. They're about 18,000 words, in long sentences.
@@ -24,16 +25,16 @@ fn outcomes() -> List<Outcome> {
   paragraphs = text.split_text("\n\n").list()
   var all = List<Outcome>()
   for fifth in 0..5 {
-    var trained = Model.new(), unseen = List<Str>()
+    var samples = List<Text>(), unseen = List<Str>()
     for at, paragraph in paragraphs {
       if at % 5 == fifth {
         unseen.append(paragraph.words().list())
       } else {
-        trained.learn(paragraph)
+        samples.push(paragraph)
       }
     }
 
-    var stream = Stream.new(trained)
+    var stream = Stream.new(learned(samples))
     bare = unseen.map(word => Word { text: word.trim_chars(ascii_set(",;:.!?")).lower_ascii() })
     for at, word in (stream.push_all(bare) + stream.finish()).flat_map(passage => passage.words) {
       all.push(Outcome { written: written_mark(unseen[at]), added: word.added })

@@ -1,6 +1,7 @@
 // Tries the rules in NOTES.md on generated streams, and compares the marks with those of a plain
 // version that has no early release, drops no reading, and starts afresh for every word.
 import random
+import ./helpers { learned, shown }
 import ./marks { Mark, Scores }
 import ./model { Model, Nearby, WordId, no_word }
 import ./pauses { pause_scores }
@@ -56,9 +57,7 @@ fn draw_trial(seed: Int, lookahead: Lookahead) -> Trial {
   var options = Options { lookahead, sentence_pause }
   if rng.below(2) == 0 { options.silence_limit = [100ms, 400ms, 750ms][rng.below(3)] }
 
-  var trained = Model.new()
-  trained.learn(sample)
-  Trial { sample, model: trained, options, words }
+  Trial { sample, model: learned([sample]), options, words }
 }
 
 fn Trial.passages(self) -> List<Passage> {
@@ -93,11 +92,9 @@ test "any text at all survives, as a sample and as words" (
   texts: List<Text>,
   lookahead: Lookahead,
 ) {
-  var trained = Model.new()
-  trained.learn(sample)
   trial = Trial {
     sample,
-    model: trained,
+    model: learned([sample]),
     options: Options { lookahead },
     words: texts.map(text => Word { text }),
   }
@@ -130,21 +127,12 @@ test "the marks and the sentences are those of the plain version" (
   lookahead: Lookahead,
 ) {
   trial = draw_trial(seed, lookahead)
-  var actual = "", expected = ""
-  for passage in trial.passages() {
-    actual.add(passage.text() + if passage.ends_sentence { "\n" } else { " " })
-  }
-
-  for run in trial.runs() {
+  expected = trial.runs().flat_map(run => {
     part = Trial { ..trial, words: run }
-    for at, mark in part.plain_marks() {
-      word = run[at].text
-      expected.add(if is_bare(part.acts_as(at)) { word + mark.symbol } else { word })
-      expected.add(if mark.ends_sentence or at == run.size - 1 { "\n" } else { " " })
-    }
-  }
+    part.written(part.plain_marks(), from: 0, ends_sentence: true)
+  })
 
-  expect actual == expected
+  expect shown(trial.passages()) == shown(expected)
 }
 
 test "a sentence is released by the very push that settles its ending" (
@@ -205,11 +193,6 @@ test "a reported silence releases what finishing would, or else changes nothing"
   }
 }
 
-// A bar follows each passage that ends a sentence.
-fn shown(passages: [Passage]) -> Text {
-  passages.map(passage => passage.text() + if passage.ends_sentence { "|" } else { " " }).join("")
-}
-
 test "a draft has the plain version's best marks for the waiting words, and changes nothing" (
   seed: Int,
   lookahead: Lookahead,
@@ -223,7 +206,7 @@ test "a draft has the plain version's best marks for the waiting words, and chan
       expect stream.push(word) == undrafted.push(word)
 
       so_far = Trial { ..trial, words: run[..=at] }
-      expect shown(stream.draft()) == so_far.plain_draft(marks[..at + 1 - stream.waiting()])
+      expect stream.draft() == so_far.plain_draft(marks[..at + 1 - stream.waiting()])
     }
   }
 
@@ -236,8 +219,8 @@ test "an abbreviation's period, an ellipsis or an exclamation mark fits either k
   seed: Int,
 ) {
   drawn = draw_trial(seed, 1)
-  var trial = Trial { ..drawn, model: Model.new(["dr", "go"]), options: Options {} }
-  trial.model.learn(drawn.sample.replace("go.", "go!"))
+  trained = learned([drawn.sample.replace("go.", "go!")], abbreviations: ["dr", "go"])
+  var trial = Trial { ..drawn, model: trained, options: Options {} }
   for at, word in drawn.words {
     if word.text != "go" or drawn.hesitates_after("go") { continue }
     for end in [".", "...", "…", "!", "！"] {
@@ -402,28 +385,27 @@ test "whatever is taken back, each call answers as the plain version does" (
   var stream = Stream.new(trial.model, trial.options), rng = random.new(seed)
   var plain = PlainStream { run: Trial { ..trial, words: [] } }
   for word in trial.words {
-    expect without_closers(shown(stream.push(word))) == without_closers(plain.push(word))
+    expect without_closers(stream.push(word)) == without_closers(plain.push(word))
     if rng.below(3) == 0 {
       count = [0, 1, 1, 2, 3, 99][rng.below(6)]
       expect stream.take_back(count) == plain.take_back(count)
     }
 
-    expect without_closers(shown(stream.draft()))
-      == without_closers(plain.run.plain_draft(plain.released))
+    expect without_closers(stream.draft()) == without_closers(plain.run.plain_draft(plain.released))
     if rng.below(8) == 0 {
-      expect without_closers(shown(stream.report_silence(400ms)))
+      expect without_closers(stream.report_silence(400ms))
         == without_closers(plain.report_silence(400ms))
     }
 
     if rng.below(30) == 0 {
-      expect without_closers(shown(stream.finish())) == without_closers(plain.finish())
+      expect without_closers(stream.finish()) == without_closers(plain.finish())
     }
   }
 }
 
 // The plain version keeps a blank in place of a closer that comes too late. Their marks are left.
-fn without_closers(text: Str) -> Text {
-  var rest: Text = text
+fn without_closers(passages: [Passage]) -> Text {
+  var rest = shown(passages)
   for closer in closers { rest = rest.replace(closer, "") }
   rest
 }
@@ -615,9 +597,9 @@ fn Trial.plain_releases(self) -> List<Int> {
   counts
 }
 
-// The words that follow those whose marks were released, as `shown` would write their draft.
-fn Trial.plain_draft(self, released: [Mark]) -> Text {
-  if released.size == @words.size { return "" }
+// The draft of the words that follow those whose marks were released.
+fn Trial.plain_draft(self, released: [Mark]) -> List<Passage> {
+  if released.size == @words.size { return [] }
   @written(@best_marks(released, @words.size - 1) + [Mark.nothing], from: released.size)
 }
 
@@ -627,18 +609,24 @@ fn Trial.best_marks(self, fixed: [Mark], end: Int) -> List<Mark> {
   best.marks
 }
 
-fn Trial.written(self, marks: [Mark], from: Int) -> Text {
-  var text = ""
+// The words from `from` on that have these marks. `ends_sentence` says that the last of them ends
+// one whatever its mark.
+fn Trial.written(self, marks: [Mark], from: Int, ends_sentence: Bool = false) -> List<Passage> {
+  var passages = List<Passage>(), words = List<MarkedWord>()
   for at in from..marks.size {
-    text.add(@words[at].text + if is_bare(@acts_as(at)) { marks[at].symbol } else { "" })
-    text.add(if marks[at].ends_sentence { "|" } else { " " })
+    added: Mark = if is_bare(@acts_as(at)) { marks[at] } else { :nothing }
+    words.push(MarkedWord { text: @words[at].text, added })
+    if marks[at].ends_sentence or at == marks.size - 1 {
+      passages.push(Passage { words, ends_sentence: marks[at].ends_sentence or ends_sentence })
+      words = []
+    }
   }
 
-  text
+  passages
 }
 
 // The words that stand since the last fresh start, and the marks of those that were released. It
-// keeps nothing else, so a word that's taken back can leave no trace. Calls answer as `shown` does.
+// keeps nothing else, so a word that's taken back can leave no trace.
 type PlainStream { run: Trial, released: List<Mark> = [] }
 
 fn PlainStream.take_back(edit self, count: Int) -> Int {
@@ -651,8 +639,8 @@ fn PlainStream.take_back(edit self, count: Int) -> Int {
   taken
 }
 
-fn PlainStream.push(edit self, word: Word) -> Text {
-  var ended = ""
+fn PlainStream.push(edit self, word: Word) -> List<Passage> {
+  var ended = List<Passage>()
   if word.pause_before is some(pause) and not belongs_to_word_before(word.text) {
     ended = @report_silence(pause)
   }
@@ -682,15 +670,15 @@ fn PlainStream.push(edit self, word: Word) -> Text {
   ended + @run.written(@released, from)
 }
 
-fn PlainStream.report_silence(edit self, silence: Duration) -> Text {
-  if @run.is_ended_by(silence) { @finish() } else { "" }
+fn PlainStream.report_silence(edit self, silence: Duration) -> List<Passage> {
+  if @run.is_ended_by(silence) { @finish() } else { [] }
 }
 
-fn PlainStream.finish(edit self) -> Text {
-  var text = @run.written(@run.best_marks(@released, @run.words.size), from: @released.size)
-  if text.pop() is not none { text.add("|") }
+fn PlainStream.finish(edit self) -> List<Passage> {
+  marks = @run.best_marks(@released, @run.words.size)
+  passages = @run.written(marks, from: @released.size, ends_sentence: true)
   (@run.words, @released) = ([], [])
-  text
+  passages
 }
 
 // The best way to mark the gaps before `end` that begins with `fixed`, for each word at which the

@@ -2,8 +2,9 @@
 // samples and counts through it for each score. It shares no code or constant with the package, so
 // a weight that's changed on purpose has to be changed here too.
 import random
+import ./helpers { learned }
 import ./marks { Mark, Scores }
-import ./model { Model, Nearby }
+import ./model { Nearby }
 
 const vocabulary: List<Text> = ["did", "go", "%", "&"]
 
@@ -32,9 +33,9 @@ fn draw_samples(edit rng: random.Rng) -> List<List<Written>> {
   samples
 }
 
-// Writes the samples out, with some words in capitals and some marks spaced out, and learns them.
-fn learned(samples: [List<Written>], edit rng: random.Rng) -> Model {
-  var trained = Model.new()
+// Writes the samples out, with some words in capitals and some marks spaced out.
+fn written_out(samples: [List<Written>], edit rng: random.Rng) -> List<Text> {
+  var texts = List<Text>()
   for sample in samples {
     var text = ""
     for each in sample {
@@ -42,10 +43,10 @@ fn learned(samples: [List<Written>], edit rng: random.Rng) -> Model {
       text.add(if rng.below(5) == 0 { " {each.mark.symbol}\n" } else { "{each.mark.symbol} " })
     }
 
-    trained.learn(text)
+    texts.push(text)
   }
 
-  trained
+  texts
 }
 
 fn draw_word(edit rng: random.Rng) -> Text { vocabulary.get(rng.below(5)) else "unheard" }
@@ -60,7 +61,7 @@ fn Scores.is_near(self, expected: [F64]) -> Bool {
 test "the words around a gap score as in the plain version" (seed: Int) {
   var rng = random.new(seed)
   samples = draw_samples(edit rng)
-  (trained, gaps) = (learned(samples, edit rng), gaps_in(samples))
+  (trained, gaps) = (learned(written_out(samples, edit rng)), gaps_in(samples))
   for _ in 0..10 {
     words = [draw_word(edit rng), draw_word(edit rng), draw_word(edit rng), draw_word(edit rng)]
     ids = words.map(word => trained.token(word).id)
@@ -72,7 +73,7 @@ test "the words around a gap score as in the plain version" (seed: Int) {
 test "an opening scores as in the plain version" (seed: Int) {
   var rng = random.new(seed)
   samples = draw_samples(edit rng)
-  (trained, gaps) = (learned(samples, edit rng), gaps_in(samples))
+  (trained, gaps) = (learned(written_out(samples, edit rng)), gaps_in(samples))
   for _ in 0..5 {
     (first, second) = (draw_word(edit rng), draw_word(edit rng))
     opening = trained.opening(trained.token(first).id, trained.token(second).id)
@@ -86,7 +87,7 @@ test "an opening scores as in the plain version" (seed: Int) {
 test "a sentence's length scores as in the plain version" (seed: Int) {
   var rng = random.new(seed)
   samples = draw_samples(edit rng)
-  (lengths, gaps) = (learned(samples, edit rng).length_scores(), gaps_in(samples))
+  (lengths, gaps) = (learned(written_out(samples, edit rng)).length_scores(), gaps_in(samples))
   expect lengths.size == 24
   for at, score in lengths { expect is_near(score, plain_length(gaps, at + 1)) }
 }
