@@ -1,5 +1,8 @@
 // Examples of captioning live speech: hesitations, silences, drafts and corrections.
-import ./helpers { demo_model, heard, learned, shown, spoken }
+import ./helpers {
+  demo_model, do_you_or_do_not, emptied, go_on, hasty, heard, learned, live, shown, spoken,
+  waiting_with, with_report,
+}
 import ./punctuate { Model, Options, Stream, Word }
 
 test "a long pause after a word that leads on is a hesitation" {
@@ -20,15 +23,6 @@ test "a pause after an abbreviation, or a closer on its own, is never a hesitati
   expect heard(trained, "( we saw the) 5000ms sea") == "( we saw the) sea. |"
   expect heard(trained, "( we saw the ) 5000ms sea") == "( we saw the ). | sea. |"
   expect heard(trained, `" we saw the " 5000ms sea`) == `" we saw the ". | sea. |`
-}
-
-const live = Options { silence_limit: 1500ms }
-
-// A stream that has been given these words, and has released none.
-fn waiting_with(trained: Model, script: Str, options: Options = live) -> Stream {
-  var stream = Stream.new(trained, options)
-  expect stream.push_all(spoken(script)).is_empty()
-  stream
 }
 
 test "a silence ends the sentence when it reaches the limit, and reports aren't added up" {
@@ -82,16 +76,6 @@ test "a silence ends the sentence after an abbreviation, an ellipsis or a closer
   expect shown(stream.report_silence(1500ms)) == expected
 }
 
-// Pushes some words, reports a silence, pushes the rest and finishes.
-fn with_report(first: Str, silence: Duration, rest: Str) -> Text {
-  var stream = waiting_with(Model.new(), first)
-  shown(stream.report_silence(silence) + stream.push_all(spoken(rest)) + stream.finish())
-}
-
-test "a quotation stays open across a silence" {
-  expect with_report(`" we left`, 1500ms, `it rained "`) == `" we left. | it rained ". |`
-}
-
 test "a mark or closer on its own is too late once a silence has ended the sentence" {
   expect with_report("we left", 2000ms, "2000ms ?") == "we left. | ? |"
   expect with_report("( we left", 2000ms, "2000ms )") == "( we left. | ) |"
@@ -134,11 +118,6 @@ test "the pause of a mark or closer on its own never triggers the limit" {
   expect heard(Model.new(), `" we left 2000ms "`, live) == `" we left ". |`
 }
 
-test "the pause of an opening quote does" {
-  var stream = waiting_with(Model.new(), "we left")
-  expect shown(stream.push_all(spoken("1500ms " + each("“", `"`)))) == "we left. |"
-}
-
 fn draft_after(trained: Model, script: Str) -> Text {
   shown(waiting_with(trained, script, Options {}).draft())
 }
@@ -167,9 +146,6 @@ test "a draft keeps to the punctuation that's there" {
   expect draft_after(Model.new(), "ask Dr. 2000ms it") == "ask Dr. | it"
 }
 
-// Pushes the rest of the words, and finishes.
-fn Stream.go_on(edit self, script: Str) -> Text { shown(@push_all(spoken(script)) + @finish()) }
-
 test "a word that's taken back is no longer waiting, and a count of zero changes nothing" {
   var stream = waiting_with(Model.new(), "we left it", Options {})
   expect stream.take_back(0) == 0 and stream.waiting() == 3
@@ -181,14 +157,14 @@ test "a word that's taken back is no longer waiting, and a count of zero changes
 test "the right word can be pushed in place of the wrong ones" {
   var stream = waiting_with(demo_model(), "did you call the whole tell", Options {})
   expect stream.take_back(2) == 2 and shown(stream.draft()) == "did you call the"
-  expect stream.go_on("hotel") == "did you call the hotel? |"
+  expect go_on(edit stream, "hotel") == "did you call the hotel? |"
 }
 
 test "a word's pause is taken back with it" {
   var stream = waiting_with(Model.new(), "we left 2000ms it", Options {})
   expect shown(stream.draft()) == "we left. | it"
   expect stream.take_back(1) == 1 and shown(stream.draft()) == "we left"
-  expect stream.go_on("300ms and ran") == "we left, and ran. |"
+  expect go_on(edit stream, "300ms and ran") == "we left, and ran. |"
 }
 
 test "a mark goes with the words that called for it, whether they go at once or one at a time" {
@@ -196,14 +172,7 @@ test "a mark goes with the words that called for it, whether they go at once or 
   expect shown(stream.draft()) == "we left, it rained all day"
   count = each(4, 1)
   for _ in 0..4 / count { expect stream.take_back(count) == count }
-  expect stream.go_on("early") == "we left early. |"
-}
-
-test "a straight quote that's taken back no longer counts in the pairing" {
-  (script, count) = each((`she said " we`, 2), (`she said "we`, 1), (`she said "we" " so"`, 3))
-  var stream = waiting_with(Model.new(), script, Options {})
-  expect stream.take_back(count) == count
-  expect stream.go_on(`" we left "`) == `she said " we left ". |`
+  expect go_on(edit stream, "early") == "we left early. |"
 }
 
 test "a mark or closer on its own is taken back as a word" {
@@ -212,7 +181,7 @@ test "a mark or closer on its own is taken back as a word" {
     ("( we left )", "", "( we left. |"),
   )
   var stream = waiting_with(Model.new(), script, Options {})
-  expect stream.take_back(1) == 1 and stream.go_on(rest) == expected
+  expect stream.take_back(1) == 1 and go_on(edit stream, rest) == expected
 }
 
 test "a blank word is taken back as a word" {
@@ -244,51 +213,31 @@ test "words that were released can't be taken back, and their marks stand" {
   var stream = Stream.new(Model.new(), options)
   expect shown(stream.push_all(spoken(script))) == "we left. |"
   expect stream.take_back(3) == 2 and stream.take_back(1) == 0
-  expect stream.go_on("early") == "early. |"
+  expect go_on(edit stream, "early") == "early. |"
 }
 
 test "a sentence's opening is scored by the words that replace those taken back" {
-  trained = learned(["Do you see it? Do not see it. ".repeat(5)])
+  trained = do_you_or_do_not()
   var stream = waiting_with(trained, "do not see", Options {})
-  expect stream.take_back(2) == 2 and stream.go_on("you see it") == "do you see it? |"
+  expect stream.take_back(2) == 2 and go_on(edit stream, "you see it") == "do you see it? |"
 }
-
-// Pushes the words, and takes back all that are left waiting.
-fn emptied(trained: Model, script: Str, options: Options, released: Str) -> Stream {
-  var stream = Stream.new(trained, options)
-  expect shown(stream.push_all(spoken(script))) == released
-  expect stream.take_back(99) > 0 and stream.waiting() == 0 and stream.draft().is_empty()
-  stream
-}
-
-const hasty = Options { ..live, lookahead: 1 }
 
 test "a sentence goes on from its released words when the rest are taken back" {
-  trained = learned(["Do you see it? Do not see it. ".repeat(5)])
+  trained = do_you_or_do_not()
   var stream = emptied(trained, "do you not", hasty, released: "do you")
-  expect stream.go_on("see it") == "see it? |"
+  expect go_on(edit stream, "see it") == "see it? |"
 }
 
 test "an opening takes a new second word even if its first has been released" {
-  trained = learned(["Do you see it? Do not see it. ".repeat(5)])
+  trained = do_you_or_do_not()
   (script, lookahead) = each(("do not", 1), ("do not see", 2))
   var stream = emptied(trained, script, Options { lookahead }, released: "do")
-  expect stream.go_on("you see it") == "you see it? |"
-}
-
-test "a closer stands in for a released word, unless that word got a mark" {
-  (script, released, expected) = each(
-    ("( we left it", "( we left", "). |"),
-    ("( we left 300ms it", "( we left,", ") |"),
-    ("( we left 1000ms it", "( we left. |", ") |"),
-  )
-  var stream = emptied(Model.new(), script, hasty, released)
-  expect stream.go_on(")") == expected
+  expect go_on(edit stream, "you see it") == "you see it? |"
 }
 
 test "a mark on its own is too late once the word before it has been released" {
   var stream = emptied(Model.new(), "we left 2000ms it rained", Options {}, released: "we left. |")
-  expect stream.go_on("?") == "? |"
+  expect go_on(edit stream, "?") == "? |"
 }
 
 test "a silence is judged by a released word if none is waiting" {
@@ -298,11 +247,11 @@ test "a silence is judged by a released word if none is waiting" {
     ("did you see the sky", "did you see the", "sea? |"),
   )
   var stream = emptied(trained, script, hasty, released)
-  expect stream.report_silence(1500ms).is_empty() and stream.go_on("sea") == expected
+  expect stream.report_silence(1500ms).is_empty() and go_on(edit stream, "sea") == expected
 }
 
 test "`finish` forgets a sentence whose waiting words were all taken back" {
-  trained = learned(["Do you see it? Do not see it. ".repeat(5)])
+  trained = do_you_or_do_not()
   var stream = emptied(trained, "do you not", hasty, released: "do you")
-  expect stream.finish().is_empty() and stream.go_on("do not see it") == "do not see it. |"
+  expect stream.finish().is_empty() and go_on(edit stream, "do not see it") == "do not see it. |"
 }

@@ -62,24 +62,11 @@ test "a sample is split at any kind of space" {
     == learned(["Yes, we do."]).counts.tallies
 }
 
-test "the usual English abbreviations are known" {
-  usual =
-    "Mr. Mrs. Ms. Messrs. Dr. Prof. Rev. Hon. Capt. Lt. Sgt. St. Mt. Jr. Sr. vs. cf. viz. etc."
-  for word in usual.words() { expect Model.new().token(word).ending == :dots }
-}
-
 test "an abbreviation doesn't teach an ending" {
   expect learned(["Ask Dr. Lee now. ".repeat(5)]).mark_in("ask dr lee now") == :nothing
 
   german = learned(["Frag Hr. Lee jetzt. ".repeat(5)], abbreviations: ["Hr."])
   expect german.mark_in("frag hr lee jetzt") == :nothing
-}
-
-test "no list of abbreviations changes how a mark on its own is read" (list: List<Text>) {
-  model = Model.new(list)
-  for mark in [".", ".”", ".)", "!", "?", ",", "..."] {
-    expect model.token(mark) == Model.new([]).token(mark)
-  }
 }
 
 test "nothing is learned about the gap where a sample stops short" {

@@ -1,4 +1,5 @@
-import ./helpers { heard, learned, shown, small_talk_model, spoken }
+// Examples of the public calls. Quotes, abbreviations and live speech have files of their own.
+import ./helpers { demo_model, do_you_or_do_not, heard, learned, shown, small_talk_model, spoken }
 
 test "it adds all three marks to sentences that it hasn't seen" {
   expect text(small_talk_model(), "did you see the rain yes I was late but we got home")
@@ -11,7 +12,7 @@ test "the opening decides how the same last words end" {
 }
 
 test "an opening's second word counts in every sentence, whatever the lookahead" {
-  trained = learned(["Do you see it? Do not see it. ".repeat(5)])
+  trained = do_you_or_do_not()
   expect text(trained, "do you see it do not see it", Options { lookahead: each(1, 2, 64) })
     == "do you see it? do not see it."
 }
@@ -46,6 +47,15 @@ test "words keep their spelling" {
   expect text(small_talk_model(), "DID You (sleep) “well”") == "DID You (sleep) “well”?"
 }
 
+test "Turkish words match the samples in another case" {
+  expect heard(learned(["Ali geldi mi? Ali geldi. ".repeat(50)]), "ALİ GELDİ Mİ")
+    == "ALİ GELDİ Mİ? |"
+
+  (written, spoken) = each(("İşte", "işte"), ("Işık", "ışık"))
+  expect heard(learned(["{written}, Ali geldi. Ben geldim. ".repeat(50)]), "{spoken} ben geldim")
+    == "{spoken}, ben geldim. |"
+}
+
 test "punctuation that's there is kept, even against the samples" {
   given = each(
     "did you sleep well.",
@@ -78,31 +88,6 @@ test "nothing is piled on a mark that's followed by a closing quote or something
   expect before_silence(word) == "{word} | next. |"
 }
 
-test "nothing is piled on a mark that's spaced apart from its quote or bracket" {
-  given = each("« good morning ! »", "she said \" thank you . \"", "( did you sleep well ) ?")
-  expect text(small_talk_model(), given) == given
-}
-
-test "a mark goes after a closing quote or bracket that stands alone" {
-  expect text(small_talk_model(), "« thank you » did you sleep ( well ) ”")
-    == "« thank you ». did you sleep ( well ) ”?"
-  expect heard(Model.new(), "at ( five p.m. ) 2000ms we left", other_pauses: 0s)
-    == "at ( five p.m. ) | we left. |"
-}
-
-test "a closer gets its sentence's ending, however short the lookahead" {
-  var stream = Stream.new(Model.new(), Options { lookahead: each(1, 2) })
-  passages =
-    stream.push_all(spoken("( we left ) 2000ms it rained", other_pauses: 0s)) + stream.finish()
-  expect passages.size > 2
-  expect shown(passages) == "( we left ). | it rained. |"
-}
-
-test "a closer gets the mark that the samples put after the word before it" {
-  trained = learned(["We left. ".repeat(10)])
-  expect heard(trained, "( we left ) tom ran") == "( we left ). | tom ran. |"
-}
-
 test "an emoji hides no mark" {
   expect text(small_talk_model(), "thank you!😀") == "thank you!😀"
 }
@@ -112,15 +97,14 @@ test "a word matches the samples with an emoji before it" {
   expect heard(trained, "we left 😀rain fell") == "we left. | 😀rain fell. |"
 }
 
+test "a word's own plain period ends a statement" {
+  expect heard(demo_model(), "did you hear it tomorrow.") == "did you hear? | it tomorrow. |"
+}
+
 test "a word that ends its own sentence releases it at once" {
   var stream = Stream.new(small_talk_model())
   expect shown(stream.push_all(words_of("yes I slept well!"))) == "yes, I slept well! |"
   expect stream.waiting() == 0
-}
-
-test "an abbreviation ends a sentence only if the words around it say so" {
-  expect heard(small_talk_model(), "I saw Dr. Lee at 9 a.m. did you sleep well")
-    == "I saw Dr. Lee at 9 a.m. | did you sleep well? |"
 }
 
 test "a clear ending is released long before the lookahead" {
@@ -183,16 +167,6 @@ test "no pause overrides punctuation that's there" {
     == "well, stop. | go ! |"
 }
 
-test "a caller can add to the abbreviations" {
-  expect heard(Model.new(english_abbreviations + ["approx."]), "Dr. Lee has approx. ten")
-    == "Dr. Lee has approx. ten. |"
-}
-
-test "a blank line among the abbreviations changes nothing" {
-  trained = learned(["We left . It rained . ".repeat(5)], abbreviations: ["approx.", ""])
-  expect text(trained, "we left it rained") == "we left. it rained."
-}
-
 test "a sign that stands for a word is learned as that word" {
   var trained = learned(["Prices rose by 5 %. Wages fell by 2 %. ".repeat(5)])
   expect text(trained, "prices rose by 5 % wages fell by 2 %")
@@ -224,34 +198,4 @@ test "a footnote with no punctuation before it leaves a word bare" {
   expect heard(Model.new(), "we left[1] 2000ms it rained", other_pauses: 0s)
     == "we left[1]. | it rained. |"
   expect heard(Model.new(), "ten m² 2000ms it rained", other_pauses: 0s) == "ten m². | it rained. |"
-}
-
-test "a straight quote on its own closes a quotation that's open" {
-  expect heard(Model.new(), `she said " thank you " 2500ms we left`, other_pauses: 0s)
-    == `she said " thank you ". | we left. |`
-  expect heard(Model.new(), `she said "thank you "`, other_pauses: 0s) == `she said "thank you ". |`
-  expect heard(Model.new(), `she said " we left 2000ms " ?`, other_pauses: 0s)
-    == `she said " we left " ? |`
-}
-
-test "straight quotes are paired across sentences" {
-  expect heard(Model.new(), `" we left. it rained " 2000ms so`, other_pauses: 0s)
-    == `" we left. | it rained ". | so. |`
-}
-
-test "`finish` forgets an open quotation, even with no word waiting" {
-  var stream = Stream.new(Model.new())
-  _ = stream.push_all(spoken(each(`" we left`, `" we left.`), other_pauses: 0s)) + stream.finish()
-  expect shown(
-    stream.push_all(spoken(`we left 2000ms " thank you "`, other_pauses: 0s)) + stream.finish()
-  ) == `we left. | " thank you ". |`
-}
-
-test "other straight quotes on their own take no mark, and close nothing" {
-  quote = each("'", "\"\"", "\u{ff02}")
-  expect heard(
-    Model.new(),
-    "\"so {quote} we left 2000ms {quote} 2000ms it rained",
-    other_pauses: 0s,
-  ) == "\"so {quote} we left. | {quote} it rained. |"
 }

@@ -1,8 +1,5 @@
 import random
-
-const listed: List<Text> = ["dr", "w/o", "dipl.-ing", "übers"]
-
-fn read_word(word: Str) -> Spelling { spelling_of(word, Set.of(listed)) }
+import ./helpers { chars_in, draw_from, read_word }
 
 test "a key ignores case and the punctuation around a word" {
   expect read_word(each("don't", "Don’t", "(DON'T),", " don't ", "“don't?”")).key == "don't"
@@ -120,65 +117,6 @@ test "a broken word, a blank and a quote that isn't paired take no mark" {
   expect read_word(each("wh-", "", " \t", "'", "¿")).ending == :given(:nothing)
 }
 
-test "every opening quote or bracket on its own is an opener, unless it's closed again" {
-  for c in chars_in("Ps") + chars_in("Pi") {
-    expect ["{c}", "{c}{c}", "\"{c}", " {c}\u{200f}"].all(word => read_word(word).ending == :opener)
-    expect read_word("{c})").ending == :closer and not read_word("{c}").is_lone_mark()
-  }
-}
-
-test "an abbreviation or an ellipsis needn't end a sentence" {
-  word = each("Dr.", "(dr.)", "J.", "É.", "a.", "ß.", "p.m.", "Ph.D.", "well...", "well…")
-  expect read_word(word).ending == :dots
-  expect read_word(each("well..", "well‥", "well︙", "well᠁")).ending == :dots
-}
-
-test "initials may be hyphenated, or have their accents typed apart" {
-  expect read_word(each("E\u{301}.", "E\u{301}.U.", "J.-P.", "ए.पी.")).ending == :dots
-}
-
-test "any capital is an initial, however it's typed" {
-  for capital in chars_in("Lu") {
-    for letter in [unicode.nfc("{capital}"), unicode.nfd("{capital}")] {
-      expect letter == "I" or read_word("{letter}.").ending == :dots
-      expect ["J.{letter}.", "J.-{letter}."].all(word => read_word(word).ending == :dots)
-    }
-  }
-}
-
-fn chars_in(category: Str) -> List<Char> {
-  ranges = unicode.category_ranges(category) else panic("Unicode has no such category")
-  var chars = List<Char>()
-  for range in ranges.chunks(2) {
-    for code in range[0]..=range[1] {
-      chars.push(Char.of(u32(code)) else panic("this category has only characters"))
-    }
-  }
-
-  chars
-}
-
-test "a lower-case letter ends as its capital does, however it's typed" {
-  for letter in chars_in("Ll") {
-    for (start, end) in [("", "."), ("(", ".)"), ("", ".-"), ("USB-", "."), ("non-U.", ".")] {
-      expected = read_word("{start}{unicode.upper_char(letter)}{end}").ending
-      expect read_word("{start}{letter}{end}").ending == expected
-      expect read_word(unicode.nfd("{start}{letter}{end}")).ending == expected
-    }
-  }
-}
-
-test "a letter that has no case isn't an initial" {
-  for letter in chars_in("Lo") + chars_in("Lm") {
-    expect read_word("{letter}.").ending == :given(:period)
-  }
-}
-
-test "words that only look like abbreviations do end one" {
-  word = each("I.", "i.", "ı.", "3.5.", "example.com.", "bbc.com.", "a..b.", "(Dr).")
-  expect read_word(word).ending == :given(:period)
-}
-
 test "a mark on its own is told from a word" {
   expect [",", "?", "...", "-"].all(word => read_word(word).is_lone_mark())
   expect not ["a,", "&", "(", ""].any(word => read_word(word).is_lone_mark())
@@ -195,66 +133,6 @@ test "each sign on its own is a word, and is the same one with punctuation aroun
 
 test "a comma after any word is seen, and doesn't change its key" (word: Text) {
   expect read_word("{word},") == Spelling { key: read_word(word).key, ending: :given(:comma) }
-}
-
-fn draw_from(edit rng: random.Rng, choices: [Str]) -> Text { choices[rng.below(choices.size)] }
-
-const shortened: [Str] = ["Dr", "DR", "w/o", "Dipl.-Ing", "Übers", "U\u{308}bers"]
-const initials: [Str] = ["U.S", "a.m", "Ph.D", "J.-P", "U.S.S.R", "E\u{301}.U", "ए.पी"]
-const lookalikes: [Str] = ["C", "cat", "odr", "ing", "bbc.com", "abc.de", "3.5", "Dr.x5", "a..b"]
-
-const joiners: [Str] = [
-  "-",
-  "--",
-  "‐",
-  "‑",
-  "–",
-  "—",
-  "―",
-  "－",
-  "/",
-  "\u{ff0f}",
-  ":--",
-  "—“",
-  "-(",
-]
-
-// Draws the start of a word, which may be joined already.
-fn draw_start(edit rng: random.Rng) -> Text {
-  var start = draw_from(edit rng, ["", "", "“", "("])
-  for _ in 0..rng.below(3) {
-    start.add(draw_from(edit rng, ["so", "U.K.", "Dr.", "5"]) + draw_from(edit rng, joiners))
-  }
-
-  start + draw_from(edit rng, ["non", "café", "U.K.x5", "Dr.x5", "1990", "Москва"])
-}
-
-test "after a hyphen, dash or slash, just an abbreviation or several initials count" (seed: Int) {
-  var rng = random.new(seed)
-  start = draw_start(edit rng) + draw_from(edit rng, joiners)
-  end = draw_from(edit rng, [".", ".”", ".)", ".[1]", ".😀"])
-  for last in shortened + initials { expect read_word(start + last + end).ending == :dots }
-  for last in lookalikes {
-    expect read_word(start + last + end).ending == :given(:period)
-  }
-}
-
-test "after a digit, just several initials count" (seed: Int) {
-  var rng = random.new(seed)
-  start = draw_start(edit rng) + draw_from(edit rng, ["1", ":30", ".30", "-5", "٣"])
-  for last in initials { expect read_word("{start}{last}.").ending == :dots }
-  for last in ["Dr", "w/o", "Übers"] + lookalikes {
-    expect read_word("{start}{last}.").ending == :given(:period)
-  }
-}
-
-test "an abbreviation with a hyphen after it ends as any word with that hyphen does" (seed: Int) {
-  var rng = random.new(seed)
-  start = if rng.below(2) == 0 { "" } else { draw_start(edit rng) + draw_from(edit rng, joiners) }
-  end = draw_from(edit rng, ["-", "‐", "‑", "－", "-”", "”-", "-[1]", "-,", "--", "—", "-?"])
-  for last in shortened + initials {
-    expect read_word("{start}{last}.{end}").ending == read_word("wh{end}").ending
-  }
 }
 
 // Draws up to three footnotes, of up to three digits each.

@@ -1,0 +1,199 @@
+// Abbreviations and initials, and the ellipses that are read as they are.
+import random
+import unicode
+import ./helpers { chars_in, demo_model, draw_from, heard, learned, read_word, small_talk_model }
+import ./punctuate { Model, english_abbreviations, text }
+
+// Reading a word by itself.
+
+test "an abbreviation or an ellipsis needn't end a sentence" {
+  word = each("Dr.", "(dr.)", "J.", "É.", "a.", "ß.", "p.m.", "Ph.D.", "well...", "well…")
+  expect read_word(word).ending == :dots
+  expect read_word(each("well..", "well‥", "well︙", "well᠁")).ending == :dots
+}
+
+test "initials may be hyphenated, or have their accents typed apart" {
+  expect read_word(each("E\u{301}.", "E\u{301}.U.", "J.-P.", "ए.पी.")).ending == :dots
+}
+
+test "any capital is an initial, however it's typed" {
+  for capital in chars_in("Lu") {
+    for letter in [unicode.nfc("{capital}"), unicode.nfd("{capital}")] {
+      expect letter == "I" or read_word("{letter}.").ending == :dots
+      expect ["J.{letter}.", "J.-{letter}."].all(word => read_word(word).ending == :dots)
+    }
+  }
+}
+
+test "a lower-case letter ends as its capital does, however it's typed" {
+  for letter in chars_in("Ll") {
+    for (start, end) in [("", "."), ("(", ".)"), ("", ".-"), ("USB-", "."), ("non-U.", ".")] {
+      expected = read_word("{start}{unicode.upper_char(letter)}{end}").ending
+      expect read_word("{start}{letter}{end}").ending == expected
+      expect read_word(unicode.nfd("{start}{letter}{end}")).ending == expected
+    }
+  }
+}
+
+test "a letter that has no case isn't an initial" {
+  for letter in chars_in("Lo") + chars_in("Lm") {
+    expect read_word("{letter}.").ending == :given(:period)
+  }
+}
+
+test "words that only look like abbreviations do end one" {
+  word = each("I.", "i.", "ı.", "3.5.", "example.com.", "bbc.com.", "a..b.", "(Dr).")
+  expect read_word(word).ending == :given(:period)
+}
+
+const shortened: [Str] = ["Dr", "DR", "w/o", "Dipl.-Ing", "Übers", "U\u{308}bers"]
+const initials: [Str] = ["U.S", "a.m", "Ph.D", "J.-P", "U.S.S.R", "E\u{301}.U", "ए.पी"]
+const lookalikes: [Str] = ["C", "cat", "odr", "ing", "bbc.com", "abc.de", "3.5", "Dr.x5", "a..b"]
+
+const joiners: [Str] = [
+  "-",
+  "--",
+  "‐",
+  "‑",
+  "–",
+  "—",
+  "―",
+  "－",
+  "/",
+  "\u{ff0f}",
+  ":--",
+  "—“",
+  "-(",
+]
+
+// Draws the start of a word, which may be joined already.
+fn draw_start(edit rng: random.Rng) -> Text {
+  var start = draw_from(edit rng, ["", "", "“", "("])
+  for _ in 0..rng.below(3) {
+    start.add(draw_from(edit rng, ["so", "U.K.", "Dr.", "5"]) + draw_from(edit rng, joiners))
+  }
+
+  start + draw_from(edit rng, ["non", "café", "U.K.x5", "Dr.x5", "1990", "Москва"])
+}
+
+test "after a hyphen, dash or slash, just an abbreviation or several initials count" (seed: Int) {
+  var rng = random.new(seed)
+  start = draw_start(edit rng) + draw_from(edit rng, joiners)
+  end = draw_from(edit rng, [".", ".”", ".)", ".[1]", ".😀"])
+  for last in shortened + initials { expect read_word(start + last + end).ending == :dots }
+  for last in lookalikes {
+    expect read_word(start + last + end).ending == :given(:period)
+  }
+}
+
+test "after a digit, just several initials count" (seed: Int) {
+  var rng = random.new(seed)
+  start = draw_start(edit rng) + draw_from(edit rng, ["1", ":30", ".30", "-5", "٣"])
+  for last in initials { expect read_word("{start}{last}.").ending == :dots }
+  for last in ["Dr", "w/o", "Übers"] + lookalikes {
+    expect read_word("{start}{last}.").ending == :given(:period)
+  }
+}
+
+test "an abbreviation with a hyphen after it ends as any word with that hyphen does" (seed: Int) {
+  var rng = random.new(seed)
+  start = if rng.below(2) == 0 { "" } else { draw_start(edit rng) + draw_from(edit rng, joiners) }
+  end = draw_from(edit rng, ["-", "‐", "‑", "－", "-”", "”-", "-[1]", "-,", "--", "—", "-?"])
+  for last in shortened + initials {
+    expect read_word("{start}{last}.{end}").ending == read_word("wh{end}").ending
+  }
+}
+
+// The list of abbreviations.
+
+test "the usual English abbreviations are known" {
+  usual =
+    "Mr. Mrs. Ms. Messrs. Dr. Prof. Rev. Hon. Capt. Lt. Sgt. St. Mt. Jr. Sr. vs. cf. viz. etc."
+  for word in usual.words() { expect Model.new().token(word).ending == :dots }
+}
+
+test "no list of abbreviations changes how a mark on its own is read" (list: List<Text>) {
+  model = Model.new(list)
+  for mark in [".", ".”", ".)", "!", "?", ",", "..."] {
+    expect model.token(mark) == Model.new([]).token(mark)
+  }
+}
+
+test "a caller can add to the abbreviations" {
+  expect heard(Model.new(english_abbreviations + ["approx."]), "Dr. Lee has approx. ten")
+    == "Dr. Lee has approx. ten. |"
+}
+
+test "a blank line among the abbreviations changes nothing" {
+  trained = learned(["We left . It rained . ".repeat(5)], abbreviations: ["approx.", ""])
+  expect text(trained, "we left it rained") == "we left. it rained."
+}
+
+// In streams and samples.
+
+test "an abbreviation ends a sentence only if the words around it say so" {
+  expect heard(small_talk_model(), "I saw Dr. Lee at 9 a.m. did you sleep well")
+    == "I saw Dr. Lee at 9 a.m. | did you sleep well? |"
+}
+
+test "a question can end in an abbreviation, an ellipsis or an exclamation mark" {
+  question = each(
+    "did you leave at 5 p.m.",
+    "did you hear it tomorrow...",
+    "did you hear it tomorrow!",
+    "did you hear it tomorrow !",
+  )
+  expect heard(demo_model(), question) == "{question} |"
+}
+
+test "the answer to such a question doesn't get its question mark" {
+  pause = each("", "900ms")
+  expect heard(demo_model(), "did you call the hotel at 5 p.m. {pause} yes they have a room")
+    == "did you call the hotel at 5 p.m. | yes, they have a room. |"
+}
+
+test "a question can go on past an abbreviation" {
+  expect heard(demo_model(), "did you call the hotel at 5 p.m. on sunday")
+    == "did you call the hotel at 5 p.m. on sunday? |"
+}
+
+test "an abbreviation that's joined to something needn't end the sentence" {
+  script = each(
+    "the non-U.S. firms left",
+    "the U.K./U.S. talks ended",
+    "both U.S.- 2000ms and U.K.-based firms left",
+    "we left at 10:30a.m. on monday",
+    "he told him—Mr. Darcy—to go",
+    "he told him--Mr. Darcy--to go",
+  )
+  expect heard(Model.new(), script) == script.replace(" 2000ms", "") + ". |"
+}
+
+test "a joined abbreviation doesn't teach an ending" {
+  expect heard(learned(["We met--Mr. Darcy. ".repeat(10)]), "we met mr darcy")
+    == "we met mr darcy. |"
+}
+
+test "a joined abbreviation can still end a sentence, and its lookalikes always do" {
+  expect heard(Model.new(), "the firm is non-U.S. 2000ms it left")
+    == "the firm is non-U.S. | it left. |"
+  expect heard(Model.new(), "we left on the 1st. it rained") == "we left on the 1st. | it rained. |"
+  expect heard(Model.new(), "it has USB-C. we left") == "it has USB-C. | we left. |"
+}
+
+test "a lower-case initial needn't end the sentence" {
+  script = each("the u. s. army left", "we met john f. kennedy")
+  expect heard(Model.new(), script) == "{script}. |"
+}
+
+test "a lower-case initial doesn't teach an ending" {
+  expect heard(learned(["We read Roe v. Wade. ".repeat(10)]), "we read roe v wade")
+    == "we read roe v wade. |"
+}
+
+test "a lower-case initial can still end a sentence, and `i.` or a letter with no case always does" {
+  expect heard(Model.new(), "we chose plan b. 2000ms it rained")
+    == "we chose plan b. | it rained. |"
+  expect heard(Model.new(), "so did i. we left") == "so did i. | we left. |"
+  expect heard(Model.new(), "네. we left") == "네. | we left. |"
+}
