@@ -129,6 +129,11 @@ test "a blank line among the abbreviations changes nothing" {
   expect text(trained, "we left it rained") == "we left. it rained."
 }
 
+test "a listed abbreviation can't contain a space" {
+  expect heard(Model.new(["al."]), "smith et al. found it") == "smith et al. found it. |"
+  expect heard(Model.new(["et al."]), "smith et al. found it") == "smith et al. | found it. |"
+}
+
 // In streams and samples.
 
 test "an abbreviation ends a sentence only if the words around it say so" {
@@ -196,4 +201,15 @@ test "a lower-case initial can still end a sentence, and `i.` or a letter with n
     == "we chose plan b. | it rained. |"
   expect heard(Model.new(), "so did i. we left") == "so did i. | we left. |"
   expect heard(Model.new(), "네. we left") == "네. | we left. |"
+}
+
+test "a sample's sentence that ends in an abbreviation takes the next one's question mark" {
+  (time, expected) = each(("p.m.", "we left early? |"), ("pm.", "we left early. |"))
+  trained = learned(["We left at 5 {time} Did you sleep? ".repeat(10)])
+  expect heard(trained, "we left early") == expected
+}
+
+test "an ellipsis teaches no ending, but three spaced periods do" {
+  (dots, expected) = each(("...", "we left and ran. |"), (". . .", "we left. | and ran. |"))
+  expect heard(learned(["We left {dots} and ran. ".repeat(10)]), "we left and ran") == expected
 }

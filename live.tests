@@ -16,6 +16,13 @@ test "a hesitation counts against a mark as a pause of zero does, unless it wasn
   expect heard(trained, "say so {each(0, 300, 5000)}ms then we left") == "say so then we left. |"
 }
 
+test "even a short hesitation is scored as a pause of exactly zero" {
+  // These words call for an ending so strongly that 50 ms wouldn't count enough against it.
+  trained = learned(["It is so big. ".repeat(20) + "Go. Then we left. ".repeat(12)])
+  expect heard(trained, "say so then we left") == "say so. | then we left. |"
+  expect heard(trained, "say so {each(50, 5000)}ms then we left") == "say so then we left. |"
+}
+
 test "a pause after an abbreviation, or a closer on its own, is never a hesitation" {
   trained = learned(["We saw the sea. Ask Dr. Lee. ".repeat(20)])
   expect heard(trained, "ask dr 5000ms lee") == "ask dr lee. |"

@@ -56,6 +56,14 @@ test "Turkish words match the samples in another case" {
     == "{spoken}, ben geldim. |"
 }
 
+test "a sample teaches only the marks that have a space after them" {
+  (sample, expected) = each(
+    ("你好吗？ 我很好， 谢谢。 ", "你好吗? | 我很好, 谢谢. |"),
+    ("你好吗？我很好，谢谢。 ", "你好吗. | 我很好. | 谢谢. |"),
+  )
+  expect heard(learned([sample.repeat(50)]), "你好吗 我很好 谢谢") == expected
+}
+
 test "punctuation that's there is kept, even against the samples" {
   given = each(
     "did you sleep well.",

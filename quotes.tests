@@ -42,6 +42,10 @@ test "a closer stands in for a released word, unless that word got a mark" {
   expect go_on(edit stream, ")") == expected
 }
 
+test "a closer after a word that ends its own sentence begins the next passage" {
+  expect heard(Model.new(), "« bonjour ! » 2000ms il pleut") == "« bonjour ! | » il pleut. |"
+}
+
 // Opening ones.
 
 test "every opening quote or bracket on its own is an opener, unless it's closed again" {
@@ -64,6 +68,19 @@ test "an opening quote or bracket on its own doesn't spoil the sentence that it 
 test "nor does it spoil a later sentence" {
   expect heard(demo_model(), "we are ready 2000ms “ did you sleep well ”")
     == "we are ready. | “ did you sleep well ”? |"
+}
+
+test "a quote that isn't known to open is its sentence's first word" {
+  expect heard(demo_model(), "“ where did you leave the car") == "“ where did you leave the car? |"
+  expect heard(demo_model(), "' where did you leave the car")
+    == "' where. | did you leave the car? |"
+}
+
+test "a closer that comes too late is its sentence's first word" {
+  expect heard(demo_model(), "we left. “ did you sleep well ”")
+    == "we left. | “ did you sleep well ”? |"
+  expect heard(demo_model(), `" we left. " “ did you sleep well ”`)
+    == `" we left. | " “ did you sleep well ”. |`
 }
 
 test "the demo's sentences come out in spaced quotes as well as README.md says" {
