@@ -140,16 +140,9 @@ test "a sentence is released by the very push that settles its ending" (
   lookahead: Lookahead,
 ) {
   trial = draw_trial(seed, lookahead)
-  var stream = Stream.new(trial.model, trial.options), left_over = 0
-  for run in trial.runs() {
-    // What a silence ends is released by the push after it.
-    var expected = (Trial { ..trial, words: run }).plain_releases()
-    still_waiting = run.size - expected.sum()
-    if edit expected.first() is some(first) { first += left_over }
-    left_over = still_waiting
-
-    expect run.map(word => stream.push(word).sum(passage => passage.words.size)) == expected
-  }
+  var stream = Stream.new(trial.model, trial.options)
+  var plain = PlainStream { run: Trial { ..trial, words: [] } }
+  for word in trial.words { expect stream.push(word) == plain.push(word) }
 }
 
 test "reporting silences changes when passages come out, and never what they are" (
@@ -569,32 +562,6 @@ data Way { marks: List<Mark>, score: Int, began: Int }
 fn Way.beats(self, other: Way) -> Bool {
   @score > other.score
     or (@score == other.score and @marks.map(m => Int(m)) < other.marks.map(m => Int(m)))
-}
-
-// The number of words that each push releases.
-fn Trial.plain_releases(self) -> List<Int> {
-  reach = min(2, @options.lookahead)
-  (marks, scores, starts) = (@plain_marks(), @score_table(reach), @starts())
-  lengths = @model.length_scores()
-  var counts = List<Int>(), released = 0
-  for newest, word in @words {
-    var until = newest + 1
-    if not ends_itself(word.text) {
-      is_due = newest - released == @options.lookahead
-      ways = @best_ways(scores, marks[..released + Int(is_due)], newest + 1 - reach)
-      open = ways.filter(way => not ways.any(rival => always_beats(rival, way, starts, lengths)))
-      settled = shared_marks(open)
-      until = if is_due { settled.size } else { released }
-      for at in released..settled.size {
-        if settled[at].ends_sentence { until = at + 1 }
-      }
-    }
-
-    counts.push(until - released)
-    released = until
-  }
-
-  counts
 }
 
 // The draft of the words that follow those whose marks were released.
