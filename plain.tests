@@ -28,8 +28,7 @@ pub fn PlainStream.new(trial: Trial, words: [Word] = [], released: [Mark] = []) 
 
 pub fn PlainStream.push(edit self, word: Word) -> List<Passage> {
   ended = if @is_ended_before(word) { @finish() } else { [] }
-  follows_mark = @released.size == @words.size and (@released.last() else :nothing) != :nothing
-  @words.push(if follows_mark and closers.has(word.text) { Word { text: "" } } else { word })
+  @words.push(word)
   ended + if ends_itself(word.text) { @finish() } else { @release_settled() }
 }
 
@@ -95,12 +94,14 @@ fn ends_itself(word: Text) -> Bool { word is "end." | "why?" | "wow!" }
 
 pub fn belongs_to_word_before(word: Text) -> Bool { word is "," | "..." or closers.has(word) }
 
-// A closer acts as the last word before it that isn't one. If there's none, or that word's mark is
-// already decided, it acts as a blank.
+// A closer acts as the last word before it that isn't one. It acts as a blank if there's none, if
+// that word can't be given a mark, or if its mark has been released already.
 fn PlainStream.acts_as(self, at: Int) -> Text {
   if not closers.has(@words[at].text) { return @words[at].text }
-  before = @words[..at].last_where(word => not closers.has(word.text))?.text else ""
-  if is_bare(before) or before is "Dr." | "..." { before } else { "" }
+  before = @words[..at].find_last_where(word => not closers.has(word.text)) else return ""
+  is_late = any i in before..min(at, @released.size) { @released[i] != :nothing }
+  text = @words[before].text
+  if not is_late and (is_bare(text) or text is "Dr." | "...") { text } else { "" }
 }
 
 fn PlainStream.ids(self) -> List<WordId> {

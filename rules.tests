@@ -316,27 +316,17 @@ test "whatever is taken back, each call answers as the plain version does" (
   var stream = Stream.new(trial.model, trial.options), rng = random.new(seed)
   var plain = PlainStream.new(trial)
   for word in trial.words {
-    expect without_closers(stream.push(word)) == without_closers(plain.push(word))
+    expect stream.push(word) == plain.push(word)
     if rng.below(3) == 0 {
       count = [0, 1, 1, 2, 3, 99][rng.below(6)]
       expect stream.take_back(count) == plain.take_back(count)
     }
 
-    expect without_closers(stream.draft()) == without_closers(plain.draft())
+    expect stream.draft() == plain.draft()
     if rng.below(8) == 0 {
-      expect without_closers(stream.report_silence(400ms))
-        == without_closers(plain.report_silence(400ms))
+      expect stream.report_silence(400ms) == plain.report_silence(400ms)
     }
 
-    if rng.below(30) == 0 {
-      expect without_closers(stream.finish()) == without_closers(plain.finish())
-    }
+    if rng.below(30) == 0 { expect stream.finish() == plain.finish() }
   }
-}
-
-// The plain version keeps a blank in place of a closer that comes too late. Their marks are left.
-fn without_closers(passages: [Passage]) -> Text {
-  var rest = shown(passages)
-  for closer in closers { rest = rest.replace(closer, "") }
-  rest
 }
