@@ -2,7 +2,9 @@
 import random
 import unicode
 import ./helpers { chars_in, demo_model, draw_from, heard, learned, read_word, small_talk_model }
-import ./punctuate { Model, english_abbreviations, text }
+import ./plain { PlainStream }
+import ./punctuate { Mark, MarkedWord, Model, Options, Passage, english_abbreviations, text }
+import ./trials { Trial, closers, draw_trial }
 
 // Reading a word by itself.
 
@@ -212,4 +214,41 @@ test "a sample's sentence that ends in an abbreviation takes the next one's ques
 test "an ellipsis teaches no ending, but three spaced periods do" {
   (dots, expected) = each(("...", "we left and ran. |"), (". . .", "we left. | and ran. |"))
   expect heard(learned(["We left {dots} and ran. ".repeat(10)]), "we left and ran") == expected
+}
+
+// Each ends its sentence just where the bare word would, unless that would get a comma. Nothing is
+// scored past an exclamation mark, so the stream stops there.
+test "an abbreviation's period, an ellipsis or an exclamation mark fits either kind of ending" (
+  seed: Int,
+) {
+  drawn = draw_trial(seed, 1)
+  trained = learned([drawn.sample.replace("go.", "go!")], abbreviations: ["dr", "go"])
+  var trial = Trial { ..drawn, model: trained, options: Options {} }
+  for at, word in drawn.words {
+    if word.text != "go" or PlainStream.new(drawn).hesitates_after("go") { continue }
+    for end in [".", "...", "…", "!", "！"] {
+      trial.words = if end is "!" | "！" { drawn.words[..=at] } else { drawn.words }
+      if closers.has(trial.words.get(at + 1)?.text else "") { continue }
+
+      var expected = trial.passages()
+      trial.words[at].text = "go{end}"
+      if replace_word(edit expected, at, "go{end}") != :comma {
+        expect trial.passages() == expected
+      }
+    }
+  }
+}
+
+// Puts a word with no mark in place of another, and returns the mark that the other had.
+fn replace_word(edit passages: [Passage], at: Int, text: Str) -> Mark {
+  var first = 0
+  for edit passage in passages {
+    if edit passage.words.get(at - first) is some(word) {
+      return replace(edit word, MarkedWord { text, added: :nothing }).added
+    }
+
+    first += passage.words.size
+  }
+
+  panic("there's no such word")
 }

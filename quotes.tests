@@ -1,9 +1,12 @@
 // Quotes and brackets that are pushed as words of their own.
+import random
 import ./helpers {
   chars_in, demo_model, demo_sample, do_you_or_do_not, emptied, go_on, hasty, heard, learned,
   read_word, shown, small_talk_model, spoken, waiting_with, with_report,
 }
-import ./punctuate { Model, Options, Stream, Word, text, words_of }
+import ./plain { runs_of }
+import ./punctuate { Mark, Model, Options, Passage, Stream, Word, text, words_of }
+import ./trials { Lookahead, Trial, draw_trial, straight_quotes, with_quotes }
 
 // Closing ones.
 
@@ -117,6 +120,28 @@ test "the pause of an opening quote triggers the silence limit" {
   expect shown(stream.push_all(spoken("1500ms " + each("“", `"`)))) == "we left. |"
 }
 
+test "no number of opening quotes and brackets before a sentence changes its marks" (
+  seed: Int,
+  lookahead: Lookahead,
+) {
+  trial = draw_trial(seed, lookahead)
+  var rng = random.new(seed), stream = Stream.new(trial.model, trial.options)
+  for run in runs_of(trial) {
+    var opening = List.filled_by(rng.below([4, 40][rng.below(2)]), _ => Word {
+      text: ["“", "«", "‘", "„", "(", "[", "「", "“(", " “\u{200f}"][rng.below(9)],
+    })
+
+    if run.is_empty() { continue }
+    if rng.below(3) == 0 {
+      opening.insert(rng.below(opening.size + 1), Word { text: `"` })
+    }
+
+    expect shown(stream.push_all(opening + run) + stream.finish())
+      == opening.map(word => "{word.text} ").join("")
+        + shown((Trial { ..trial, words: run }).passages())
+  }
+}
+
 // Straight ones.
 
 test "a straight quote on its own closes a quotation that's open" {
@@ -158,4 +183,41 @@ test "a straight quote that's taken back no longer counts in the pairing" {
   var stream = waiting_with(Model.new(), script, Options {})
   expect stream.take_back(count) == count
   expect go_on(edit stream, `" we left "`) == `she said " we left ". |`
+}
+
+// What a push or a `finish` released, without the words themselves.
+fn marks_of(passages: [Passage]) -> List<(List<Mark>, Bool)> {
+  passages.map(passage => (passage.words.map(word => word.added), passage.ends_sentence))
+}
+
+test "a straight quote on its own behaves as the curly one that pairing gives" (
+  seed: Int,
+  lookahead: Lookahead,
+) {
+  trial = draw_trial(seed, lookahead)
+  var rng = random.new(seed), since_finish = ""
+  var straight = Stream.new(trial.model, trial.options)
+  var curly = Stream.new(trial.model, trial.options)
+  for word in trial.words {
+    written = match rng.below(5) {
+      0 => straight_quotes[rng.below(straight_quotes.size)]
+      1 => with_quotes[rng.below(with_quotes.size)]
+      else => word.text
+    }
+
+    paired: Text = if since_finish.count(`"`) % 2 == 1 { "”" } else { "“" }
+    curled = Word { ..word, text: if straight_quotes.has(written) { paired } else { written } }
+    expect marks_of(straight.push(Word { ..word, text: written })) == marks_of(curly.push(curled))
+    since_finish.add(written)
+    if rng.below(8) == 0 {
+      expect marks_of(straight.report_silence(1s)) == marks_of(curly.report_silence(1s))
+    }
+
+    if rng.below(15) == 0 {
+      expect marks_of(straight.finish()) == marks_of(curly.finish())
+      since_finish = ""
+    }
+  }
+
+  expect marks_of(straight.finish()) == marks_of(curly.finish())
 }

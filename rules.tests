@@ -147,66 +147,7 @@ test "a draft has the plain version's best marks for the waiting words, and chan
   expect stream.finish() == undrafted.finish()
 }
 
-// Each ends its sentence just where the bare word would, unless that would get a comma. Nothing is
-// scored past an exclamation mark, so the stream stops there.
-test "an abbreviation's period, an ellipsis or an exclamation mark fits either kind of ending" (
-  seed: Int,
-) {
-  drawn = draw_trial(seed, 1)
-  trained = learned([drawn.sample.replace("go.", "go!")], abbreviations: ["dr", "go"])
-  var trial = Trial { ..drawn, model: trained, options: Options {} }
-  for at, word in drawn.words {
-    if word.text != "go" or PlainStream.new(drawn).hesitates_after("go") { continue }
-    for end in [".", "...", "…", "!", "！"] {
-      trial.words = if end is "!" | "！" { drawn.words[..=at] } else { drawn.words }
-      if closers.has(trial.words.get(at + 1)?.text else "") { continue }
-
-      var expected = trial.passages()
-      trial.words[at].text = "go{end}"
-      if replace_word(edit expected, at, "go{end}") != :comma {
-        expect trial.passages() == expected
-      }
-    }
-  }
-}
-
-// Puts a word with no mark in place of another, and returns the mark that the other had.
-fn replace_word(edit passages: [Passage], at: Int, text: Str) -> Mark {
-  var first = 0
-  for edit passage in passages {
-    if edit passage.words.get(at - first) is some(word) {
-      return replace(edit word, MarkedWord { text, added: :nothing }).added
-    }
-
-    first += passage.words.size
-  }
-
-  panic("there's no such word")
-}
-
 const openers: List<Text> = ["«", "“", "(", "'"]
-
-test "no number of opening quotes and brackets before a sentence changes its marks" (
-  seed: Int,
-  lookahead: Lookahead,
-) {
-  trial = draw_trial(seed, lookahead)
-  var rng = random.new(seed), stream = Stream.new(trial.model, trial.options)
-  for run in runs_of(trial) {
-    var opening = List.filled_by(rng.below([4, 40][rng.below(2)]), _ => Word {
-      text: ["“", "«", "‘", "„", "(", "[", "「", "“(", " “\u{200f}"][rng.below(9)],
-    })
-
-    if run.is_empty() { continue }
-    if rng.below(3) == 0 {
-      opening.insert(rng.below(opening.size + 1), Word { text: `"` })
-    }
-
-    expect shown(stream.push_all(opening + run) + stream.finish())
-      == opening.map(word => "{word.text} ").join("")
-        + shown((Trial { ..trial, words: run }).passages())
-  }
-}
 
 test "no mark is added next to another, or straight after an opening quote" (
   seed: Int,
@@ -230,43 +171,6 @@ test "no mark is added next to another, or straight after an opening quote" (
 
     last = word
   }
-}
-
-// What a push or a `finish` released, without the words themselves.
-fn marks_of(passages: [Passage]) -> List<(List<Mark>, Bool)> {
-  passages.map(passage => (passage.words.map(word => word.added), passage.ends_sentence))
-}
-
-test "a straight quote on its own behaves as the curly one that pairing gives" (
-  seed: Int,
-  lookahead: Lookahead,
-) {
-  trial = draw_trial(seed, lookahead)
-  var rng = random.new(seed), since_finish = ""
-  var straight = Stream.new(trial.model, trial.options)
-  var curly = Stream.new(trial.model, trial.options)
-  for word in trial.words {
-    text = match rng.below(5) {
-      0 => straight_quotes[rng.below(straight_quotes.size)]
-      1 => with_quotes[rng.below(with_quotes.size)]
-      else => word.text
-    }
-
-    paired: Text = if since_finish.count(`"`) % 2 == 1 { "”" } else { "“" }
-    curled = Word { ..word, text: if straight_quotes.has(text) { paired } else { text } }
-    expect marks_of(straight.push(Word { ..word, text })) == marks_of(curly.push(curled))
-    since_finish.add(text)
-    if rng.below(8) == 0 {
-      expect marks_of(straight.report_silence(1s)) == marks_of(curly.report_silence(1s))
-    }
-
-    if rng.below(15) == 0 {
-      expect marks_of(straight.finish()) == marks_of(curly.finish())
-      since_finish = ""
-    }
-  }
-
-  expect marks_of(straight.finish()) == marks_of(curly.finish())
 }
 
 fn draw_mistake(edit rng: random.Rng, texts: [Text]) -> Word {
