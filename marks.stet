@@ -14,7 +14,7 @@ pub data Scores { comma: Int = 0, period: Int = 0, question: Int = 0 }
 // No score is further than this from zero, so a few of them can be added without overflow.
 pub const score_limit = 10_000_000
 
-// The search copies openings for each gap, and is about 4% slower if their scores are Ints.
+// The search copies StartScores for each gap, and is about 4% slower if they hold Ints.
 pub type Score = i32 where -score_limit <= it <= score_limit
 
 pub type BoundedScores = Scores where it.is_within(score_limit)

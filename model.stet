@@ -2,7 +2,7 @@
 import unicode
 import ./marks { BoundedScores, Mark, Scores }
 import ./odds { Odds, Tally, log_limit }
-import ./sentence { LengthScores, Opening, early_words, long_sentence }
+import ./sentence { LengthScores, StartScores, early_words, long_sentence }
 import ./spelling { Ending, spelling_of }
 
 pub const english_abbreviations: List<Text> = [
@@ -15,7 +15,7 @@ const word_weight = 3.0
 const overall_weight = 20.0
 const length_weight = 100.0
 const early_weight = 8.0
-const opening_weight = 2.0
+const start_weight = 2.0
 
 // The best sequence has fewer marks than a writer uses, since a mark that's nearly as likely as
 // not always loses. This makes up for it.
@@ -113,10 +113,10 @@ internal fn Model.nearby_scores(self, nearby: Nearby) -> Scores {
 
 // Scores a sentence that begins with these two words. Like `length_scores`, it gives only what they
 // add to the overall odds, which `nearby_scores` already has.
-internal fn Model.opening(self, first: WordId, second: WordId) -> Opening {
+internal fn Model.start_scores(self, first: WordId, second: WordId) -> StartScores {
   base = @overall_odds()
-  by_first = @refined(base.given_ending(), :ending_after(first), opening_weight)
-  by_both = @refined(by_first, :ending_after_two(first, second), opening_weight)
+  by_first = @refined(base.given_ending(), :ending_after(first), start_weight)
+  by_both = @refined(by_first, :ending_after_two(first, second), start_weight)
   Scores { period, question, .. } = by_both.ending_scores().minus(base.ending_scores())
 
   var early: [BoundedScores; early_words] = [Scores {}; early_words]
@@ -129,7 +129,7 @@ internal fn Model.opening(self, first: WordId, second: WordId) -> Opening {
     early[length - 1] = by_word.scores().minus(known)
   }
 
-  Opening { early, period: i32(period), question: i32(question) }
+  StartScores { early, period: i32(period), question: i32(question) }
 }
 
 internal fn Model.length_scores(self) -> LengthScores {

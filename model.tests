@@ -82,23 +82,23 @@ test "a copy doesn't see what's learned later" {
   expect model.mark_in("stop stop stop stop") == :period
 }
 
-fn Model.opening_of(self, first: Str, second: Str) -> Opening {
-  @opening(@token(first).id, @token(second).id)
+fn Model.start_of(self, first: Str, second: Str) -> StartScores {
+  @start_scores(@token(first).id, @token(second).id)
 }
 
 test "an opening says whether a question is coming" {
   model = learned(["Did it work? Do you see it? Do it now. It works. ".repeat(3)])
-  expect model.opening_of("did", "x").question > 0 > model.opening_of("did", "x").period
-  expect model.opening_of("it", "x").period > 0 > model.opening_of("it", "x").question
-  expect model.opening_of("do", "you").question > 0 > model.opening_of("do", "it").question
-  expect model.opening_of("x", "x").question == 0
+  expect model.start_of("did", "x").question > 0 > model.start_of("did", "x").period
+  expect model.start_of("it", "x").period > 0 > model.start_of("it", "x").question
+  expect model.start_of("do", "you").question > 0 > model.start_of("do", "it").question
+  expect model.start_of("x", "x").question == 0
 }
 
 test "an opening says where an early comma goes" {
   model =
     learned(["Well, it went well today. For example, we won it. It is all for us. ".repeat(5)])
-  expect model.opening_of("well", "x").early.map(scores => scores.comma > 0) == [true, false, false]
-  expect model.opening_of("for", "x").early.map(scores => scores.comma > 0) == [false, true, false]
+  expect model.start_of("well", "x").early.map(scores => scores.comma > 0) == [true, false, false]
+  expect model.start_of("for", "x").early.map(scores => scores.comma > 0) == [false, true, false]
 }
 
 test "an ending scores best at the lengths that the samples have" {

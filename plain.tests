@@ -8,7 +8,7 @@ import ./marks { Mark, Scores }
 import ./model { Model, Nearby, WordId, no_word }
 import ./pauses { pause_scores }
 import ./punctuate { MarkedWord, Options, Passage, Word }
-import ./sentence { LengthScores, Opening, early_words, long_sentence }
+import ./sentence { LengthScores, StartScores, early_words, long_sentence }
 import ./trials { Trial, bare, closers }
 
 // `words` are those that stand since the last fresh start, and `released` has the first ones'
@@ -175,7 +175,7 @@ fn PlainStream.score_table(self) -> List<List<Scores>> {
 }
 
 // Where a sentence's first word is, after any opening quotes, and what its first two words say.
-data Start { first: Int, opening: Opening }
+data Start { first: Int, scores: StartScores }
 
 // The start of the sentence that would begin at each word.
 fn PlainStream.starts(self) -> List<Start> {
@@ -183,8 +183,8 @@ fn PlainStream.starts(self) -> List<Start> {
   List.filled_by(ids.size, at => {
     var first = at
     while @words.get(first)?.text == "“" { first += 1 }
-    opening = @model.opening(ids.get(first) else no_word, ids.get(first + 1) else no_word)
-    Start { first, opening }
+    scores = @model.start_scores(ids.get(first) else no_word, ids.get(first + 1) else no_word)
+    Start { first, scores }
   })
 }
 
@@ -192,8 +192,8 @@ fn Start.scores_after(self, at: Int, lengths: LengthScores) -> Scores {
   if at < @first { return Scores {} }
   length = at + 1 - @first
   ending = lengths[min(length, long_sentence) - 1]
-  scores = Scores { period: ending + @opening.period, question: ending + @opening.question }
-  if length <= early_words { scores.plus(@opening.early[length - 1]) } else { scores }
+  ends = Scores { period: ending + @scores.period, question: ending + @scores.question }
+  if length <= early_words { ends.plus(@scores.early[length - 1]) } else { ends }
 }
 
 fn seen(ids: [WordId], at: Int, newest: Int) -> WordId {

@@ -14,7 +14,7 @@ import ./model { Nearby, Token, WordId, no_word }
 import ./odds { mark_is_impossible }
 import ./pauses { pause_scores }
 import ./search { Choices, Gap, Search, total_is_too_large }
-import ./sentence { Opening }
+import ./sentence { StartScores }
 
 pub type Mark = marks.Mark
 pub type Model = model.Model
@@ -76,7 +76,7 @@ type Held { word: Word, token: Token }
 data Released { token: Token, mark: Mark }
 
 // The search has a gap for each of the first held words, but not the last. It's none if their
-// sentence's opening is yet to be scored. `previous` is the word before the held ones, unless they
+// sentence's start is yet to be scored. `previous` is the word before the held ones, unless they
 // start afresh. It's only the last word of all if every later one was taken back.
 // `is_in_quote` says that the words since the last `finish` hold an odd number of `"` characters.
 pub type Stream {
@@ -201,7 +201,7 @@ fn Stream.hold(edit self, take word: Word) -> List<Passage> {
   }
 
   // With a lookahead of 1, the gap before a sentence's first word is scored before its second has
-  // come. A new search will see both words of that opening.
+  // come. A new search will see both of those words.
   is_between_sentences = found.gap_count() == 0 and found.words_before() == 0
   if not is_between_sentences { @search = found }
 
@@ -272,7 +272,7 @@ pub fn Stream.take_back(edit self, count: WordCount) -> Size {
   @held.truncate(kept)
 
   // Those words may have ruled out readings that would now be the best, so the gaps have to be
-  // scored afresh. So does the sentence's opening, if it has lost one of its two words.
+  // scored afresh. So does the sentence's start, if it has lost one of its two words.
   if @search is some(found) and found.words_before() + kept < 2 { @search = none }
   if edit @search is some(found) { found.rewind() }
 
@@ -417,15 +417,15 @@ fn Stream.take_search(edit self, count: Int) -> Search {
 fn Stream.new_search(self) -> Search {
   before =
     Int(@previous is some(last) and not last.mark.ends_sentence and last.token.ending != :opener)
-  Search.new(@opening_at(-before), @model.length_scores(), before)
+  Search.new(@start_at(-before), @model.length_scores(), before)
 }
 
-// The opening of a sentence whose first word is this one. It's none for an opener, which can't be.
-fn Stream.opening_at(self, at: Int) -> Opening? {
+// Scores a sentence whose first word is this one. It's none for an opener, which can't be.
+fn Stream.start_at(self, at: Int) -> StartScores? {
   proved require -1 <= at <= @held.size
 
   if @held.get(at)?.token.ending == :opener { return none }
-  @model.opening(@id_at(at), @id_at(at + 1))
+  @model.start_scores(@id_at(at), @id_at(at + 1))
 }
 
 fn Stream.gap_after(self, at: Int) -> Gap {
@@ -449,7 +449,7 @@ fn Stream.gap_after(self, at: Int) -> Gap {
   Gap {
     choices: choices_between(@held[at].token, @held.get(at + 1)?.token),
     scores: @model.nearby_scores(nearby).plus(@pause_scores_after(at)),
-    next_opening: @opening_at(at + 1),
+    next_start: @start_at(at + 1),
   }
 }
 

@@ -76,11 +76,11 @@ test "an opening scores as in the plain version" (seed: Int) {
   (trained, gaps) = (learned(written_out(samples, edit rng)), gaps_in(samples))
   for _ in 0..5 {
     (first, second) = (draw_word(edit rng), draw_word(edit rng))
-    opening = trained.opening(trained.token(first).id, trained.token(second).id)
-    expect is_near(opening.period, plain_ending(gaps, first, second, :period))
-    expect is_near(opening.question, plain_ending(gaps, first, second, :question))
-    expect opening.early.size == 3
-    for at, scores in opening.early { expect scores.is_near(plain_early(gaps, first, at + 1)) }
+    start = trained.start_scores(trained.token(first).id, trained.token(second).id)
+    expect is_near(start.period, plain_ending(gaps, first, second, :period))
+    expect is_near(start.question, plain_ending(gaps, first, second, :question))
+    expect start.early.size == 3
+    for at, scores in start.early { expect scores.is_near(plain_early(gaps, first, at + 1)) }
   }
 }
 
@@ -164,7 +164,7 @@ fn plain_nearby(gaps: [Gap], words: [Text]) -> List<F64> {
   log_odds(across).map(score => score + 400.0)
 }
 
-// What an opening adds to the chance that a sentence ends in this mark, given that it ends.
+// What its first two words add to the chance that a sentence ends in this mark, given that it ends.
 fn plain_ending(gaps: [Gap], first: Text, second: Text, mark: Mark) -> F64 {
   endings = gaps.filter(gap => gap.mark.ends_sentence and gap.sentence.first() == first)
   all = overall(gaps)

@@ -6,7 +6,7 @@
 part proofs/search
 
 import ./marks { BoundedScores, Mark, Scores, score_limit }
-import ./sentence { Length, LengthScores, Opening, Sentence }
+import ./sentence { Length, LengthScores, StartScores, Sentence }
 
 // The marks that a gap may have.
 pub type Choices = any_mark | any_ending | ending_or_nothing | only(Mark)
@@ -27,9 +27,9 @@ spec fn Choices.example(self) -> Mark {
   if self is :only(given) { given } else { :period }
 }
 
-// `next_opening` is the opening of the sentence that would begin after this gap. It's none before
-// an opening quote or bracket, since that sentence would take its opening from a later gap.
-pub data Gap { choices: Choices, scores: BoundedScores, next_opening: Opening? }
+// `next_start` scores the sentence that would begin after this gap. It's none before an opener,
+// since that sentence's first word is still to come.
+pub data Gap { choices: Choices, scores: BoundedScores, next_start: StartScores? }
 
 // The sum of a reading's scores since the stream began. The difference of two fits in an Int.
 type Total = Int where -(1 << 61) <= it <= 1 << 61
@@ -63,10 +63,10 @@ pub spec fn Search.allows(self, at: Int, mark: Mark) -> Bool {
 }
 
 // `words_before` is how many words the sentence has before the first gap's.
-pub fn Search.new(opening: Opening?, lengths: LengthScores, words_before: Length = 0) -> Search {
+pub fn Search.new(start: StartScores?, lengths: LengthScores, words_before: Length = 0) -> Search {
   claim result.gap_count() == 0
 
-  origin = opening.map(known => Sentence { opening: known, length: words_before })
+  origin = start.map(known => Sentence { start: known, length: words_before })
   Search {
     lengths,
     origin,
@@ -190,7 +190,7 @@ pub fn Search.words_before(self) -> Length { @origin?.length else 0 }
 
 fn sentence_after(sentence: Sentence?, gap: Gap, mark: Mark) -> Sentence? {
   if sentence is some(begun) and not mark.ends_sentence { return begun.extended() }
-  gap.next_opening.map(opening => Sentence { opening })
+  gap.next_start.map(start => Sentence { start })
 }
 
 // Ties go to the reading that has the weaker mark where they first differ.
@@ -324,7 +324,7 @@ fn Reading.stays_ahead_of(self, other: Reading, lengths: LengthScores) -> Bool {
 
   if not @is_ahead_of(other) { return false }
 
-  // A sentence whose opening is still to come could score anything.
+  // A sentence whose first word is still to come could score anything.
   ours = @sentence else return false
   theirs = other.sentence else return false
   to_overtake = @score - other.score + Int(@has_weaker_marks(other))

@@ -1,18 +1,18 @@
 import random
 import ./sentence { early_words, long_sentence }
 
-const no_opening = Opening { early: [Scores {}; early_words], period: 0, question: 0 }
+const no_start = StartScores { early: [Scores {}; early_words], period: 0, question: 0 }
 const no_lengths: LengthScores = [0; long_sentence]
 
-fn gap_with(scores: Scores, next_opening: Opening = no_opening) -> Gap {
-  Gap { choices: :any_mark, scores, next_opening }
+fn gap_with(scores: Scores, next_start: StartScores = no_start) -> Gap {
+  Gap { choices: :any_mark, scores, next_start }
 }
 
 const unlikely = Scores { comma: -50, period: -50, question: -50 }
 
 test "a later gap can overturn an ending that isn't settled" {
-  var search = Search.new(no_opening, no_lengths)
-  asks = Opening { ..no_opening, period: -10, question: 10 }
+  var search = Search.new(no_start, no_lengths)
+  asks = StartScores { ..no_start, period: -10, question: 10 }
   search.add(gap_with(Scores { ..unlikely, period: -3 }, asks))
   expect search.best_marks() == [:nothing] and search.settled_marks().is_empty()
   search.add(gap_with(Scores { ..unlikely, question: 0 }))
@@ -24,30 +24,32 @@ test "a later gap can overturn an ending that isn't settled" {
 
 test "an ending is settled once its lead can't be made up" {
   lead = each(10, 11)
-  var search = Search.new(Opening { ..no_opening, question: 10 }, no_lengths)
+  var search = Search.new(StartScores { ..no_start, question: 10 }, no_lengths)
   search.add(gap_with(Scores { ..unlikely, period: lead }))
   expect search.settled_marks().size == Int(lead > 10)
 }
 
 test "a rival that could only draw level is dropped if it would lose the tie" {
   lead = each(9, 10)
-  var search = Search.new(no_opening, no_lengths)
-  search.add(gap_with(Scores { ..unlikely, period: -lead }, Opening { ..no_opening, question: 10 }))
+  var search = Search.new(no_start, no_lengths)
+  search.add(
+    gap_with(Scores { ..unlikely, period: -lead }, StartScores { ..no_start, question: 10 })
+  )
   expect search.settled_marks().size == Int(lead == 10)
 }
 
 test "an ending isn't settled until the opening after it is known" {
   lead = each(-900, 900)
-  var search = Search.new(no_opening, no_lengths)
+  var search = Search.new(no_start, no_lengths)
   search.add(Gap {
     choices: :any_mark,
     scores: Scores { ..unlikely, period: lead },
-    next_opening: none,
+    next_start: none,
   })
 
-  search.add(Gap { choices: :only(:nothing), scores: Scores {}, next_opening: none })
+  search.add(Gap { choices: :only(:nothing), scores: Scores {}, next_start: none })
   expect search.settled_marks().is_empty()
-  search.add(Gap { choices: :only(:nothing), scores: Scores {}, next_opening: no_opening })
+  search.add(Gap { choices: :only(:nothing), scores: Scores {}, next_start: no_start })
   expect search.settled_marks().first() == if lead > 0 { Mark.period } else { Mark.nothing }
 }
 
@@ -61,17 +63,17 @@ fn draw_scores(edit rng: random.Rng, spread: Int) -> Scores {
   }
 }
 
-fn draw_opening(edit rng: random.Rng) -> Opening {
+fn draw_start(edit rng: random.Rng) -> StartScores {
   ending = draw_scores(edit rng, 7)
   early: [BoundedScores; early_words] = [
     draw_scores(edit rng, 5),
     draw_scores(edit rng, 5),
     draw_scores(edit rng, 5),
   ]
-  Opening { early, period: i32(ending.period), question: i32(ending.question) }
+  StartScores { early, period: i32(ending.period), question: i32(ending.question) }
 }
 
-data Puzzle { opening: Opening, lengths: LengthScores, gaps: List<Gap> }
+data Puzzle { start: StartScores, lengths: LengthScores, gaps: List<Gap> }
 
 // With `ending_cost`, sentences get long.
 fn draw_puzzle(seed: Int, size: Int, ending_cost: Int) -> Puzzle {
@@ -86,18 +88,14 @@ fn draw_puzzle(seed: Int, size: Int, ending_cost: Int) -> Puzzle {
       else => :any_mark
     }
 
-    gaps.push(Gap {
-      choices,
-      scores: draw_scores(edit rng, 15),
-      next_opening: draw_opening(edit rng),
-    })
+    gaps.push(Gap { choices, scores: draw_scores(edit rng, 15), next_start: draw_start(edit rng) })
   }
 
-  Puzzle { opening: draw_opening(edit rng), lengths, gaps }
+  Puzzle { start: draw_start(edit rng), lengths, gaps }
 }
 
 fn Puzzle.total(self, marks: [Mark]) -> Int? {
-  var total = 0, opening = @opening, length = 0
+  var total = 0, start = @start, length = 0
   for at, mark in marks {
     gap = @gaps[at]
     is_allowed = match gap.choices {
@@ -110,11 +108,11 @@ fn Puzzle.total(self, marks: [Mark]) -> Int? {
     if not is_allowed { return none }
     length += 1
     total += gap.scores.of(mark)
-    if length <= early_words { total += opening.early[length - 1].of(mark) }
+    if length <= early_words { total += start.early[length - 1].of(mark) }
     if mark.ends_sentence {
       total += @lengths[min(length, long_sentence) - 1]
-      total += if mark == :period { opening.period } else { opening.question }
-      (opening, length) = (gap.next_opening else panic("every puzzle's gap has one"), 0)
+      total += if mark == :period { start.period } else { start.question }
+      (start, length) = (gap.next_start else panic("every puzzle's gap has one"), 0)
     }
   }
 
@@ -139,7 +137,7 @@ fn Puzzle.best(self, fixed: [Mark], size: Int) -> List<Mark> {
 
 test "it finds the best sequence, and what it settles is in every later one" (seed: Int) {
   puzzle = draw_puzzle(seed, 6, ending_cost: 0)
-  var search = Search.new(puzzle.opening, puzzle.lengths), settled = List<Mark>()
+  var search = Search.new(puzzle.start, puzzle.lengths), settled = List<Mark>()
   for at, gap in puzzle.gaps {
     search.add(gap)
     best = puzzle.best([], at + 1)
@@ -156,7 +154,7 @@ test "after a gap is forced, it finds the best sequence that follows from it" (
   has_long_sentences: Bool,
 ) {
   puzzle = draw_puzzle(seed, 40, ending_cost: if has_long_sentences { 8 } else { 0 })
-  var search = Search.new(puzzle.opening, puzzle.lengths), fixed = List<Mark>()
+  var search = Search.new(puzzle.start, puzzle.lengths), fixed = List<Mark>()
   for at, gap in puzzle.gaps {
     search.add(gap)
     best = puzzle.best(fixed, at + 1)

@@ -1,9 +1,9 @@
-// How a sentence's opening and its length so far score the gaps in it.
+// How a sentence's first words and its length so far score the gaps in it.
 import ./marks { BoundedScores, Score, Scores, score_limit }
 
-// The opening scores every mark after this many first words, as in "Yes," or "For example,". Later
-// it scores only endings. That limits how far one sentence can gain on another, and without a limit
-// no ending could be settled early.
+// A sentence's start scores every mark after this many first words, as in "Yes," or "For example,".
+// Later it scores only endings. That limits how far one sentence can gain on another, and without a
+// limit no ending could be settled early.
 pub const early_words = 3
 
 // Sentences of this many words or more are all scored alike.
@@ -14,11 +14,11 @@ pub type Length = Int where 0 <= it <= long_sentence
 // For each length from 1, the score for ending there.
 pub type LengthScores = [Score; long_sentence]
 
-// What a sentence's first words say about it. `period` and `question` score how it ends.
-pub data Opening { early: [BoundedScores; early_words], period: Score, question: Score }
+// What a sentence's first two words say about it. `period` and `question` score how it ends.
+pub data StartScores { early: [BoundedScores; early_words], period: Score, question: Score }
 
 // A sentence that's under way, and the number of words that it has so far.
-pub data Sentence { opening: Opening, length: Length = 0 }
+pub data Sentence { start: StartScores, length: Length = 0 }
 
 pub fn Sentence.extended(self) -> Sentence {
   Sentence { ..self, length: min(@length + 1, long_sentence) }
@@ -31,8 +31,8 @@ pub fn Sentence.scores_ahead(self, n: Int, lengths: LengthScores) -> Scores {
 
   length = min(@length + n, long_sentence)
   ending = lengths[length - 1]
-  scores = Scores { period: ending + @opening.period, question: ending + @opening.question }
-  if length <= early_words { scores.plus(@opening.early[length - 1]) } else { scores }
+  scores = Scores { period: ending + @start.period, question: ending + @start.question }
+  if length <= early_words { scores.plus(@start.early[length - 1]) } else { scores }
 }
 
 // Whether this sentence could score `needed` or more above a rival, if both were given the same

@@ -9,7 +9,7 @@ pub type Ending =
   | given(Mark)     // It counts as this mark. A hyphen counts as `nothing`.
   | dots            // An abbreviation's period or an ellipsis, which may or may not end a sentence.
   | exclamation     // It ends the sentence, which may be a statement or a question.
-  | opener          // An opening quote or bracket on its own, which takes no mark.
+  | opener          // An start quote or bracket on its own, which takes no mark.
   | closer          // A closing quote or bracket on its own, which ends as the word before it does.
   | straight_quote  // A `"` on its own. The words before it decide whether it opens or closes.
 
