@@ -8,6 +8,8 @@ pub module
 // A panic would lose a live stream's waiting words.
 must only panic explicitly
 
+part stream/context, stream/gaps, stream/release, stream/terms
+
 import unicode
 import ./marks { Scores }
 import ./model { Nearby, Token, WordId, no_word }
@@ -70,10 +72,6 @@ pub fn text(trained: Model, bare: Str, options: Options = Options {}) -> Text {
   passages = stream.push_all(words_of(bare)) + stream.finish()
   passages.map(passage => passage.text()).join(" ")
 }
-
-type Held { word: Word, token: Token }
-
-data Released { token: Token, mark: Mark }
 
 // The search has a gap for each of the first held words, but not the last. It's none if their
 // sentence's start is yet to be scored. `previous` is the word before the held ones, unless they
@@ -149,63 +147,6 @@ pub fn Stream.push(edit self, take word: Word) -> List<Passage> {
   }
 
   @hold(word)
-}
-
-// Puts a word after those that are waiting, and releases what that settles or makes due.
-fn Stream.hold(edit self, take word: Word) -> List<Passage> {
-  spec roles = (old self).roles_with([old word.text])
-
-  claim texts_in(result) + @waiting_texts() == (old self).waiting_texts() + [old word.text]
-  claim marks_suit_roles(result, roles) and @holds_rest(result, roles)
-  claim every passage in result { is_well_formed(passage, @model) }
-  claim if (old self).waiting() <= @options.lookahead { @waiting() <= @options.lookahead }
-  claim @options == old @options and identical(@model, old @model)
-  claim @is_in_quote == (old @is_in_quote != has_odd_quotes([old word.text]))
-  claim @waiting() <= (old self).waiting() + 1
-  claim every passage in result {
-    passage.ends_sentence or (result.size == 1 and (old self).waiting() >= @options.lookahead)
-  }
-
-  claim @scored_count() == max(@waiting() - min(2, @options.lookahead), 0)
-  claim if @model.token(old word.text) returns token {
-    if has_own_end(token) { @waiting() == 0 }
-  }
-
-  token = @next_token(word.text)
-  if word.text.count(`"`) % 2 == 1 { @is_in_quote = not @is_in_quote }
-  @held.push(Held { word, token })
-
-  // The prover is slow to find this by itself.
-  prove @waiting_roles() == roles
-
-  if token.ending is :given(:period | :question) | :exclamation { return @end_sentence() }
-  if @held.size <= @reach() { return [] }
-
-  var found = @take_search(@held.size - @reach())
-  is_due = @held.size > @options.lookahead
-  if is_due { found.settle_first() }
-
-  settled = found.settled_marks()
-  count = if settled.find_last_where(mark => mark.ends_sentence) is some(last) {
-    last + 1
-  } else if is_due {
-    settled.size
-  } else {
-    0
-  }
-
-  var passages = List<Passage>()
-  if count > 0 {
-    passages = @release(settled[..count])
-    found.drop_first(count)
-  }
-
-  // With a lookahead of 1, the gap before a sentence's first word is scored before its second has
-  // come. A new search will see both of those words.
-  is_between_sentences = found.gap_count() == 0 and found.words_before() == 0
-  if not is_between_sentences { @search = found }
-
-  passages
 }
 
 // Pushes each word in turn.
@@ -346,421 +287,4 @@ pub fn Stream.draft(self) -> List<Passage> {
   var scratch = copy self
   found = scratch.take_search(@held.size - 1)
   @passages_with(found.best_marks() + [Mark.nothing], ends_sentence: false)
-}
-
-// Whether a silence after the last word ends its sentence.
-fn Stream.is_ended_by(self, silence: Duration) -> Bool {
-  limit = @options.silence_limit else return false
-  last = @last_token() else return false
-  silence >= limit and last.ending is :bare | :dots and not @is_hesitation_after(last)
-}
-
-fn Stream.last_token(self) -> Token? { @held.last()?.token else @previous?.token }
-
-// Releases every word. A quotation may go on into the next sentence.
-fn Stream.end_sentence(edit self) -> List<Passage> {
-  // Words may have been taken back, and left a sentence under way with none waiting.
-  if @held.is_empty() {
-    (@search, @previous) = (none, none)
-    return []
-  }
-
-  found = @take_search(@held.size)
-  @release(found.best_marks())
-}
-
-// Reads a word that's about to be held. A closing quote or bracket on its own stands in for the
-// word before it, and takes the mark that would have gone there.
-fn Stream.next_token(self, word: Str) -> Token {
-  claim if @model.token(word) returns own { stands_for(result, own) }
-  claim role_of_token(result) == @next_role(word)
-
-  token = paired(@model.token(word), @is_in_quote)
-  if token.ending != :closer { return token }
-  if @last_token() is some(before) and before.ending is :bare | :dots and not @is_last_marked() {
-    return Token { ..token, id: before.id, ending: before.ending }
-  }
-
-  Token { ..token, ending: :given(:nothing) }
-}
-
-// Whether the last word has been released with a mark, which a closer mustn't get again.
-fn Stream.is_last_marked(self) -> Bool {
-  @held.is_empty() and @previous is some(last) and last.mark != :nothing
-}
-
-// Reads a straight quote on its own as `”` inside a quotation, and as `“` outside one.
-fn paired(token: Token, is_in_quote: Bool) -> Token {
-  if token.ending != :straight_quote { return token }
-  Token { ..token, ending: if is_in_quote { :closer } else { :opener }, is_lone_mark: is_in_quote }
-}
-
-// How many of the words after a gap are used to score it.
-fn Stream.reach(self) -> Int { min(2, @options.lookahead) }
-
-// Takes the search out, and gives it the gaps after the first `count` held words, apart from those
-// that it has.
-fn Stream.take_search(edit self, count: Int) -> Search {
-  proved require 0 <= count <= @held.size and not @held.is_empty()
-  proved require if @search is some(found) { found.gap_count() <= count }
-  claim result.gap_count() == count and suits(result, @held)
-  claim identical(self, Stream { ..old self, search: none })
-
-  var found = @search.take() else @new_search()
-  for at in found.gap_count()..count { found.add(@gap_after(at)) }
-
-  found
-}
-
-// The sentence begins with the held words, unless its first was released and its second taken back.
-// An opener is never that first word.
-fn Stream.new_search(self) -> Search {
-  before =
-    Int(@previous is some(last) and not last.mark.ends_sentence and last.token.ending != :opener)
-  Search.new(@start_at(-before), @model.length_scores(), before)
-}
-
-// Scores a sentence whose first word is this one. It's none for an opener, which can't be.
-fn Stream.start_at(self, at: Int) -> StartScores? {
-  proved require -1 <= at <= @held.size
-
-  if @held.get(at)?.token.ending == :opener { return none }
-  @model.start_scores(@id_at(at), @id_at(at + 1))
-}
-
-fn Stream.gap_after(self, at: Int) -> Gap {
-  proved require 0 <= at < @held.size
-  claim every mark: Mark {
-    if result.choices.allows(mark) { may_follow(@held, at, mark) }
-  }
-
-  // Only a word's own plain period rules out a question where a statement could end.
-  claim if result.choices.allows(:period) and @held[at].token.ending != :given(:period) {
-    result.choices.allows(:question)
-  }
-
-  nearby = Nearby {
-    previous: @id_at(at - 1),
-    word: @id_at(at),
-    next: @id_at(at + 1),
-    second_next: @id_at(at + 2),
-  }
-
-  Gap {
-    choices: choices_between(@held[at].token, @held.get(at + 1)?.token),
-    scores: @model.nearby_scores(nearby).plus(@pause_scores_after(at)),
-    next_start: @start_at(at + 1),
-  }
-}
-
-fn Stream.pause_scores_after(self, at: Int) -> Scores {
-  proved require 0 <= at < @held.size
-
-  pause = @held.get(at + 1)?.word.pause_before else return Scores {}
-  is_hesitation = pause > 0s and @is_hesitation_after(@held[at].token)
-  pause_scores(if is_hesitation { 0s } else { pause }, @options.sentence_pause)
-}
-
-// Whether a speaker who pauses here is only hunting for the next word. A closer has the id of the
-// word that it stands in for, but doesn't lead on as that word does.
-fn Stream.is_hesitation_after(self, token: Token) -> Bool {
-  token.ending == :bare and not token.is_lone_mark and @model.leads_on(token.id)
-}
-
-// The word before the held ones is at -1.
-fn Stream.id_at(self, at: Int) -> WordId {
-  if at == -1 { @previous?.token.id else no_word } else { @held.get(at)?.token.id else no_word }
-}
-
-// `next` is none after the last word.
-fn choices_between(word: Token, next: Token?) -> Choices {
-  if word.ending is :given(mark) { return :only(mark) }
-  if word.ending == :opener { return :only(:nothing) }
-  if word.ending == :exclamation { return :any_ending }
-  following = next else return :any_ending
-  if following.is_lone_mark {
-    :only(:nothing)
-  } else if word.ending == :bare {
-    :any_mark
-  } else {
-    :ending_or_nothing
-  }
-}
-
-// Takes a held word for each mark. The last word of all ends a sentence whatever its mark.
-fn Stream.release(edit self, chosen: [Mark]) -> List<Passage> {
-  proved require @search is none and 0 < chosen.size <= @held.size
-  proved require every at, mark in chosen { may_follow(@held, at, mark) }
-  claim @held == (old @held)[chosen.size..] and @search is none
-  claim if @held.is_empty() { @previous is none }
-  claim @options == old @options and identical(@model, old @model)
-  claim texts_in(result) == (old @held)[..chosen.size].map(each => each.word.text)
-  claim marks_suit_roles(result, (old self).waiting_roles())
-  claim places_in(result).size == chosen.size and @is_in_quote == old @is_in_quote
-  claim every passage in result { is_well_formed(passage, @model) }
-  claim if @held.is_empty() or chosen[chosen.size - 1].ends_sentence {
-    every passage in result { passage.ends_sentence }
-  }
-
-  claim if every mark in chosen { not mark.ends_sentence } { result.size == 1 }
-
-  is_last = chosen.size == @held.size
-  passages = @passages_with(chosen, ends_sentence: is_last)
-  last = Released { token: @held[chosen.size - 1].token, mark: chosen[chosen.size - 1] }
-  @previous = if is_last { none } else { last }
-  @held.remove_range(0, chosen.size)
-  passages
-}
-
-// Gives each of the first held words its mark, and splits them into passages at the ends of
-// sentences. `ends_sentence` says that the last of them ends one whatever its mark.
-fn Stream.passages_with(self, chosen: [Mark], ends_sentence: Bool) -> List<Passage> {
-  // A draft's last word has no mark, whatever a release would have to give it.
-  spec is_release = ends_sentence == (chosen.size == @held.size)
-    and every at, mark in chosen { may_follow(@held, at, mark) }
-
-  proved require 0 < chosen.size <= @held.size
-  claim texts_in(result) == @held[..chosen.size].map(each => each.word.text)
-  claim places_in(result).size == chosen.size and every at, place in places_in(result) {
-    place.ends_sentence == (chosen[at].ends_sentence or (ends_sentence and at == chosen.size - 1))
-      and place.added == if @held[at].token.ending == :bare { chosen[at] } else { :nothing }
-  }
-
-  claim every at, passage in result {
-    not passage.words.is_empty()
-      and passage.ends_sentence
-        == (at < result.size - 1 or ends_sentence or chosen[chosen.size - 1].ends_sentence)
-  }
-
-  claim if is_release {
-    every passage in result { is_well_formed(passage, @model) }
-  }
-
-  claim if every mark in chosen { not mark.ends_sentence } { result.size == 1 }
-
-  var passages = List<Passage>(), words = List<MarkedWord>()
-  for at, mark in chosen {
-    invariant texts_in(passages) + words.map(word => word.text)
-      == @held[..at].map(each => each.word.text)
-    invariant every passage in passages {
-      passage.ends_sentence
-        and not passage.words.is_empty()
-        and if is_release { is_well_formed(passage, @model) }
-    }
-
-    invariant at == 0 or words.is_empty() == chosen[at - 1].ends_sentence
-
-    spec so_far = places_in(passages) + places_of(words, ends_sentence: false)
-
-    invariant so_far.size == at and every i in 0..at {
-      so_far[i].ends_sentence == chosen[i].ends_sentence
-        and so_far[i].added == if @held[i].token.ending == :bare { chosen[i] } else { :nothing }
-    }
-
-    added: Mark = if @held[at].token.ending == :bare { mark } else { :nothing }
-    words.push(MarkedWord { text: @held[at].word.text, added })
-    if mark.ends_sentence {
-      passages.push(Passage { words: replace(edit words, []), ends_sentence: true })
-    }
-  }
-
-  if not words.is_empty() { passages.push(Passage { words, ends_sentence }) }
-  passages
-}
-
-// The claims are written in these terms.
-
-pub spec fn texts_in(passages: [Passage]) -> [Text] {
-  passages.flat_map(passage => passage.words.map(word => word.text))
-}
-
-pub spec fn Stream.waiting_texts(self) -> [Text] { @held.map(each => each.word.text) }
-
-spec fn Stream.scored_count(self) -> Int {
-  if @search is some(found) { found.gap_count() } else { 0 }
-}
-
-// Whether a silence reaches the limit, after a word that a sentence can end with.
-spec fn Stream.yields_to(self, silence: Duration) -> Bool {
-  @options.silence_limit is some(limit)
-    and silence >= limit
-    and (if @held.last() is some(held) { held.token } else { @previous?.token }) is some(last)
-    and match last.ending {
-      :bare => last.is_lone_mark or not @model.leads_on(last.id)
-      :dots => true
-      else => false
-    }
-}
-
-spec fn Stream.yields_to_pause(self, word: Word) -> Bool {
-  word.pause_before is some(pause) and @yields_to(pause) and not @takes_for_lone_mark(word.text)
-}
-
-// Whether this would be a mark, closing quote or closing bracket on its own, if it came next.
-internal spec fn Stream.takes_for_lone_mark(self, word: Str) -> Bool {
-  @next_role(word).is_lone_mark
-}
-
-spec fn Stream.next_role(self, word: Str) -> Role {
-  role_after(@follows_bare(), @is_in_quote, word, @model)
-}
-
-// Whether the last word is bare, and has no mark yet.
-spec fn Stream.follows_bare(self) -> Bool {
-  if @held.last() is some(last) { return last.token.ending == :bare }
-  @previous is some(last) and last.token.ending == :bare and last.mark == :nothing
-}
-
-// What a word is taken for, given the words before it. A closer that stands in for a bare word is
-// bare, and is a lone mark too.
-internal spec data Role { is_bare: Bool, is_lone_mark: Bool }
-
-spec fn role_after(follows_bare: Bool, is_in_quote: Bool, word: Str, trained: Model) -> Role {
-  if not (trained.token(word) returns _) { return Role { is_bare: false, is_lone_mark: false } }
-  token = trained.token(word)
-  match token.ending {
-    :closer => Role { is_bare: follows_bare, is_lone_mark: token.is_lone_mark }
-    :straight_quote => Role { is_bare: is_in_quote and follows_bare, is_lone_mark: is_in_quote }
-    else => Role { is_bare: token.ending == :bare, is_lone_mark: token.is_lone_mark }
-  }
-}
-
-// The roles of some first words, and then those of the texts that follow them. The two flags say
-// how things stand before the first text.
-internal spec fn roles_of(
-  first: [Role],
-  follows_bare: Bool,
-  is_in_quote: Bool,
-  texts: [Text],
-  trained: Model,
-) -> [Role] {
-  last = texts.last() else return first
-  earlier = texts[..texts.size - 1]
-  before = roles_of(first, follows_bare, is_in_quote, earlier, trained)
-  is_after_bare = if earlier.is_empty() { follows_bare } else { before.last()?.is_bare == true }
-  before + [role_after(is_after_bare, is_in_quote != has_odd_quotes(earlier), last, trained)]
-}
-
-internal spec fn has_odd_quotes(texts: [Text]) -> Bool {
-  texts.sum(text => text.count(`"`)) % 2 == 1
-}
-
-spec fn role_of_token(token: Token) -> Role {
-  Role { is_bare: token.ending == :bare, is_lone_mark: token.is_lone_mark }
-}
-
-spec fn Stream.waiting_roles(self) -> [Role] { @held.map(each => role_of_token(each.token)) }
-
-// The roles of the waiting words, and then of these.
-spec fn Stream.roles_with(self, texts: [Text]) -> [Role] {
-  roles_of(@waiting_roles(), @follows_bare(), @is_in_quote, texts, @model)
-}
-
-// Whether the waiting words have the roles that are left after the passages. A bare word is never
-// released before the next has come, since that may be a closer or a mark.
-spec fn Stream.holds_rest(self, passages: [Passage], roles: [Role]) -> Bool {
-  released = places_in(passages).size
-  released <= roles.size
-    and @waiting_roles() == roles[released..]
-    and (released < roles.size or roles.last()?.is_bare != true)
-    and (roles.is_empty() or @follows_bare() == (roles.last()?.is_bare == true))
-}
-
-// The mark that a released word got, and whether its passage says that a sentence ends there.
-spec data Place { added: Mark, ends_sentence: Bool }
-
-spec fn places_of(words: [MarkedWord], ends_sentence: Bool) -> [Place] {
-  range_list(0, words.size).map(at => Place {
-    added: words[at].added,
-    ends_sentence: ends_sentence and at == words.size - 1,
-  })
-}
-
-spec fn places_in(passages: [Passage]) -> [Place] {
-  passages.flat_map(passage => places_of(passage.words, passage.ends_sentence))
-}
-
-// Only a bare word gets a mark, and never before a lone mark. One that ends a sentence gets a
-// period or a question mark. `roles` begins at the passages' first word.
-internal spec fn marks_suit_roles(passages: [Passage], roles: [Role]) -> Bool {
-  every at, place in places_in(passages) {
-    roles.get(at) is some(role)
-      and (place.added == :nothing or role.is_bare)
-      and (place.added == :nothing or roles.get(at + 1)?.is_lone_mark != true)
-      and if role.is_bare and place.ends_sentence { place.added is :period | :question }
-  }
-}
-
-// A passage has a word, and no sentence ends before its last. If one ends there, it says so. If it
-// says so and that word is bare, the word gets a period or a question mark.
-spec fn is_well_formed(passage: Passage, trained: Model) -> Bool {
-  last = passage.words.last() else return false
-  (every at in 0..passage.words.size - 1 { goes_on(passage.words[at], trained) })
-    and (passage.ends_sentence or goes_on(last, trained))
-    and if trained.token(last.text) returns token {
-      if passage.ends_sentence and token.ending == :bare { last.added is :period | :question }
-    }
-}
-
-// Whether neither the word's own punctuation nor its added mark ends a sentence.
-spec fn goes_on(word: MarkedWord, trained: Model) -> Bool {
-  word.added is :nothing | :comma
-    and if trained.token(word.text) returns token { not has_own_end(token) }
-}
-
-// Whether a held token is right for a word that's read as `own` by itself.
-spec fn stands_for(held: Token, own: Token) -> Bool {
-  if own.ending is not :closer | :straight_quote { return held == own }
-  (own.ending == :straight_quote or held.is_lone_mark == own.is_lone_mark)
-    and held.ending is :bare | :dots | :opener | :given(:nothing)
-}
-
-spec fn has_own_end(token: Token) -> Bool {
-  token.ending is :given(:period | :question) | :exclamation
-}
-
-// Whether the search gives its gaps only marks that may follow these words.
-spec fn suits(found: Search, held: [Held]) -> Bool {
-  every at in 0..found.gap_count() {
-    every mark: Mark {
-      if found.allows(at, mark) { may_follow(held, at, mark) }
-    }
-  }
-}
-
-spec fn may_follow(held: [Held], at: Int, mark: Mark) -> Bool {
-  if not (0 <= at < held.size) { return false }
-  if held[at].token.ending is :given(own) { return mark == own }
-  if held[at].token.ending == :opener { return mark == :nothing }
-  if at == held.size - 1 or held[at].token.ending == :exclamation { return mark.ends_sentence }
-  mark == :nothing or not held[at + 1].token.is_lone_mark
-}
-
-internal spec data Run { stream: Stream, passages: List<Passage> }
-
-// What comes of pushing words one at a time. It's none if a push doesn't return.
-internal spec fn one_by_one(stream: Stream, words: [Word]) -> Run? {
-  last = words.last() else return Run { stream, passages: [] }
-  before = try one_by_one(stream, words[..words.size - 1])
-  (after, passages) = try pushed(before.stream, last)
-  Run { stream: after, passages: before.passages + passages }
-}
-
-// A claim can't call a method that edits, so these three call one on a copy.
-fn pushed(stream: Stream, word: Word) -> (Stream, List<Passage>)? {
-  var after = copy stream
-  passages = after.push(word)
-  (after, passages)
-}
-
-fn ended(stream: Stream) -> (Stream, List<Passage>) {
-  var after = copy stream
-  passages = after.end_sentence()
-  (after, passages)
-}
-
-fn with_word(stream: Stream, word: Word) -> (Stream, List<Passage>) {
-  var after = copy stream
-  passages = after.hold(word)
-  (after, passages)
 }

@@ -1,0 +1,152 @@
+// Decides which of the waiting words to release, and makes passages of them.
+part of punctuate
+
+// Puts a word after those that are waiting, and releases what that settles or makes due.
+fn Stream.hold(edit self, take word: Word) -> List<Passage> {
+  spec roles = (old self).roles_with([old word.text])
+
+  claim texts_in(result) + @waiting_texts() == (old self).waiting_texts() + [old word.text]
+  claim marks_suit_roles(result, roles) and @holds_rest(result, roles)
+  claim every passage in result { is_well_formed(passage, @model) }
+  claim if (old self).waiting() <= @options.lookahead { @waiting() <= @options.lookahead }
+  claim @options == old @options and identical(@model, old @model)
+  claim @is_in_quote == (old @is_in_quote != has_odd_quotes([old word.text]))
+  claim @waiting() <= (old self).waiting() + 1
+  claim every passage in result {
+    passage.ends_sentence or (result.size == 1 and (old self).waiting() >= @options.lookahead)
+  }
+
+  claim @scored_count() == max(@waiting() - min(2, @options.lookahead), 0)
+  claim if @model.token(old word.text) returns token {
+    if has_own_end(token) { @waiting() == 0 }
+  }
+
+  token = @next_token(word.text)
+  if word.text.count(`"`) % 2 == 1 { @is_in_quote = not @is_in_quote }
+  @held.push(Held { word, token })
+
+  // The prover is slow to find this by itself.
+  prove @waiting_roles() == roles
+
+  if token.ending is :given(:period | :question) | :exclamation { return @end_sentence() }
+  if @held.size <= @reach() { return [] }
+
+  var found = @take_search(@held.size - @reach())
+  is_due = @held.size > @options.lookahead
+  if is_due { found.settle_first() }
+
+  settled = found.settled_marks()
+  count = if settled.find_last_where(mark => mark.ends_sentence) is some(last) {
+    last + 1
+  } else if is_due {
+    settled.size
+  } else {
+    0
+  }
+
+  var passages = List<Passage>()
+  if count > 0 {
+    passages = @release(settled[..count])
+    found.drop_first(count)
+  }
+
+  // With a lookahead of 1, the gap before a sentence's first word is scored before its second has
+  // come. A new search will see both of those words.
+  is_between_sentences = found.gap_count() == 0 and found.words_before() == 0
+  if not is_between_sentences { @search = found }
+
+  passages
+}
+
+// Releases every word. A quotation may go on into the next sentence.
+fn Stream.end_sentence(edit self) -> List<Passage> {
+  // Words may have been taken back, and left a sentence under way with none waiting.
+  if @held.is_empty() {
+    (@search, @previous) = (none, none)
+    return []
+  }
+
+  found = @take_search(@held.size)
+  @release(found.best_marks())
+}
+
+// Takes a held word for each mark. The last word of all ends a sentence whatever its mark.
+fn Stream.release(edit self, chosen: [Mark]) -> List<Passage> {
+  proved require @search is none and 0 < chosen.size <= @held.size
+  proved require every at, mark in chosen { may_follow(@held, at, mark) }
+  claim @held == (old @held)[chosen.size..] and @search is none
+  claim if @held.is_empty() { @previous is none }
+  claim @options == old @options and identical(@model, old @model)
+  claim texts_in(result) == (old @held)[..chosen.size].map(each => each.word.text)
+  claim marks_suit_roles(result, (old self).waiting_roles())
+  claim places_in(result).size == chosen.size and @is_in_quote == old @is_in_quote
+  claim every passage in result { is_well_formed(passage, @model) }
+  claim if @held.is_empty() or chosen[chosen.size - 1].ends_sentence {
+    every passage in result { passage.ends_sentence }
+  }
+
+  claim if every mark in chosen { not mark.ends_sentence } { result.size == 1 }
+
+  is_last = chosen.size == @held.size
+  passages = @passages_with(chosen, ends_sentence: is_last)
+  last = Released { token: @held[chosen.size - 1].token, mark: chosen[chosen.size - 1] }
+  @previous = if is_last { none } else { last }
+  @held.remove_range(0, chosen.size)
+  passages
+}
+
+// Gives each of the first held words its mark, and splits them into passages at the ends of
+// sentences. `ends_sentence` says that the last of them ends one whatever its mark.
+fn Stream.passages_with(self, chosen: [Mark], ends_sentence: Bool) -> List<Passage> {
+  // A draft's last word has no mark, whatever a release would have to give it.
+  spec is_release = ends_sentence == (chosen.size == @held.size)
+    and every at, mark in chosen { may_follow(@held, at, mark) }
+
+  proved require 0 < chosen.size <= @held.size
+  claim texts_in(result) == @held[..chosen.size].map(each => each.word.text)
+  claim places_in(result).size == chosen.size and every at, place in places_in(result) {
+    place.ends_sentence == (chosen[at].ends_sentence or (ends_sentence and at == chosen.size - 1))
+      and place.added == if @held[at].token.ending == :bare { chosen[at] } else { :nothing }
+  }
+
+  claim every at, passage in result {
+    not passage.words.is_empty()
+      and passage.ends_sentence
+        == (at < result.size - 1 or ends_sentence or chosen[chosen.size - 1].ends_sentence)
+  }
+
+  claim if is_release {
+    every passage in result { is_well_formed(passage, @model) }
+  }
+
+  claim if every mark in chosen { not mark.ends_sentence } { result.size == 1 }
+
+  var passages = List<Passage>(), words = List<MarkedWord>()
+  for at, mark in chosen {
+    invariant texts_in(passages) + words.map(word => word.text)
+      == @held[..at].map(each => each.word.text)
+    invariant every passage in passages {
+      passage.ends_sentence
+        and not passage.words.is_empty()
+        and if is_release { is_well_formed(passage, @model) }
+    }
+
+    invariant at == 0 or words.is_empty() == chosen[at - 1].ends_sentence
+
+    spec so_far = places_in(passages) + places_of(words, ends_sentence: false)
+
+    invariant so_far.size == at and every i in 0..at {
+      so_far[i].ends_sentence == chosen[i].ends_sentence
+        and so_far[i].added == if @held[i].token.ending == :bare { chosen[i] } else { :nothing }
+    }
+
+    added: Mark = if @held[at].token.ending == :bare { mark } else { :nothing }
+    words.push(MarkedWord { text: @held[at].word.text, added })
+    if mark.ends_sentence {
+      passages.push(Passage { words: replace(edit words, []), ends_sentence: true })
+    }
+  }
+
+  if not words.is_empty() { passages.push(Passage { words, ends_sentence }) }
+  passages
+}

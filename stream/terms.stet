@@ -1,0 +1,197 @@
+// The terms in which the claims are written. The running package uses none of this.
+part of punctuate
+
+pub spec fn texts_in(passages: [Passage]) -> [Text] {
+  passages.flat_map(passage => passage.words.map(word => word.text))
+}
+
+pub spec fn Stream.waiting_texts(self) -> [Text] { @held.map(each => each.word.text) }
+
+spec fn Stream.scored_count(self) -> Int {
+  if @search is some(found) { found.gap_count() } else { 0 }
+}
+
+// Whether a silence reaches the limit, after a word that a sentence can end with.
+spec fn Stream.yields_to(self, silence: Duration) -> Bool {
+  @options.silence_limit is some(limit)
+    and silence >= limit
+    and (if @held.last() is some(held) { held.token } else { @previous?.token }) is some(last)
+    and match last.ending {
+      :bare => last.is_lone_mark or not @model.leads_on(last.id)
+      :dots => true
+      else => false
+    }
+}
+
+spec fn Stream.yields_to_pause(self, word: Word) -> Bool {
+  word.pause_before is some(pause) and @yields_to(pause) and not @takes_for_lone_mark(word.text)
+}
+
+// Whether this would be a mark, closing quote or closing bracket on its own, if it came next.
+internal spec fn Stream.takes_for_lone_mark(self, word: Str) -> Bool {
+  @next_role(word).is_lone_mark
+}
+
+spec fn Stream.next_role(self, word: Str) -> Role {
+  role_after(@follows_bare(), @is_in_quote, word, @model)
+}
+
+// Whether the last word is bare, and has no mark yet.
+spec fn Stream.follows_bare(self) -> Bool {
+  if @held.last() is some(last) { return last.token.ending == :bare }
+  @previous is some(last) and last.token.ending == :bare and last.mark == :nothing
+}
+
+// What a word is taken for, given the words before it. A closer that stands in for a bare word is
+// bare, and is a lone mark too.
+internal spec data Role { is_bare: Bool, is_lone_mark: Bool }
+
+spec fn role_after(follows_bare: Bool, is_in_quote: Bool, word: Str, trained: Model) -> Role {
+  if not (trained.token(word) returns _) { return Role { is_bare: false, is_lone_mark: false } }
+  token = trained.token(word)
+  match token.ending {
+    :closer => Role { is_bare: follows_bare, is_lone_mark: token.is_lone_mark }
+    :straight_quote => Role { is_bare: is_in_quote and follows_bare, is_lone_mark: is_in_quote }
+    else => Role { is_bare: token.ending == :bare, is_lone_mark: token.is_lone_mark }
+  }
+}
+
+// The roles of some first words, and then those of the texts that follow them. The two flags say
+// how things stand before the first text.
+internal spec fn roles_of(
+  first: [Role],
+  follows_bare: Bool,
+  is_in_quote: Bool,
+  texts: [Text],
+  trained: Model,
+) -> [Role] {
+  last = texts.last() else return first
+  earlier = texts[..texts.size - 1]
+  before = roles_of(first, follows_bare, is_in_quote, earlier, trained)
+  is_after_bare = if earlier.is_empty() { follows_bare } else { before.last()?.is_bare == true }
+  before + [role_after(is_after_bare, is_in_quote != has_odd_quotes(earlier), last, trained)]
+}
+
+internal spec fn has_odd_quotes(texts: [Text]) -> Bool {
+  texts.sum(text => text.count(`"`)) % 2 == 1
+}
+
+spec fn role_of_token(token: Token) -> Role {
+  Role { is_bare: token.ending == :bare, is_lone_mark: token.is_lone_mark }
+}
+
+spec fn Stream.waiting_roles(self) -> [Role] { @held.map(each => role_of_token(each.token)) }
+
+// The roles of the waiting words, and then of these.
+spec fn Stream.roles_with(self, texts: [Text]) -> [Role] {
+  roles_of(@waiting_roles(), @follows_bare(), @is_in_quote, texts, @model)
+}
+
+// Whether the waiting words have the roles that are left after the passages. A bare word is never
+// released before the next has come, since that may be a closer or a mark.
+spec fn Stream.holds_rest(self, passages: [Passage], roles: [Role]) -> Bool {
+  released = places_in(passages).size
+  released <= roles.size
+    and @waiting_roles() == roles[released..]
+    and (released < roles.size or roles.last()?.is_bare != true)
+    and (roles.is_empty() or @follows_bare() == (roles.last()?.is_bare == true))
+}
+
+// The mark that a released word got, and whether its passage says that a sentence ends there.
+spec data Place { added: Mark, ends_sentence: Bool }
+
+spec fn places_of(words: [MarkedWord], ends_sentence: Bool) -> [Place] {
+  range_list(0, words.size).map(at => Place {
+    added: words[at].added,
+    ends_sentence: ends_sentence and at == words.size - 1,
+  })
+}
+
+spec fn places_in(passages: [Passage]) -> [Place] {
+  passages.flat_map(passage => places_of(passage.words, passage.ends_sentence))
+}
+
+// Only a bare word gets a mark, and never before a lone mark. One that ends a sentence gets a
+// period or a question mark. `roles` begins at the passages' first word.
+internal spec fn marks_suit_roles(passages: [Passage], roles: [Role]) -> Bool {
+  every at, place in places_in(passages) {
+    roles.get(at) is some(role)
+      and (place.added == :nothing or role.is_bare)
+      and (place.added == :nothing or roles.get(at + 1)?.is_lone_mark != true)
+      and if role.is_bare and place.ends_sentence { place.added is :period | :question }
+  }
+}
+
+// A passage has a word, and no sentence ends before its last. If one ends there, it says so. If it
+// says so and that word is bare, the word gets a period or a question mark.
+spec fn is_well_formed(passage: Passage, trained: Model) -> Bool {
+  last = passage.words.last() else return false
+  (every at in 0..passage.words.size - 1 { goes_on(passage.words[at], trained) })
+    and (passage.ends_sentence or goes_on(last, trained))
+    and if trained.token(last.text) returns token {
+      if passage.ends_sentence and token.ending == :bare { last.added is :period | :question }
+    }
+}
+
+// Whether neither the word's own punctuation nor its added mark ends a sentence.
+spec fn goes_on(word: MarkedWord, trained: Model) -> Bool {
+  word.added is :nothing | :comma
+    and if trained.token(word.text) returns token { not has_own_end(token) }
+}
+
+// Whether a held token is right for a word that's read as `own` by itself.
+spec fn stands_for(held: Token, own: Token) -> Bool {
+  if own.ending is not :closer | :straight_quote { return held == own }
+  (own.ending == :straight_quote or held.is_lone_mark == own.is_lone_mark)
+    and held.ending is :bare | :dots | :opener | :given(:nothing)
+}
+
+spec fn has_own_end(token: Token) -> Bool {
+  token.ending is :given(:period | :question) | :exclamation
+}
+
+// Whether the search gives its gaps only marks that may follow these words.
+spec fn suits(found: Search, held: [Held]) -> Bool {
+  every at in 0..found.gap_count() {
+    every mark: Mark {
+      if found.allows(at, mark) { may_follow(held, at, mark) }
+    }
+  }
+}
+
+spec fn may_follow(held: [Held], at: Int, mark: Mark) -> Bool {
+  if not (0 <= at < held.size) { return false }
+  if held[at].token.ending is :given(own) { return mark == own }
+  if held[at].token.ending == :opener { return mark == :nothing }
+  if at == held.size - 1 or held[at].token.ending == :exclamation { return mark.ends_sentence }
+  mark == :nothing or not held[at + 1].token.is_lone_mark
+}
+
+internal spec data Run { stream: Stream, passages: List<Passage> }
+
+// What comes of pushing words one at a time. It's none if a push doesn't return.
+internal spec fn one_by_one(stream: Stream, words: [Word]) -> Run? {
+  last = words.last() else return Run { stream, passages: [] }
+  before = try one_by_one(stream, words[..words.size - 1])
+  (after, passages) = try pushed(before.stream, last)
+  Run { stream: after, passages: before.passages + passages }
+}
+
+// A claim can't call a method that edits, so these three call one on a copy.
+fn pushed(stream: Stream, word: Word) -> (Stream, List<Passage>)? {
+  var after = copy stream
+  passages = after.push(word)
+  (after, passages)
+}
+
+fn ended(stream: Stream) -> (Stream, List<Passage>) {
+  var after = copy stream
+  passages = after.end_sentence()
+  (after, passages)
+}
+
+fn with_word(stream: Stream, word: Word) -> (Stream, List<Passage>) {
+  var after = copy stream
+  passages = after.hold(word)
+  (after, passages)
+}
