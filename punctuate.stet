@@ -123,10 +123,8 @@ pub fn Stream.push(edit self, take word: Word) -> List<Passage> {
   // Every gap that has enough words after it has been scored, so none could settle more.
   claim @scored_count() == max(@waiting() - min(2, @options.lookahead), 0)
 
-  // Nothing that was said before a pause that ends its sentence is left waiting.
-  claim if (old self).yields_to_pause(old word) { @waiting() <= 1 }
-
-  // Such a pause ends the sentence just as a reported silence does.
+  // A pause that ends the sentence does so just as a reported silence does, so nothing that was
+  // said before it is left waiting.
   claim if (old self).yields_to_pause(old word) {
     (silent, first) = ended(old self)
     (after, rest) = with_word(silent, old word)
