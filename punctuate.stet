@@ -8,7 +8,7 @@ pub module
 // A panic would lose a live stream's waiting words.
 must only panic explicitly
 
-part stream/context, stream/gaps, stream/release, stream/terms
+part stream/window, stream/gaps, stream/release, stream/terms
 
 import unicode
 import ./marks { Scores }
@@ -73,33 +73,23 @@ pub fn text(trained: Model, bare: Str, options: Options = Options {}) -> Text {
   passages.map(passage => passage.text()).join(" ")
 }
 
-// The search has a gap for each of the first held words, but not the last. It's none if their
-// sentence's start is yet to be scored. `previous` is the word before the held ones, unless they
-// start afresh. It's only the last word of all if every later one was taken back.
-// `is_in_quote` says that the words since the last `finish` hold an odd number of `"` characters.
-pub type Stream {
-  model: Model,
-  options: Options,
-  held: List<Held> = [],
-  search: Search? = none,
-  previous: Released? = none,
-  is_in_quote: Bool = false,
-}
+// The search has a gap for each of the first waiting words, but not the last. It's none if their
+// sentence's start is yet to be scored.
+pub type Stream { options: Options, window: Window, search: Search? = none }
   claim if @search is some(found) {
-    found.gap_count() < max(@held.size, 1) and suits(found, @held)
+    found.gap_count() < max(@window.held.size, 1) and suits(found, @window.held)
   }
 
   // No sentence is held back once its ending is settled.
   claim if @search is some(found) { not found.has_settled_ending() }
-  claim every each in @held { stands_for(each.token, @model.token(each.word.text)) }
 
 // The stream keeps the model as it is now, and doesn't see what it learns later.
 pub fn Stream.new(trained: Model, options: Options = Options {}) -> Stream {
-  Stream { model: trained, options }
+  Stream { options, window: Window { model: trained } }
 }
 
 // The number of words that have been pushed, and not yet released or taken back.
-pub fn Stream.waiting(self) -> Size { @held.size }
+pub fn Stream.waiting(self) -> Size { @window.held.size }
 
 // Takes the next word, and returns the passages that this releases. Its pause acts as a silence
 // that was reported just before it.
@@ -110,10 +100,10 @@ pub fn Stream.push(edit self, take word: Word) -> List<Passage> {
   claim never panics except [mark_is_impossible, total_is_too_large]
   claim texts_in(result) + @waiting_texts() == (old self).waiting_texts() + [old word.text]
   claim marks_suit_roles(result, roles) and @holds_rest(result, roles)
-  claim @is_in_quote == (old @is_in_quote != has_odd_quotes([old word.text]))
-  claim every passage in result { is_well_formed(passage, @model) }
+  claim @window.is_in_quote == (old @window.is_in_quote != has_odd_quotes([old word.text]))
+  claim every passage in result { is_well_formed(passage, @window.model) }
   claim if (old self).waiting() <= @options.lookahead { @waiting() <= @options.lookahead }
-  claim @options == old @options and identical(@model, old @model)
+  claim @options == old @options and identical(@window.model, old @window.model)
 
   // Part of a sentence comes out only when its first word can wait no longer.
   claim every passage in result {
@@ -133,14 +123,14 @@ pub fn Stream.push(edit self, take word: Word) -> List<Passage> {
     identical((self, result), with_word(old self, old word))
   }
 
-  claim if @model.token(old word.text) returns token {
+  claim if @window.model.token(old word.text) returns token {
     if has_own_end(token) { @waiting() == 0 }
   }
 
   // A mark or closer on its own belongs to the word before, however late it comes.
   if word.pause_before is some(pause)
       and @is_ended_by(pause)
-      and not @next_token(word.text).is_lone_mark {
+      and not @window.next_token(word.text).is_lone_mark {
     return @end_sentence() + @hold(word)
   }
 
@@ -156,9 +146,9 @@ pub fn Stream.push_all(edit self, words: [Word]) -> List<Passage> {
   claim texts_in(result) + @waiting_texts() == (old self).waiting_texts() + texts
   claim marks_suit_roles(result, (old self).roles_with(texts))
   claim @holds_rest(result, (old self).roles_with(texts))
-  claim every passage in result { is_well_formed(passage, @model) }
+  claim every passage in result { is_well_formed(passage, @window.model) }
   claim if (old self).waiting() <= @options.lookahead { @waiting() <= @options.lookahead }
-  claim @options == old @options and identical(@model, old @model)
+  claim @options == old @options and identical(@window.model, old @window.model)
   claim one_by_one(old self, words) is some(run)
     and identical(run.stream, self)
     and run.passages == result
@@ -170,7 +160,7 @@ pub fn Stream.push_all(edit self, words: [Word]) -> List<Passage> {
       and run.passages == passages
     invariant marks_suit_roles(passages, (old self).roles_with(texts[..at]))
     invariant @holds_rest(passages, (old self).roles_with(texts[..at]))
-    invariant @is_in_quote == (old @is_in_quote != has_odd_quotes(texts[..at]))
+    invariant @window.is_in_quote == (old @window.is_in_quote != has_odd_quotes(texts[..at]))
 
     passages.append(@push(word))
   }
@@ -192,27 +182,25 @@ pub fn Stream.take_back(edit self, count: WordCount) -> Size {
   claim @waiting_texts() == texts[..texts.size - result]
   claim identical(self, Stream {
     ..old self,
-    held: (old @held)[..texts.size - result],
+    window: Window {
+      ..old @window,
+      held: (old @window.held)[..texts.size - result],
+      is_in_quote: old @window.is_in_quote != has_odd_quotes(texts[texts.size - result..]),
+    },
     search: @search,
-    is_in_quote: old @is_in_quote != has_odd_quotes(texts[texts.size - result..]),
   })
 
   // No gap keeps a score that a word which is gone could have had a part in.
   claim result == 0 or @scored_count() == 0
 
-  taken = min(count, @held.size)
+  taken = min(count, @window.held.size)
   if taken == 0 { return 0 }
 
-  kept = @held.size - taken
-  for each in @held[kept..] {
-    if each.word.text.count(`"`) % 2 == 1 { @is_in_quote = not @is_in_quote }
-  }
-
-  @held.truncate(kept)
+  @window.take_back(taken)
 
   // Those words may have ruled out readings that would now be the best, so the gaps have to be
   // scored afresh. So does the sentence's start, if it has lost one of its two words.
-  if @search is some(found) and found.words_before() + kept < 2 { @search = none }
+  if @search is some(found) and found.words_before() + @window.held.size < 2 { @search = none }
   if edit @search is some(found) { found.rewind() }
 
   taken
@@ -225,14 +213,15 @@ pub fn Stream.report_silence(edit self, silence: Duration) -> List<Passage> {
   claim never panics except [mark_is_impossible, total_is_too_large]
   claim texts_in(result) + @waiting_texts() == (old self).waiting_texts()
   claim marks_suit_roles(result, (old self).waiting_roles())
-  claim every passage in result { passage.ends_sentence and is_well_formed(passage, @model) }
+  claim every passage in result {
+    passage.ends_sentence and is_well_formed(passage, @window.model)
+  }
 
   // It starts afresh, apart from an open quotation, or else it changes nothing.
   claim if (old self).yields_to(silence) {
     identical(self, Stream {
-      model: old @model,
       options: old @options,
-      is_in_quote: old @is_in_quote,
+      window: Window { model: old @window.model, is_in_quote: old @window.is_in_quote },
     })
   } else {
     result.is_empty() and identical(self, old self)
@@ -241,9 +230,10 @@ pub fn Stream.report_silence(edit self, silence: Duration) -> List<Passage> {
   claim if (old self).yields_to(silence) { identical((self, result), ended(old self)) }
 
   // A speaker who has shown that more is coming is never cut off.
-  claim if (old self).waiting_texts().last() is some(last) and @model.token(last) returns token {
+  claim if (old self).waiting_texts().last() is some(last)
+      and @window.model.token(last) returns token {
     if token.ending is :given(_) | :exclamation | :opener
-        or (token.ending == :bare and not token.is_lone_mark and @model.leads_on(token.id)) {
+        or (token.ending == :bare and not token.is_lone_mark and @window.model.leads_on(token.id)) {
       result.is_empty()
     }
   }
@@ -257,14 +247,14 @@ pub fn Stream.finish(edit self) -> List<Passage> {
   claim never panics except [mark_is_impossible, total_is_too_large]
   claim texts_in(result) == (old self).waiting_texts() and @waiting() == 0
   claim marks_suit_roles(result, (old self).waiting_roles())
-  claim every passage in result { is_well_formed(passage, @model) }
-  claim identical(self, Stream.new(old @model, old @options))
+  claim every passage in result { is_well_formed(passage, @window.model) }
+  claim identical(self, Stream.new(old @window.model, old @options))
 
   // Since the marks suit the roles, a bare last word gets a period or a question mark.
   claim every passage in result { passage.ends_sentence }
 
   passages = @end_sentence()
-  @is_in_quote = false
+  @window.is_in_quote = false
   passages
 }
 
@@ -280,9 +270,9 @@ pub fn Stream.draft(self) -> List<Passage> {
 
   claim if places_in(result).last() is some(place) { place.added == :nothing }
 
-  if @held.is_empty() { return [] }
+  if @window.held.is_empty() { return [] }
 
   var scratch = copy self
-  found = scratch.take_search(@held.size - 1)
-  @passages_with(found.best_marks() + [Mark.nothing], ends_sentence: false)
+  found = scratch.take_search(@window.held.size - 1)
+  @window.passages_with(found.best_marks() + [Mark.nothing], ends_sentence: false)
 }

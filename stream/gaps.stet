@@ -7,13 +7,13 @@ fn Stream.reach(self) -> Int { min(2, @options.lookahead) }
 // Takes the search out, and gives it the gaps after the first `count` held words, apart from those
 // that it has.
 fn Stream.take_search(edit self, count: Int) -> Search {
-  proved require 0 <= count <= @held.size and not @held.is_empty()
+  proved require 0 <= count <= @window.held.size and not @window.held.is_empty()
   proved require if @search is some(found) { found.gap_count() <= count }
-  claim result.gap_count() == count and suits(result, @held)
+  claim result.gap_count() == count and suits(result, @window.held)
   claim identical(self, Stream { ..old self, search: none })
 
   var found = @search.take() else @new_search()
-  for at in found.gap_count()..count { found.add(@gap_after(at)) }
+  for at in found.gap_count()..count { found.add(@window.gap_after(at, @options.sentence_pause)) }
 
   found
 }
@@ -21,20 +21,21 @@ fn Stream.take_search(edit self, count: Int) -> Search {
 // The sentence begins with the held words, unless its first was released and its second taken back.
 // An opener is never that first word.
 fn Stream.new_search(self) -> Search {
-  before =
-    Int(@previous is some(last) and not last.mark.ends_sentence and last.token.ending != :opener)
-  Search.new(@start_at(-before), @model.length_scores(), before)
+  before = Int(
+    @window.previous is some(last) and not last.mark.ends_sentence and last.token.ending != :opener
+  )
+  Search.new(@window.start_at(-before), @window.model.length_scores(), before)
 }
 
 // Scores a sentence whose first word is this one. It's none for an opener, which can't be.
-fn Stream.start_at(self, at: Int) -> StartScores? {
+fn Window.start_at(self, at: Int) -> StartScores? {
   proved require -1 <= at <= @held.size
 
   if @held.get(at)?.token.ending == :opener { return none }
   @model.start_scores(@id_at(at), @id_at(at + 1))
 }
 
-fn Stream.gap_after(self, at: Int) -> Gap {
+fn Window.gap_after(self, at: Int, usual: SentencePause) -> Gap {
   proved require 0 <= at < @held.size
   claim every mark: Mark {
     if result.choices.allows(mark) { may_follow(@held, at, mark) }
@@ -54,21 +55,21 @@ fn Stream.gap_after(self, at: Int) -> Gap {
 
   Gap {
     choices: choices_between(@held[at].token, @held.get(at + 1)?.token),
-    scores: @model.nearby_scores(nearby).plus(@pause_scores_after(at)),
+    scores: @model.nearby_scores(nearby).plus(@pause_scores_after(at, usual)),
     next_start: @start_at(at + 1),
   }
 }
 
-fn Stream.pause_scores_after(self, at: Int) -> Scores {
+fn Window.pause_scores_after(self, at: Int, usual: SentencePause) -> Scores {
   proved require 0 <= at < @held.size
 
   pause = @held.get(at + 1)?.word.pause_before else return Scores {}
   is_hesitation = pause > 0s and @is_hesitation_after(@held[at].token)
-  pause_scores(if is_hesitation { 0s } else { pause }, @options.sentence_pause)
+  pause_scores(if is_hesitation { 0s } else { pause }, usual)
 }
 
 // The word before the held ones is at -1.
-fn Stream.id_at(self, at: Int) -> WordId {
+fn Window.id_at(self, at: Int) -> WordId {
   if at == -1 { @previous?.token.id else no_word } else { @held.get(at)?.token.id else no_word }
 }
 

@@ -7,46 +7,46 @@ fn Stream.hold(edit self, take word: Word) -> List<Passage> {
 
   claim texts_in(result) + @waiting_texts() == (old self).waiting_texts() + [old word.text]
   claim marks_suit_roles(result, roles) and @holds_rest(result, roles)
-  claim every passage in result { is_well_formed(passage, @model) }
+  claim every passage in result { is_well_formed(passage, @window.model) }
   claim if (old self).waiting() <= @options.lookahead { @waiting() <= @options.lookahead }
-  claim @options == old @options and identical(@model, old @model)
-  claim @is_in_quote == (old @is_in_quote != has_odd_quotes([old word.text]))
+  claim @options == old @options and identical(@window.model, old @window.model)
+  claim @window.is_in_quote == (old @window.is_in_quote != has_odd_quotes([old word.text]))
   claim @waiting() <= (old self).waiting() + 1
   claim every passage in result {
     passage.ends_sentence or (result.size == 1 and (old self).waiting() >= @options.lookahead)
   }
 
   claim @scored_count() == max(@waiting() - min(2, @options.lookahead), 0)
-  claim if @model.token(old word.text) returns token {
+  claim if @window.model.token(old word.text) returns token {
     if has_own_end(token) { @waiting() == 0 }
   }
 
-  token = @next_token(word.text)
-  if word.text.count(`"`) % 2 == 1 { @is_in_quote = not @is_in_quote }
-  @held.push(Held { word, token })
+  token = @window.push(word)
 
   // The prover is slow to find this by itself.
   prove @waiting_roles() == roles
 
   if token.ending is :given(:period | :question) | :exclamation { return @end_sentence() }
-  if @held.size <= @reach() { return [] }
+  @release_settled()
+}
 
-  var found = @take_search(@held.size - @reach())
-  is_due = @held.size > @options.lookahead
+// Scores the gaps that have enough words after them, and releases the sentences that this settles.
+// If there are none and a word is due, it releases the part of a sentence that's settled.
+fn Stream.release_settled(edit self) -> List<Passage> {
+  waiting = @window.held.size
+  if waiting <= @reach() { return [] }
+
+  var found = @take_search(waiting - @reach())
+  is_due = waiting > @options.lookahead
   if is_due { found.settle_first() }
 
   settled = found.settled_marks()
-  count = if settled.find_last_where(mark => mark.ends_sentence) is some(last) {
-    last + 1
-  } else if is_due {
-    settled.size
-  } else {
-    0
-  }
+  whole = size_of_whole_sentences(settled)
+  count = if is_due and whole == 0 { settled.size } else { whole }
 
   var passages = List<Passage>()
   if count > 0 {
-    passages = @release(settled[..count])
+    passages = @window.release(settled[..count])
     found.drop_first(count)
   }
 
@@ -58,46 +58,56 @@ fn Stream.hold(edit self, take word: Word) -> List<Passage> {
   passages
 }
 
-// Releases every word. A quotation may go on into the next sentence.
-fn Stream.end_sentence(edit self) -> List<Passage> {
-  // Words may have been taken back, and left a sentence under way with none waiting.
-  if @held.is_empty() {
-    (@search, @previous) = (none, none)
-    return []
-  }
-
-  found = @take_search(@held.size)
-  @release(found.best_marks())
+// How many of these marks come up to and including the last that ends a sentence.
+fn size_of_whole_sentences(chosen: [Mark]) -> Size {
+  if chosen.find_last_where(mark => mark.ends_sentence) is some(last) { last + 1 } else { 0 }
 }
 
-// Takes a held word for each mark. The last word of all ends a sentence whatever its mark.
-fn Stream.release(edit self, chosen: [Mark]) -> List<Passage> {
-  proved require @search is none and 0 < chosen.size <= @held.size
+// Whether a silence after the last word ends its sentence.
+fn Stream.is_ended_by(self, silence: Duration) -> Bool {
+  limit = @options.silence_limit else return false
+  last = @window.last_token() else return false
+  silence >= limit and last.ending is :bare | :dots and not @window.is_hesitation_after(last)
+}
+
+// Releases every word, and starts afresh.
+fn Stream.end_sentence(edit self) -> List<Passage> {
+  // Words may have been taken back, and left a sentence under way with none waiting.
+  var passages = List<Passage>()
+  if not @window.held.is_empty() {
+    found = @take_search(@window.held.size)
+    passages = @window.passages_with(found.best_marks(), ends_sentence: true)
+  }
+
+  @window.start_afresh()
+  @search = none
+  passages
+}
+
+// Takes a held word for each mark, and leaves at least one.
+fn Window.release(edit self, chosen: [Mark]) -> List<Passage> {
+  proved require 0 < chosen.size < @held.size
   proved require every at, mark in chosen { may_follow(@held, at, mark) }
-  claim @held == (old @held)[chosen.size..] and @search is none
-  claim if @held.is_empty() { @previous is none }
-  claim @options == old @options and identical(@model, old @model)
+  claim @held == (old @held)[chosen.size..] and identical(@model, old @model)
   claim texts_in(result) == (old @held)[..chosen.size].map(each => each.word.text)
-  claim marks_suit_roles(result, (old self).waiting_roles())
+  claim marks_suit_roles(result, (old self).roles())
   claim places_in(result).size == chosen.size and @is_in_quote == old @is_in_quote
   claim every passage in result { is_well_formed(passage, @model) }
-  claim if @held.is_empty() or chosen[chosen.size - 1].ends_sentence {
+  claim if chosen[chosen.size - 1].ends_sentence {
     every passage in result { passage.ends_sentence }
   }
 
   claim if every mark in chosen { not mark.ends_sentence } { result.size == 1 }
 
-  is_last = chosen.size == @held.size
-  passages = @passages_with(chosen, ends_sentence: is_last)
-  last = Released { token: @held[chosen.size - 1].token, mark: chosen[chosen.size - 1] }
-  @previous = if is_last { none } else { last }
+  passages = @passages_with(chosen, ends_sentence: false)
+  @previous = Released { token: @held[chosen.size - 1].token, mark: chosen[chosen.size - 1] }
   @held.remove_range(0, chosen.size)
   passages
 }
 
 // Gives each of the first held words its mark, and splits them into passages at the ends of
 // sentences. `ends_sentence` says that the last of them ends one whatever its mark.
-fn Stream.passages_with(self, chosen: [Mark], ends_sentence: Bool) -> List<Passage> {
+fn Window.passages_with(self, chosen: [Mark], ends_sentence: Bool) -> List<Passage> {
   // A draft's last word has no mark, whatever a release would have to give it.
   spec is_release = ends_sentence == (chosen.size == @held.size)
     and every at, mark in chosen { may_follow(@held, at, mark) }

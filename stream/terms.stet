@@ -5,7 +5,7 @@ pub spec fn texts_in(passages: [Passage]) -> [Text] {
   passages.flat_map(passage => passage.words.map(word => word.text))
 }
 
-pub spec fn Stream.waiting_texts(self) -> [Text] { @held.map(each => each.word.text) }
+pub spec fn Stream.waiting_texts(self) -> [Text] { @window.held.map(each => each.word.text) }
 
 spec fn Stream.scored_count(self) -> Int {
   if @search is some(found) { found.gap_count() } else { 0 }
@@ -15,9 +15,10 @@ spec fn Stream.scored_count(self) -> Int {
 spec fn Stream.yields_to(self, silence: Duration) -> Bool {
   @options.silence_limit is some(limit)
     and silence >= limit
-    and (if @held.last() is some(held) { held.token } else { @previous?.token }) is some(last)
+    and (if @window.held.last() is some(held) { held.token } else { @window.previous?.token })
+      is some(last)
     and match last.ending {
-      :bare => last.is_lone_mark or not @model.leads_on(last.id)
+      :bare => last.is_lone_mark or not @window.model.leads_on(last.id)
       :dots => true
       else => false
     }
@@ -29,15 +30,15 @@ spec fn Stream.yields_to_pause(self, word: Word) -> Bool {
 
 // Whether this would be a mark, closing quote or closing bracket on its own, if it came next.
 internal spec fn Stream.takes_for_lone_mark(self, word: Str) -> Bool {
-  @next_role(word).is_lone_mark
+  @window.next_role(word).is_lone_mark
 }
 
-spec fn Stream.next_role(self, word: Str) -> Role {
+spec fn Window.next_role(self, word: Str) -> Role {
   role_after(@follows_bare(), @is_in_quote, word, @model)
 }
 
 // Whether the last word is bare, and has no mark yet.
-spec fn Stream.follows_bare(self) -> Bool {
+spec fn Window.follows_bare(self) -> Bool {
   if @held.last() is some(last) { return last.token.ending == :bare }
   @previous is some(last) and last.token.ending == :bare and last.mark == :nothing
 }
@@ -80,11 +81,13 @@ spec fn role_of_token(token: Token) -> Role {
   Role { is_bare: token.ending == :bare, is_lone_mark: token.is_lone_mark }
 }
 
-spec fn Stream.waiting_roles(self) -> [Role] { @held.map(each => role_of_token(each.token)) }
+spec fn Window.roles(self) -> [Role] { @held.map(each => role_of_token(each.token)) }
+
+spec fn Stream.waiting_roles(self) -> [Role] { @window.roles() }
 
 // The roles of the waiting words, and then of these.
 spec fn Stream.roles_with(self, texts: [Text]) -> [Role] {
-  roles_of(@waiting_roles(), @follows_bare(), @is_in_quote, texts, @model)
+  roles_of(@waiting_roles(), @window.follows_bare(), @window.is_in_quote, texts, @window.model)
 }
 
 // Whether the waiting words have the roles that are left after the passages. A bare word is never
@@ -94,7 +97,7 @@ spec fn Stream.holds_rest(self, passages: [Passage], roles: [Role]) -> Bool {
   released <= roles.size
     and @waiting_roles() == roles[released..]
     and (released < roles.size or roles.last()?.is_bare != true)
-    and (roles.is_empty() or @follows_bare() == (roles.last()?.is_bare == true))
+    and (roles.is_empty() or @window.follows_bare() == (roles.last()?.is_bare == true))
 }
 
 // The mark that a released word got, and whether its passage says that a sentence ends there.

@@ -1,0 +1,80 @@
+// Keeps the waiting words, each as it's read in the light of those before it.
+part of punctuate
+
+// The waiting words, and what they need to know of the released ones.
+type Window {
+  model: Model,
+  held: List<Held> = [],
+
+  // The word before the held ones, unless they start afresh. It's only the last word of all if
+  // every later one was taken back.
+  previous: Released? = none,
+
+  // Whether the words since the last `finish` hold an odd number of `"` characters.
+  is_in_quote: Bool = false,
+}
+  claim every each in @held { stands_for(each.token, @model.token(each.word.text)) }
+
+type Held { word: Word, token: Token }
+
+data Released { token: Token, mark: Mark }
+
+// Returns how the word was read.
+fn Window.push(edit self, take word: Word) -> Token {
+  token = @next_token(word.text)
+  @count_quotes(word.text)
+  @held.push(Held { word, token })
+  token
+}
+
+fn Window.take_back(edit self, count: Size) {
+  proved require count <= @held.size
+
+  kept = @held.size - count
+  for each in @held.split_off(kept) { @count_quotes(each.word.text) }
+}
+
+// Only odd or even matters, so counting a word's quotes a second time takes them back.
+fn Window.count_quotes(edit self, text: Str) {
+  if text.count(`"`) % 2 == 1 { @is_in_quote = not @is_in_quote }
+}
+
+// Forgets every word, but a quotation may go on into the next sentence.
+fn Window.start_afresh(edit self) {
+  @held.clear()
+  @previous = none
+}
+
+// Reads a word that's about to be held. A closing quote or bracket on its own stands in for the
+// word before it, and takes the mark that would have gone there.
+fn Window.next_token(self, word: Str) -> Token {
+  claim if @model.token(word) returns own { stands_for(result, own) }
+  claim role_of_token(result) == @next_role(word)
+
+  token = paired(@model.token(word), @is_in_quote)
+  if token.ending != :closer { return token }
+  if @last_token() is some(before) and before.ending is :bare | :dots and not @is_last_marked() {
+    return Token { ..token, id: before.id, ending: before.ending }
+  }
+
+  Token { ..token, ending: :given(:nothing) }
+}
+
+fn Window.last_token(self) -> Token? { @held.last()?.token else @previous?.token }
+
+// Whether the last word has been released with a mark, which a closer mustn't get again.
+fn Window.is_last_marked(self) -> Bool {
+  @held.is_empty() and @previous is some(last) and last.mark != :nothing
+}
+
+// Reads a straight quote on its own as `”` inside a quotation, and as `“` outside one.
+fn paired(token: Token, is_in_quote: Bool) -> Token {
+  if token.ending != :straight_quote { return token }
+  Token { ..token, ending: if is_in_quote { :closer } else { :opener }, is_lone_mark: is_in_quote }
+}
+
+// Whether a speaker who pauses here is only hunting for the next word. A closer has the id of the
+// word that it stands in for, but doesn't lead on as that word does.
+fn Window.is_hesitation_after(self, token: Token) -> Bool {
+  token.ending == :bare and not token.is_lone_mark and @model.leads_on(token.id)
+}
