@@ -119,13 +119,19 @@ internal fn Model.start_scores(self, first: WordId, second: WordId) -> StartScor
   by_both = @refined(by_first, :ending_after_two(first, second), start_weight)
   Scores { period, question, .. } = by_both.ending_scores().minus(base.ending_scores())
 
+  overall_comma = base.score(:comma)
   var early: [BoundedScores; early_words] = [Scores {}; early_words]
   for length in 1..=early_words {
     by_length = @length_odds(base, length)
     by_word = @refined(by_length, :early(first, length), early_weight)
 
     // What the length says about endings is left to `length_scores`.
-    known = Scores { ..by_length.scores(), comma: base.scores().comma }
+    known = Scores {
+      comma: overall_comma,
+      period: by_length.score(:period),
+      question: by_length.score(:question),
+    }
+
     early[length - 1] = by_word.scores().minus(known)
   }
 

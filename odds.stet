@@ -48,6 +48,8 @@ fn Odds.normalized(self) -> Odds {
   Odds { shares }
 }
 
+pub fn Odds.score(self, mark: Mark) -> Int { score_of(@share(mark) / @share(:nothing)) }
+
 pub fn Odds.scores(self) -> Scores {
   claim result.is_within(log_limit)
 
@@ -74,8 +76,6 @@ pub fn Odds.any_ending_score(self) -> Int {
 pub fn Odds.given_ending(self) -> Odds {
   Odds { shares: [0.0, 0.0, @share(:period), @share(:question)] }.normalized()
 }
-
-fn Odds.score(self, mark: Mark) -> Int { score_of(@share(mark) / @share(:nothing)) }
 
 fn Odds.share(self, mark: Mark) -> F64 { @shares[Int(mark)] }
 

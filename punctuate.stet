@@ -16,7 +16,7 @@ import ./model { Nearby, Token, WordId, no_word }
 import ./odds { mark_is_impossible }
 import ./pauses { pause_scores }
 import ./search { Choices, Gap, Search, total_is_too_large }
-import ./sentence { StartScores }
+import ./sentence { Sentence, StartScores }
 
 pub type Mark = marks.Mark
 pub type Model = model.Model
@@ -73,19 +73,19 @@ pub fn text(trained: Model, bare: Str, options: Options = Options {}) -> Text {
   passages.map(passage => passage.text()).join(" ")
 }
 
-// The search has a gap for each of the first waiting words, but not the last. It's none if their
-// sentence's start is yet to be scored.
-pub type Stream { options: Options, window: Window, search: Search? = none }
-  claim if @search is some(found) {
-    found.gap_count() < max(@window.held.size, 1) and suits(found, @window.held)
-  }
+// The search only saves work. It can be cleared at any time, and its gaps scored again from the
+// window.
+pub type Stream { options: Options, window: Window, search: Search }
+  // It has a gap for each of the first waiting words, but not the last.
+  claim @search.gap_count() < max(@window.held.size, 1) and suits(@search, @window.held)
+  claim @search.lengths == @window.model.length_scores()
 
   // No sentence is held back once its ending is settled.
-  claim if @search is some(found) { not found.has_settled_ending() }
+  claim not @search.has_settled_ending()
 
 // The stream keeps the model as it is now, and doesn't see what it learns later.
 pub fn Stream.new(trained: Model, options: Options = Options {}) -> Stream {
-  Stream { options, window: Window { model: trained } }
+  Stream { options, window: Window { model: trained }, search: Search.new(trained.length_scores()) }
 }
 
 // The number of words that have been pushed, and not yet released or taken back.
@@ -198,11 +198,8 @@ pub fn Stream.take_back(edit self, count: WordCount) -> Size {
 
   @window.take_back(taken)
 
-  // Those words may have ruled out readings that would now be the best, so the gaps have to be
-  // scored afresh. So does the sentence's start, if it has lost one of its two words.
-  if @search is some(found) and found.words_before() + @window.held.size < 2 { @search = none }
-  if edit @search is some(found) { found.rewind() }
-
+  // Those words may have ruled out readings that would now be the best.
+  @search.clear()
   taken
 }
 
@@ -220,7 +217,7 @@ pub fn Stream.report_silence(edit self, silence: Duration) -> List<Passage> {
   // It starts afresh, apart from an open quotation, or else it changes nothing.
   claim if (old self).yields_to(silence) {
     identical(self, Stream {
-      options: old @options,
+      ..Stream.new(old @window.model, old @options),
       window: Window { model: old @window.model, is_in_quote: old @window.is_in_quote },
     })
   } else {
@@ -272,7 +269,7 @@ pub fn Stream.draft(self) -> List<Passage> {
 
   if @window.held.is_empty() { return [] }
 
-  var scratch = copy self
-  found = scratch.take_search(@window.held.size - 1)
-  @window.passages_with(found.best_marks() + [Mark.nothing], ends_sentence: false)
+  var scratch = copy @search
+  @window.score_gaps(edit scratch, @window.held.size - 1, @options.sentence_pause)
+  @window.passages_with(scratch.best_marks() + [Mark.nothing], ends_sentence: false)
 }

@@ -6,7 +6,7 @@
 part proofs/search
 
 import ./marks { BoundedScores, Mark, Scores, score_limit }
-import ./sentence { Length, LengthScores, StartScores, Sentence }
+import ./sentence { LengthScores, StartScores, Sentence }
 
 // The marks that a gap may have.
 pub type Choices = any_mark | any_ending | ending_or_nothing | only(Mark)
@@ -41,13 +41,8 @@ internal fn total_is_too_large() -> never { panic("a stream's total score is too
 // sentence's first word is next.
 type Reading { marks: List<Mark>, score: Total, sentence: Sentence? }
 
-// `origin` is the sentence that's under way before the first of the gaps.
-pub type Search {
-  lengths: LengthScores,
-  origin: Sentence?,
-  gaps: List<Gap>,
-  readings: List<Reading>,
-}
+// It doesn't remember which sentence its first gap is in, so a call that needs that is given it.
+pub type Search { pub readonly lengths: LengthScores, gaps: List<Gap>, readings: List<Reading> }
   claim @readings.size > 0
   claim every reading in @readings {
     reading.marks.size == @gaps.size and fits(reading.marks, @gaps)
@@ -62,17 +57,25 @@ pub spec fn Search.allows(self, at: Int, mark: Mark) -> Bool {
   0 <= at < @gaps.size and @gaps[at].choices.allows(mark)
 }
 
-// `words_before` is how many words the sentence has before the first gap's.
-pub fn Search.new(start: StartScores?, lengths: LengthScores, words_before: Length = 0) -> Search {
+pub fn Search.new(lengths: LengthScores) -> Search {
   claim result.gap_count() == 0
 
-  origin = start.map(known => Sentence { start: known, length: words_before })
-  Search {
-    lengths,
-    origin,
-    gaps: [],
-    readings: [Reading { marks: [], score: 0, sentence: origin }],
-  }
+  Search { lengths, gaps: [], readings: [Reading { marks: [], score: 0, sentence: none }] }
+}
+
+// Forgets every gap.
+pub fn Search.clear(edit self) {
+  claim identical(self, Search.new(old @lengths))
+
+  @begin_in(none)
+}
+
+// Starts again with no gaps. The first that's added will be after this sentence's next word.
+pub fn Search.begin_in(edit self, sentence: Sentence?) {
+  claim @gap_count() == 0
+
+  @gaps.clear()
+  @readings = [Reading { marks: [], score: 0, sentence }]
 }
 
 pub fn Search.gap_count(self) -> Size { @gaps.size }
@@ -121,8 +124,8 @@ pub fn Search.settled_marks(self) -> [Mark] {
   first[..size]
 }
 
-// Settles the first gap by the best reading so far.
-pub fn Search.settle_first(edit self) {
+// Settles the first gap by the best reading so far. `sentence` is the one that this gap is in.
+pub fn Search.settle_first(edit self, sentence: Sentence?) {
   require @gap_count() > 0
   claim @agreed(0) is not none and @gap_count() == (old self).gap_count()
   claim every at in 0..@gap_count() {
@@ -132,12 +135,11 @@ pub fn Search.settle_first(edit self) {
   }
 
   mark = @best_marks()[0]
-  if @readings.all(reading => reading.marks[0] == mark) { return }
 
   // It isn't enough to drop the readings that disagree, since they may have pushed out others that
   // would now be the best.
   @gaps[0].choices = :only(mark)
-  @readings = [Reading { marks: [], score: 0, sentence: @origin }]
+  @readings = [Reading { marks: [], score: 0, sentence }]
   for at, gap in @gaps {
     invariant @readings.size > 0
     invariant every reading in @readings { reading.marks.size == at and fits(reading.marks, @gaps) }
@@ -171,26 +173,9 @@ pub fn Search.drop_first(edit self, count: Size) {
     every mark: Mark { @allows(at, mark) == (old self).allows(at + count, mark) }
   }
 
-  for at, mark in @readings[0].marks[..count] { @origin = sentence_after(@origin, @gaps[at], mark) }
   @gaps.remove_range(0, count)
   for edit reading in @readings { reading.marks.remove_range(0, count) }
   prove every i in 0..@readings.size { @readings[i].marks == (old @readings)[i].marks[count..] }
-}
-
-// Forgets every gap, and goes back to the sentence that was under way before the first.
-pub fn Search.rewind(edit self) {
-  claim @gap_count() == 0
-
-  @gaps.clear()
-  @readings = [Reading { marks: [], score: 0, sentence: @origin }]
-}
-
-// How many words that sentence has before the first gap's.
-pub fn Search.words_before(self) -> Length { @origin?.length else 0 }
-
-fn sentence_after(sentence: Sentence?, gap: Gap, mark: Mark) -> Sentence? {
-  if sentence is some(begun) and not mark.ends_sentence { return begun.extended() }
-  gap.next_start.map(start => Sentence { start })
 }
 
 // Ties go to the reading that has the weaker mark where they first differ.
@@ -245,6 +230,11 @@ fn Reading.follow(edit self, gap: Gap, step: Step) {
   @marks.push(step.mark)
   @score = Total.of(@score + step.score) else total_is_too_large()
   @sentence = sentence_after(@sentence, gap, step.mark)
+}
+
+fn sentence_after(sentence: Sentence?, gap: Gap, mark: Mark) -> Sentence? {
+  if sentence is some(begun) and not mark.ends_sentence { return begun.extended() }
+  gap.next_start.map(start => Sentence { start })
 }
 
 // Each reading goes on with its sentence. Those that end here would all share the next one, so only

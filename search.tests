@@ -8,10 +8,16 @@ fn gap_with(scores: Scores, next_start: StartScores = no_start) -> Gap {
   Gap { choices: :any_mark, scores, next_start }
 }
 
+fn search_from(start: StartScores, lengths: LengthScores) -> Search {
+  var search = Search.new(lengths)
+  search.begin_in(Sentence { start })
+  search
+}
+
 const unlikely = Scores { comma: -50, period: -50, question: -50 }
 
 test "a later gap can overturn an ending that isn't settled" {
-  var search = Search.new(no_start, no_lengths)
+  var search = search_from(no_start, no_lengths)
   asks = StartScores { ..no_start, period: -10, question: 10 }
   search.add(gap_with(Scores { ..unlikely, period: -3 }, asks))
   expect search.best_marks() == [:nothing] and search.settled_marks().is_empty()
@@ -24,14 +30,14 @@ test "a later gap can overturn an ending that isn't settled" {
 
 test "an ending is settled once its lead can't be made up" {
   lead = each(10, 11)
-  var search = Search.new(StartScores { ..no_start, question: 10 }, no_lengths)
+  var search = search_from(StartScores { ..no_start, question: 10 }, no_lengths)
   search.add(gap_with(Scores { ..unlikely, period: lead }))
   expect search.settled_marks().size == Int(lead > 10)
 }
 
 test "a rival that could only draw level is dropped if it would lose the tie" {
   lead = each(9, 10)
-  var search = Search.new(no_start, no_lengths)
+  var search = search_from(no_start, no_lengths)
   search.add(
     gap_with(Scores { ..unlikely, period: -lead }, StartScores { ..no_start, question: 10 })
   )
@@ -40,7 +46,7 @@ test "a rival that could only draw level is dropped if it would lose the tie" {
 
 test "an ending isn't settled until the opening after it is known" {
   lead = each(-900, 900)
-  var search = Search.new(no_start, no_lengths)
+  var search = search_from(no_start, no_lengths)
   search.add(Gap {
     choices: :any_mark,
     scores: Scores { ..unlikely, period: lead },
@@ -137,13 +143,21 @@ fn Puzzle.best(self, fixed: [Mark], size: Int) -> List<Mark> {
 
 test "it finds the best sequence, and what it settles is in every later one" (seed: Int) {
   puzzle = draw_puzzle(seed, 6, ending_cost: 0)
-  var search = Search.new(puzzle.start, puzzle.lengths), settled = List<Mark>()
+  var search = search_from(puzzle.start, puzzle.lengths), settled = List<Mark>()
   for at, gap in puzzle.gaps {
     search.add(gap)
     best = puzzle.best([], at + 1)
     expect search.best_marks() == best and best[..settled.size] == settled
     settled = copy search.settled_marks()
   }
+}
+
+// The sentence that the first gaps leave under way, if they have these marks.
+fn Puzzle.sentence_after(self, marks: [Mark]) -> Sentence {
+  ending = marks.find_last_where(mark => mark.ends_sentence)
+    else return Sentence { start: @start, length: min(marks.size, long_sentence) }
+  start = @gaps[ending].next_start else panic("every puzzle's gap has one")
+  Sentence { start, length: min(marks.size - ending - 1, long_sentence) }
 }
 
 type Window = Int where 1 <= it <= 4
@@ -154,13 +168,13 @@ test "after a gap is forced, it finds the best sequence that follows from it" (
   has_long_sentences: Bool,
 ) {
   puzzle = draw_puzzle(seed, 40, ending_cost: if has_long_sentences { 8 } else { 0 })
-  var search = Search.new(puzzle.start, puzzle.lengths), fixed = List<Mark>()
+  var search = search_from(puzzle.start, puzzle.lengths), fixed = List<Mark>()
   for at, gap in puzzle.gaps {
     search.add(gap)
     best = puzzle.best(fixed, at + 1)
     expect fixed + search.best_marks() == best
     if search.gap_count() == window {
-      search.settle_first()
+      search.settle_first(puzzle.sentence_after(fixed))
       expect search.settled_marks().first() == best[fixed.size]
       fixed.push(best[fixed.size])
       search.drop_first(1)

@@ -4,32 +4,30 @@ part of punctuate
 // How many of the words after a gap are used to score it.
 fn Stream.reach(self) -> Int { min(2, @options.lookahead) }
 
-// Takes the search out, and gives it the gaps after the first `count` held words, apart from those
-// that it has.
-fn Stream.take_search(edit self, count: Int) -> Search {
-  proved require 0 <= count <= @window.held.size and not @window.held.is_empty()
-  proved require if @search is some(found) { found.gap_count() <= count }
-  claim result.gap_count() == count and suits(result, @window.held)
-  claim identical(self, Stream { ..old self, search: none })
+// Gives the search the gaps after the first `count` held words, apart from those that it has.
+fn Window.score_gaps(self, edit search: Search, count: Int, usual: SentencePause) {
+  proved require search.gap_count() <= count <= @held.size and suits(search, @held)
+  claim search.gap_count() == count and suits(search, @held)
 
-  var found = @search.take() else @new_search()
-  for at in found.gap_count()..count { found.add(@window.gap_after(at, @options.sentence_pause)) }
-
-  found
+  for at in search.gap_count()..count {
+    if at == 0 { search.begin_in(@first_sentence()) }
+    search.add(@gap_after(at, usual))
+  }
 }
 
-// The sentence begins with the held words, unless its first was released and its second taken back.
-// An opener is never that first word.
-fn Stream.new_search(self) -> Search {
-  before = Int(
-    @window.previous is some(last) and not last.mark.ends_sentence and last.token.ending != :opener
-  )
-  Search.new(@window.start_at(-before), @window.model.length_scores(), before)
+// The sentence that the first held word is in, as far as it has got before that word. It's none for
+// an opener that comes before the sentence's first word.
+fn Window.first_sentence(self) -> Sentence? {
+  match @progress {
+    :no_words => @start_at(0).map(start => Sentence { start })
+    :one_word(first) => Sentence { start: @model.start_scores(first, @id_at(0)), length: 1 }
+    :more(sentence) => sentence
+  }
 }
 
 // Scores a sentence whose first word is this one. It's none for an opener, which can't be.
 fn Window.start_at(self, at: Int) -> StartScores? {
-  proved require -1 <= at <= @held.size
+  proved require 0 <= at <= @held.size
 
   if @held.get(at)?.token.ending == :opener { return none }
   @model.start_scores(@id_at(at), @id_at(at + 1))
@@ -47,7 +45,7 @@ fn Window.gap_after(self, at: Int, usual: SentencePause) -> Gap {
   }
 
   nearby = Nearby {
-    previous: @id_at(at - 1),
+    previous: if at == 0 { @previous?.token.id else no_word } else { @id_at(at - 1) },
     word: @id_at(at),
     next: @id_at(at + 1),
     second_next: @id_at(at + 2),
@@ -68,10 +66,7 @@ fn Window.pause_scores_after(self, at: Int, usual: SentencePause) -> Scores {
   pause_scores(if is_hesitation { 0s } else { pause }, usual)
 }
 
-// The word before the held ones is at -1.
-fn Window.id_at(self, at: Int) -> WordId {
-  if at == -1 { @previous?.token.id else no_word } else { @held.get(at)?.token.id else no_word }
-}
+fn Window.id_at(self, at: Int) -> WordId { @held.get(at)?.token.id else no_word }
 
 // `next` is none after the last word.
 fn choices_between(word: Token, next: Token?) -> Choices {

@@ -34,27 +34,22 @@ fn Stream.hold(edit self, take word: Word) -> List<Passage> {
 // If there are none and a word is due, it releases the part of a sentence that's settled.
 fn Stream.release_settled(edit self) -> List<Passage> {
   waiting = @window.held.size
-  if waiting <= @reach() { return [] }
+  reach = @reach()
+  if waiting <= reach { return [] }
 
-  var found = @take_search(waiting - @reach())
+  @window.score_gaps(edit @search, waiting - reach, @options.sentence_pause)
   is_due = waiting > @options.lookahead
-  if is_due { found.settle_first() }
-
-  settled = found.settled_marks()
-  whole = size_of_whole_sentences(settled)
-  count = if is_due and whole == 0 { settled.size } else { whole }
-
-  var passages = List<Passage>()
-  if count > 0 {
-    passages = @window.release(settled[..count])
-    found.drop_first(count)
+  if is_due and @search.settled_marks().is_empty() {
+    @search.settle_first(@window.first_sentence())
   }
 
-  // With a lookahead of 1, the gap before a sentence's first word is scored before its second has
-  // come. A new search will see both of those words.
-  is_between_sentences = found.gap_count() == 0 and found.words_before() == 0
-  if not is_between_sentences { @search = found }
+  settled = @search.settled_marks()
+  whole = size_of_whole_sentences(settled)
+  count = if is_due and whole == 0 { settled.size } else { whole }
+  if count == 0 { return [] }
 
+  passages = @window.release(settled[..count])
+  @search.drop_first(count)
   passages
 }
 
@@ -75,12 +70,12 @@ fn Stream.end_sentence(edit self) -> List<Passage> {
   // Words may have been taken back, and left a sentence under way with none waiting.
   var passages = List<Passage>()
   if not @window.held.is_empty() {
-    found = @take_search(@window.held.size)
-    passages = @window.passages_with(found.best_marks(), ends_sentence: true)
+    @window.score_gaps(edit @search, @window.held.size, @options.sentence_pause)
+    passages = @window.passages_with(@search.best_marks(), ends_sentence: true)
   }
 
   @window.start_afresh()
-  @search = none
+  @search.clear()
   passages
 }
 
@@ -100,6 +95,10 @@ fn Window.release(edit self, chosen: [Mark]) -> List<Passage> {
   claim if every mark in chosen { not mark.ends_sentence } { result.size == 1 }
 
   passages = @passages_with(chosen, ends_sentence: false)
+  whole = size_of_whole_sentences(chosen)
+  if whole > 0 { @progress = :no_words }
+  for each in @held[whole..chosen.size] { @progress = @progress.after(each.token, @model) }
+
   @previous = Released { token: @held[chosen.size - 1].token, mark: chosen[chosen.size - 1] }
   @held.remove_range(0, chosen.size)
   passages

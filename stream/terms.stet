@@ -7,9 +7,7 @@ pub spec fn texts_in(passages: [Passage]) -> [Text] {
 
 pub spec fn Stream.waiting_texts(self) -> [Text] { @window.held.map(each => each.word.text) }
 
-spec fn Stream.scored_count(self) -> Int {
-  if @search is some(found) { found.gap_count() } else { 0 }
-}
+spec fn Stream.scored_count(self) -> Int { @search.gap_count() }
 
 // Whether a silence reaches the limit, after a word that a sentence can end with.
 spec fn Stream.yields_to(self, silence: Duration) -> Bool {

@@ -10,6 +10,9 @@ type Window {
   // every later one was taken back.
   previous: Released? = none,
 
+  // How far the released words have taken the sentence that the held ones go on with.
+  progress: Progress = :no_words,
+
   // Whether the words since the last `finish` hold an odd number of `"` characters.
   is_in_quote: Bool = false,
 }
@@ -18,6 +21,18 @@ type Window {
 type Held { word: Word, token: Token }
 
 data Released { token: Token, mark: Mark }
+
+// A sentence's start is scored for good only once its first two words have been released. Until
+// then the second may be yet to come, or be taken back.
+type Progress = no_words | one_word(WordId) | more(Sentence)
+
+fn Progress.after(self, word: Token, trained: Model) -> Progress {
+  match self {
+    :no_words => if word.ending == :opener { :no_words } else { :one_word(word.id) }
+    :one_word(first) => :more(Sentence { start: trained.start_scores(first, word.id), length: 2 })
+    :more(sentence) => :more(sentence.extended())
+  }
+}
 
 // Returns how the word was read.
 fn Window.push(edit self, take word: Word) -> Token {
@@ -42,7 +57,7 @@ fn Window.count_quotes(edit self, text: Str) {
 // Forgets every word, but a quotation may go on into the next sentence.
 fn Window.start_afresh(edit self) {
   @held.clear()
-  @previous = none
+  (@previous, @progress) = (none, :no_words)
 }
 
 // Reads a word that's about to be held. A closing quote or bracket on its own stands in for the
