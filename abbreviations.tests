@@ -4,25 +4,26 @@ import unicode
 import ./helpers { chars_in, demo_model, draw_from, heard, learned, read_word, small_talk_model }
 import ./plain { PlainStream }
 import ./punctuate { Mark, MarkedWord, Model, Options, Passage, english_abbreviations, text }
+import ./spelling { Form }
 import ./trials { Trial, closers, draw_trial }
 
 // Reading a word by itself.
 
 test "an abbreviation or an ellipsis needn't end a sentence" {
   word = each("Dr.", "(dr.)", "J.", "É.", "a.", "ß.", "p.m.", "Ph.D.", "well...", "well…")
-  expect read_word(word).ending == :dots
-  expect read_word(each("well..", "well‥", "well︙", "well᠁")).ending == :dots
+  expect read_word(word).form == :word(:dots)
+  expect read_word(each("well..", "well‥", "well︙", "well᠁")).form == :word(:dots)
 }
 
 test "initials may be hyphenated, or have their accents typed apart" {
-  expect read_word(each("E\u{301}.", "E\u{301}.U.", "J.-P.", "ए.पी.")).ending == :dots
+  expect read_word(each("E\u{301}.", "E\u{301}.U.", "J.-P.", "ए.पी.")).form == :word(:dots)
 }
 
 test "any capital is an initial, however it's typed" {
   for capital in chars_in("Lu") {
     for letter in [unicode.nfc("{capital}"), unicode.nfd("{capital}")] {
-      expect letter == "I" or read_word("{letter}.").ending == :dots
-      expect ["J.{letter}.", "J.-{letter}."].all(word => read_word(word).ending == :dots)
+      expect letter == "I" or read_word("{letter}.").form == :word(:dots)
+      expect ["J.{letter}.", "J.-{letter}."].all(word => read_word(word).form == :word(:dots))
     }
   }
 }
@@ -30,22 +31,28 @@ test "any capital is an initial, however it's typed" {
 test "a lower-case letter ends as its capital does, however it's typed" {
   for letter in chars_in("Ll") {
     for (start, end) in [("", "."), ("(", ".)"), ("", ".-"), ("USB-", "."), ("non-U.", ".")] {
-      expected = read_word("{start}{unicode.upper_char(letter)}{end}").ending
-      expect read_word("{start}{letter}{end}").ending == expected
-      expect read_word(unicode.nfd("{start}{letter}{end}")).ending == expected
+      expected = read_word("{start}{unicode.upper_char(letter)}{end}").form
+      expect read_word("{start}{letter}{end}").form == expected
+      expect read_word(unicode.nfd("{start}{letter}{end}")).form == expected
     }
   }
 }
 
 test "a letter that has no case isn't an initial" {
   for letter in chars_in("Lo") + chars_in("Lm") {
-    expect read_word("{letter}.").ending == :given(:period)
+    // A few such letters are invisible, and so leave the period on its own.
+    expect read_word("{letter}.").form
+      == if unicode.is_default_ignorable(letter) {
+        Form.lone_mark(:given(:period))
+      } else {
+        Form.word(:given(:period))
+      }
   }
 }
 
 test "words that only look like abbreviations do end one" {
   word = each("I.", "i.", "ı.", "3.5.", "example.com.", "bbc.com.", "a..b.", "(Dr).")
-  expect read_word(word).ending == :given(:period)
+  expect read_word(word).form == :word(:given(:period))
 }
 
 const shortened: [Str] = ["Dr", "DR", "w/o", "Dipl.-Ing", "Übers", "U\u{308}bers"]
@@ -82,18 +89,18 @@ test "after a hyphen, dash or slash, just an abbreviation or several initials co
   var rng = random.new(seed)
   start = draw_start(edit rng) + draw_from(edit rng, joiners)
   end = draw_from(edit rng, [".", ".”", ".)", ".[1]", ".😀"])
-  for last in shortened + initials { expect read_word(start + last + end).ending == :dots }
+  for last in shortened + initials { expect read_word(start + last + end).form == :word(:dots) }
   for last in lookalikes {
-    expect read_word(start + last + end).ending == :given(:period)
+    expect read_word(start + last + end).form == :word(:given(:period))
   }
 }
 
 test "after a digit, just several initials count" (seed: Int) {
   var rng = random.new(seed)
   start = draw_start(edit rng) + draw_from(edit rng, ["1", ":30", ".30", "-5", "٣"])
-  for last in initials { expect read_word("{start}{last}.").ending == :dots }
+  for last in initials { expect read_word("{start}{last}.").form == :word(:dots) }
   for last in ["Dr", "w/o", "Übers"] + lookalikes {
-    expect read_word("{start}{last}.").ending == :given(:period)
+    expect read_word("{start}{last}.").form == :word(:given(:period))
   }
 }
 
@@ -102,7 +109,7 @@ test "an abbreviation with a hyphen after it ends as any word with that hyphen d
   start = if rng.below(2) == 0 { "" } else { draw_start(edit rng) + draw_from(edit rng, joiners) }
   end = draw_from(edit rng, ["-", "‐", "‑", "－", "-”", "”-", "-[1]", "-,", "--", "—", "-?"])
   for last in shortened + initials {
-    expect read_word("{start}{last}.{end}").ending == read_word("wh{end}").ending
+    expect read_word("{start}{last}.{end}").form == read_word("wh{end}").form
   }
 }
 
@@ -111,13 +118,13 @@ test "an abbreviation with a hyphen after it ends as any word with that hyphen d
 test "the usual English abbreviations are known" {
   usual =
     "Mr. Mrs. Ms. Messrs. Dr. Prof. Rev. Hon. Capt. Lt. Sgt. St. Mt. Jr. Sr. vs. cf. viz. etc."
-  for word in usual.words() { expect Model.new().token(word).ending == :dots }
+  for word in usual.words() { expect Model.new().look_up(word).form == :word(:dots) }
 }
 
 test "no list of abbreviations changes how a mark on its own is read" (list: List<Text>) {
   model = Model.new(list)
   for mark in [".", ".”", ".)", "!", "?", ",", "..."] {
-    expect model.token(mark) == Model.new([]).token(mark)
+    expect model.look_up(mark) == Model.new([]).look_up(mark)
   }
 }
 

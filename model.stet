@@ -3,7 +3,7 @@ import unicode
 import ./marks { BoundedScores, Mark, Scores }
 import ./odds { Odds, Tally, log_limit }
 import ./sentence { LengthScores, StartScores, early_words, long_sentence }
-import ./spelling { Ending, spelling_of }
+import ./spelling { Form, spelling_of }
 
 pub const english_abbreviations: List<Text> = [
   "mr", "mrs", "ms", "messrs", "dr", "prof", "rev", "hon", "capt", "lt", "sgt", "st", "mt", "jr",
@@ -47,8 +47,8 @@ type Cue =
 // The words around a gap, which lies between `word` and `next`.
 pub data Nearby { previous: WordId, word: WordId, next: WordId, second_next: WordId }
 
-// A word as the model sees it.
-pub data Token { id: WordId, ending: Ending, is_lone_mark: Bool }
+// What the model knows of a word by itself.
+pub data Entry { id: WordId, form: Form }
 
 // What has been learned from samples. A copy shares the counts until either one learns more.
 pub type Model { counts: Frozen<Counts> }
@@ -65,7 +65,7 @@ type Counts {
 pub fn Model.new(abbreviations: [Text] = english_abbreviations) -> Model {
   var keys = Set.of(abbreviations.map(word => spelling_of(word, Set()).key))
 
-  // A blank entry would match a period on its own.
+  // A blank entry would match the end of any word.
   _ = keys.swap_remove("")
   Model { counts: Frozen.of(Counts { abbreviations: keys, ids: Map(), tallies: Map() }) }
 }
@@ -81,15 +81,9 @@ pub fn Model.learn(edit self, sample: Str) {
   })
 }
 
-internal fn Model.token(self, word: Str) -> Token {
-  claim if result.ending == :closer { result.is_lone_mark }
-
+internal fn Model.look_up(self, word: Str) -> Entry {
   spelled = spelling_of(word, @counts.abbreviations)
-  Token {
-    id: @counts.ids.get(spelled.key) else no_word,
-    ending: spelled.ending,
-    is_lone_mark: spelled.is_lone_mark(),
-  }
+  Entry { id: @counts.ids.get(spelled.key) else no_word, form: spelled.form }
 }
 
 // Whether the samples show that more of the clause nearly always follows this word, as with "the".
@@ -178,9 +172,9 @@ fn Counts.read_sample(edit self, sample: Str) -> List<Marked> {
   var words = List<Marked>()
   for word in unicode.words(sample) {
     spelled = spelling_of(word, @abbreviations)
-    mark: Mark = match spelled.ending {
-      :given(given) => given
-      :exclamation => :period
+    mark: Mark = match spelled.form {
+      :word(:given(given)) | :lone_mark(:given(given)) => given
+      :word(:exclamation) | :lone_mark(:exclamation) => :period
       else => :nothing
     }
 

@@ -3,7 +3,7 @@ import ./helpers { learned }
 // Scores the gap in the middle of four words.
 fn Model.scores_in(self, words: Str) -> Scores {
   [previous, word, next, second_next] =
-    words.words().map(each => @token(each).id) else panic("four words")
+    words.words().map(each => @look_up(each).id) else panic("four words")
   @nearby_scores(Nearby { previous, word, next, second_next })
 }
 
@@ -83,7 +83,7 @@ test "a copy doesn't see what's learned later" {
 }
 
 fn Model.start_of(self, first: Str, second: Str) -> StartScores {
-  @start_scores(@token(first).id, @token(second).id)
+  @start_scores(@look_up(first).id, @look_up(second).id)
 }
 
 test "an opening says whether a question is coming" {
@@ -107,7 +107,7 @@ test "an ending scores best at the lengths that the samples have" {
   expect learned([]).length_scores().all(score => score == 0)
 }
 
-fn Model.has_leading(self, word: Str) -> Bool { @leads_on(@token(word).id) }
+fn Model.has_leading(self, word: Str) -> Bool { @leads_on(@look_up(word).id) }
 
 test "a word leads on once it's been seen 20 times" {
   expect not learned(["We saw the sea. ".repeat(19)]).has_leading("the")

@@ -105,7 +105,7 @@ fn PlainStream.acts_as(self, at: Int) -> Text {
 }
 
 fn PlainStream.ids(self) -> List<WordId> {
-  List.filled_by(@words.size, at => @model.token(@acts_as(at)).id)
+  List.filled_by(@words.size, at => @model.look_up(@acts_as(at)).id)
 }
 
 // Whether a pause after this word is a hesitation. A sample's last word counts only with a mark.

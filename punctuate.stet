@@ -12,11 +12,13 @@ part stream/window, stream/gaps, stream/release, stream/terms
 
 import unicode
 import ./marks { Scores }
-import ./model { Nearby, Token, WordId, no_word }
+import ./model { Entry, Nearby, WordId, no_word }
 import ./odds { mark_is_impossible }
 import ./pauses { pause_scores }
 import ./search { Choices, Gap, Search, total_is_too_large }
 import ./sentence { Sentence, StartScores }
+import ./spelling { Form }
+import ./token { Kind, Token }
 
 pub type Mark = marks.Mark
 pub type Model = model.Model
@@ -123,14 +125,14 @@ pub fn Stream.push(edit self, take word: Word) -> List<Passage> {
     identical((self, result), with_word(old self, old word))
   }
 
-  claim if @window.model.token(old word.text) returns token {
-    if has_own_end(token) { @waiting() == 0 }
+  claim if @window.model.look_up(old word.text) returns entry {
+    if has_own_end(entry.form) { @waiting() == 0 }
   }
 
   // A mark or closer on its own belongs to the word before, however late it comes.
   if word.pause_before is some(pause)
       and @is_ended_by(pause)
-      and not @window.next_token(word.text).is_lone_mark {
+      and not @window.next_token(word.text).belongs_to_word_before() {
     return @end_sentence() + @hold(word)
   }
 
@@ -228,11 +230,8 @@ pub fn Stream.report_silence(edit self, silence: Duration) -> List<Passage> {
 
   // A speaker who has shown that more is coming is never cut off.
   claim if (old self).waiting_texts().last() is some(last)
-      and @window.model.token(last) returns token {
-    if token.ending is :given(_) | :exclamation | :opener
-        or (token.ending == :bare and not token.is_lone_mark and @window.model.leads_on(token.id)) {
-      result.is_empty()
-    }
+      and @window.model.look_up(last) returns entry {
+    if shows_more_is_coming(entry, @window.model) { result.is_empty() }
   }
 
   if @is_ended_by(silence) { @end_sentence() } else { [] }

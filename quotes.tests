@@ -53,8 +53,8 @@ test "a closer after a word that ends its own sentence begins the next passage" 
 
 test "every opening quote or bracket on its own is an opener, unless it's closed again" {
   for c in chars_in("Ps") + chars_in("Pi") {
-    expect ["{c}", "{c}{c}", "\"{c}", " {c}\u{200f}"].all(word => read_word(word).ending == :opener)
-    expect read_word("{c})").ending == :closer and not read_word("{c}").is_lone_mark()
+    expect ["{c}", "{c}{c}", "\"{c}", " {c}\u{200f}"].all(word => read_word(word).form == :opener)
+    expect read_word("{c})").form == :closer
   }
 }
 

@@ -64,7 +64,7 @@ test "the words around a gap score as in the plain version" (seed: Int) {
   (trained, gaps) = (learned(written_out(samples, edit rng)), gaps_in(samples))
   for _ in 0..10 {
     words = [draw_word(edit rng), draw_word(edit rng), draw_word(edit rng), draw_word(edit rng)]
-    ids = words.map(word => trained.token(word).id)
+    ids = words.map(word => trained.look_up(word).id)
     nearby = Nearby { previous: ids[0], word: ids[1], next: ids[2], second_next: ids[3] }
     expect trained.nearby_scores(nearby).is_near(plain_nearby(gaps, words))
   }
@@ -76,7 +76,7 @@ test "an opening scores as in the plain version" (seed: Int) {
   (trained, gaps) = (learned(written_out(samples, edit rng)), gaps_in(samples))
   for _ in 0..5 {
     (first, second) = (draw_word(edit rng), draw_word(edit rng))
-    start = trained.start_scores(trained.token(first).id, trained.token(second).id)
+    start = trained.start_scores(trained.look_up(first).id, trained.look_up(second).id)
     expect is_near(start.period, plain_ending(gaps, first, second, :period))
     expect is_near(start.question, plain_ending(gaps, first, second, :question))
     expect start.early.size == 3

@@ -3,18 +3,29 @@
 import unicode
 import ./marks { Mark }
 
+pub type GivenMark = Mark where it != :nothing
+
 // The punctuation at the end of a word.
 pub type Ending =
-  | bare            // There is none, so a mark may be added.
-  | given(Mark)     // It counts as this mark. A hyphen counts as `nothing`.
-  | dots            // An abbreviation's period or an ellipsis, which may or may not end a sentence.
-  | exclamation     // It ends the sentence, which may be a statement or a question.
-  | opener          // An start quote or bracket on its own, which takes no mark.
-  | closer          // A closing quote or bracket on its own, which ends as the word before it does.
-  | straight_quote  // A `"` on its own. The words before it decide whether it opens or closes.
+  | bare              // There is none, so a mark may be added.
+  | given(GivenMark)  // It counts as this mark.
+  | dots              // An abbreviation's period or an ellipsis, which may end a sentence or not.
+  | exclamation       // It ends the sentence, which may be a statement or a question.
+  | unfinished        // A hyphen, an opening bracket or a ¿ shows that no mark belongs here.
+
+pub type MarkEnding = Ending where it is :given(_) | :dots | :exclamation
+
+// What a word is, taken by itself. All but the first have only punctuation and blanks.
+pub type Form =
+  | word(Ending)
+  | lone_mark(MarkEnding)
+  | opener          // An opening quote or bracket.
+  | closer          // A closing quote or bracket.
+  | straight_quote  // A `"`, which the words before it will show to be an opener or a closer.
+  | filler          // A blank, or anything else that isn't paired, such as `'`. It takes no mark.
 
 // The key is the word without its case or the punctuation around it. It's empty if there's no word.
-pub data Spelling { key: Text, ending: Ending }
+pub data Spelling { key: Text, form: Form }
 
 // `abbreviations` holds the keys of words such as "Dr.".
 pub fn spelling_of(written: Str, abbreviations: Set<Text>) -> Spelling {
@@ -23,26 +34,23 @@ pub fn spelling_of(written: Str, abbreviations: Set<Text>) -> Spelling {
   (head, tail) = unicode.split_suffix_where(word, is_around_word)
   (_, core) = unicode.split_prefix_where(head, is_around_word)
   key = key_of(if core.is_empty() { leading_signs(word) } else { core })
-  ending: Ending = match ending_of(tail, is_alone: key.is_empty()) {
-    :given(:period) if is_abbreviation(core, key, abbreviations) => abbreviation_ending(tail)
+  if key.is_empty() { return Spelling { key, form: form_alone(tail) } }
 
-    :bare if key.is_empty() and is_straight_quote(tail) => :straight_quote
-    :bare if key.is_empty() and tail.chars.any(is_closing) => :closer
-    :bare | :given(:nothing) if key.is_empty() and tail.chars.any(is_opening) => :opener
-
-    // Any other quote may be an opening one, so it takes no mark.
-    :bare if key.is_empty() => :given(:nothing)
-    other => other
-  }
-
-  Spelling { key, ending }
+  ending = ending_of(tail, is_alone: false)
+  is_shortened = ending == :given(:period) and is_abbreviation(core, key, abbreviations)
+  Spelling { key, form: :word(if is_shortened { abbreviation_ending(tail) } else { ending }) }
 }
 
-// Whether this is a mark, or a closing quote or bracket, that was sent as a word of its own. It
-// belongs to the word before, so no mark goes between them. A straight quote isn't yet known to
-// close.
-pub fn Spelling.is_lone_mark(self) -> Bool {
-  @key.is_empty() and @ending is not :given(:nothing) | :opener | :straight_quote
+// Reads punctuation that has no word with it. No two of the arms overlap.
+fn form_alone(marks: Str) -> Form {
+  ending = ending_of(marks, is_alone: true)
+  match (ending, marks.chars.any(is_opening), marks.chars.any(is_closing)) {
+    (:given(_) | :dots | :exclamation, _, _) => :lone_mark(ending)
+    (:bare, _, true) => :closer
+    (:bare, true, false) | (:unfinished, true, _) => :opener
+    (:bare, false, false) => if is_straight_quote(marks) { :straight_quote } else { :filler }
+    (:unfinished, false, _) => :filler
+  }
 }
 
 // Turkish pairs i with İ and ı with I, so all four are one letter. `name_key` turns İ into an i and
@@ -111,7 +119,7 @@ fn leading_signs(word: Str) -> Str {
 }
 
 fn is_sign(c: Char) -> Bool {
-  not is_quote_or_bracket(c) and ending_of("{c}", is_alone: true) == :bare
+  not is_blank(c) and not is_quote_or_bracket(c) and ending_of("{c}", is_alone: true) == :bare
 }
 
 fn is_quote_or_bracket(c: Char) -> Bool {
@@ -132,10 +140,6 @@ fn is_blank(c: Char) -> Bool {
 // The last mark counts, even if a quote or a bracket follows it. `is_alone` says that the tail is
 // the whole word.
 fn ending_of(tail: Str, is_alone: Bool) -> Ending {
-  claim result != :closer
-
-  if is_alone and tail.chars.all(is_blank) { return :given(:nothing) }
-
   var ending = Ending.bare, previous = ' '
   for c in tail.chars {
     ending = match c {
@@ -148,7 +152,7 @@ fn ending_of(tail: Str, is_alone: Bool) -> Ending {
       '፧' | '᥅' | '꘏' | '꛷' | '⹔' | '𑅃' => :given(:question)
       ',' | '՝' | '၊' | '–' | '—' | '―' | '‒' | '⸺' | '⸻' => :given(:comma)
       '-' if is_alone or previous == '-' => :given(:comma)
-      '¿' | '¡' if ending == :bare => :given(:nothing)
+      '¿' | '¡' if ending == :bare => :unfinished
       else => ending_after_other(ending, c)
     }
 
@@ -163,8 +167,8 @@ fn ending_after_other(before: Ending, c: Char) -> Ending {
   if sentence_marks.has(Int(c)) { return :given(:period) }
   if clause_marks.has(Int(c)) { return :given(:comma) }
   match unicode.category(c) {
-    :dash_punctuation | :open_punctuation if before == :bare => :given(:nothing)
-    :close_punctuation if before == :given(:nothing) => :bare
+    :dash_punctuation | :open_punctuation if before == :bare => :unfinished
+    :close_punctuation if before == :unfinished => :bare
     else => before
   }
 }
@@ -188,7 +192,7 @@ fn abbreviation_ending(tail: Str) -> Ending {
   rest = tail.strip_prefix(".") else return :given(:period)
   match ending_of(rest, is_alone: false) {
     :bare => :dots
-    :given(:nothing) if rest.chars.any(is_dash) => :given(:nothing)
+    :unfinished if rest.chars.any(is_dash) => :unfinished
     else => :given(:period)
   }
 }

@@ -29,56 +29,62 @@ test "a key is the same whichever i a word has, but other letters and accents co
 }
 
 test "quotes, brackets and inner punctuation leave a word bare" {
-  expect read_word(each("cat", "(cat)", "dogs'", "“cat”", "3.5", "50%", "&", "f()")).ending == :bare
+  expect read_word(each("cat", "(cat)", "dogs'", "“cat”", "3.5", "50%", "&", "f()")).form
+    == :word(:bare)
 }
 
 test "each kind of punctuation counts as the nearest mark" {
-  expect [",", ";", ":", "—", "--", "，"].all(end => read_word("so{end}").ending == :given(:comma))
-  expect [".", "!.", "。", ".”", ".)", ". "].all(
-    end => read_word("so{end}").ending == :given(:period)
+  expect [",", ";", ":", "—", "--", "，"].all(
+    end => read_word("so{end}").form == :word(:given(:comma))
   )
-  expect ["?", "?!", "؟", "?\""].all(end => read_word("so{end}").ending == :given(:question))
+  expect [".", "!.", "。", ".”", ".)", ". "].all(
+    end => read_word("so{end}").form == :word(:given(:period))
+  )
+  expect ["?", "?!", "؟", "?\""].all(end => read_word("so{end}").form == :word(:given(:question)))
 }
 
 test "the full stops of each script count as periods" {
   for c in ".。．।॥۔։።｡﹒။។᠃᙮꓿".chars {
-    expect read_word("so{c}") == Spelling { key: "so", ending: :given(:period) }
+    expect read_word("so{c}") == Spelling { key: "so", form: :word(:given(:period)) }
   }
 }
 
 test "the exclamation marks of each script are told from periods" {
   for c in "!！‼﹗︕\u{7f9}᥄⹓".chars {
-    expect read_word("so{c}") == Spelling { key: "so", ending: :exclamation }
-    expect ["Dr{c}", "p.m.{c}", "so{c}”", "{c}"].all(word => read_word(word).ending == :exclamation)
+    expect read_word("so{c}") == Spelling { key: "so", form: :word(:exclamation) }
+    expect ["Dr{c}", "p.m.{c}", "so{c}”"].all(word => read_word(word).form == :word(:exclamation))
+    expect read_word("{c}").form == :lone_mark(:exclamation)
   }
 }
 
 test "the question marks of each script count as question marks" {
   for c in "?？؟‽⁇⁈⁉\u{37e}﹖︖⸮፧᥅꘏꛷⹔𑅃".chars {
-    expect read_word("so{c}") == Spelling { key: "so", ending: :given(:question) }
-    expect ["{c}!", "{c}！", "!{c}"].all(end => read_word("so{end}").ending == :given(:question))
+    expect read_word("so{c}") == Spelling { key: "so", form: :word(:given(:question)) }
+    expect ["{c}!", "{c}！", "!{c}"].all(
+      end => read_word("so{end}").form == :word(:given(:question))
+    )
   }
 }
 
 test "the commas, colons, semicolons and dashes of each script count as commas" {
   for c in ",;:，、；：،؛–—―‒⸺⸻､﹐\u{387}՝၊፣፤᠂".chars {
-    expect read_word("so{c}") == Spelling { key: "so", ending: :given(:comma) }
+    expect read_word("so{c}") == Spelling { key: "so", form: :word(:given(:comma)) }
   }
 }
 
 test "the hyphens and opening brackets of each script take no mark" {
-  for c in "-‐‑־֊－([\{¿¡（「„".chars { expect read_word("so{c}").ending == :given(:nothing) }
+  for c in "-‐‑־֊－([\{¿¡（「„".chars { expect read_word("so{c}").form == :word(:unfinished) }
 }
 
 test "a bracket that's closed again leaves a word bare, and hides no mark" {
   pair = each("()", "[]", "\{}", "（）")
-  expect read_word("so{pair}").ending == :bare
-  expect read_word("so,{pair}").ending == :given(:comma)
+  expect read_word("so{pair}").form == :word(:bare)
+  expect read_word("so,{pair}").form == :word(:given(:comma))
 }
 
 test "a hyphen or an opening mark hides no mark before it" {
-  expect read_word("so." + each("-", "(", "¿", "¡")).ending == :given(:period)
-  expect read_word("Dr." + each("(", "¿", "¡")).ending == :given(:period)
+  expect read_word("so." + each("-", "(", "¿", "¡")).form == :word(:given(:period))
+  expect read_word("Dr." + each("(", "¿", "¡")).form == :word(:given(:period))
 }
 
 test "invisible characters around a word change nothing" {
@@ -105,34 +111,37 @@ test "an emoji around a word changes nothing, and on its own it's a word" {
       expect read_word("({emoji}{word}{emoji})") == read_word(word)
     }
 
-    expect read_word(emoji).ending == :bare and not read_word("{emoji}!").is_lone_mark()
+    expect read_word(emoji).form == :word(:bare) and read_word("{emoji}!").form is :word(_)
   }
 }
 
 test "the last mark is the one that counts" {
-  expect read_word(each("Dr.,", "“why?”,")).ending == :given(:comma)
+  expect read_word(each("Dr.,", "“why?”,")).form == :word(:given(:comma))
 }
 
 test "a broken word, a blank and a quote that isn't paired take no mark" {
-  expect read_word(each("wh-", "", " \t", "'", "¿")).ending == :given(:nothing)
+  expect read_word("wh-").form == :word(:unfinished)
+  expect read_word(each("", " \t", "'", "¿")).form == :filler
 }
 
 test "a mark on its own is told from a word" {
-  expect [",", "?", "...", "-"].all(word => read_word(word).is_lone_mark())
-  expect not ["a,", "&", "(", ""].any(word => read_word(word).is_lone_mark())
+  expect [",", "?", "...", "-"].all(word => read_word(word).form is :lone_mark(_))
+  expect ["a,", "&", "(", ""].all(word => read_word(word).form is :word(_) | :opener | :filler)
 }
 
 test "each sign on its own is a word, and is the same one with punctuation around it" {
   for sign in "%‰&#@§¶/*_•†％".chars {
     for word in ["{sign}", "{sign}.", "{sign},", "({sign})", "“{sign}”?"] {
-      expect read_word(word).key == "{sign}" and not read_word(word).is_lone_mark()
-      expect read_word(word).ending == read_word(word.replace("{sign}", "so")).ending
+      expect read_word(word).key == "{sign}" and read_word(word).form is :word(_)
+      expect read_word(word).form == read_word(word.replace("{sign}", "so")).form
     }
   }
 }
 
 test "a comma after any word is seen, and doesn't change its key" (word: Text) {
-  expect read_word("{word},") == Spelling { key: read_word(word).key, ending: :given(:comma) }
+  key = read_word(word).key
+  form: Form = if key.is_empty() { :lone_mark(:given(:comma)) } else { :word(:given(:comma)) }
+  expect read_word("{word},") == Spelling { key, form }
 }
 
 // Draws up to three footnotes, of up to three digits each.
@@ -169,12 +178,12 @@ test "footnotes with no punctuation before them are part of the word" (seed: Int
   var rng = random.new(seed)
   footnotes = "[1]" + draw_footnotes(edit rng)
   for word in ["so{footnotes}", "m²{footnotes}", footnotes, "({footnotes})", "“{footnotes}”"] {
-    expect read_word(word).ending == :bare and read_word(word).key.has('1')
+    expect read_word(word).form == :word(:bare) and read_word(word).key.has('1')
   }
 }
 
 test "any other letter, digit or symbol after a mark makes it part of the word" {
   other = each("5", "x", "=", "</i>", "[a]", "[1a]", "[1,2]", "[1", "1]", "[٣]", "₂", "ⁿ", "½")
   word = "so" + each(".", "!", ".[1]", ",²") + other + each("", "²")
-  expect read_word(word).ending == :bare
+  expect read_word(word).form == :word(:bare)
 }

@@ -29,7 +29,7 @@ fn Window.first_sentence(self) -> Sentence? {
 fn Window.start_at(self, at: Int) -> StartScores? {
   proved require 0 <= at <= @held.size
 
-  if @held.get(at)?.token.ending == :opener { return none }
+  if @held.get(at)?.token.kind == :opener { return none }
   @model.start_scores(@id_at(at), @id_at(at + 1))
 }
 
@@ -40,7 +40,7 @@ fn Window.gap_after(self, at: Int, usual: SentencePause) -> Gap {
   }
 
   // Only a word's own plain period rules out a question where a statement could end.
-  claim if result.choices.allows(:period) and @held[at].token.ending != :given(:period) {
+  claim if result.choices.allows(:period) and own_mark(@held[at].token.kind) != :period {
     result.choices.allows(:question)
   }
 
@@ -62,7 +62,7 @@ fn Window.pause_scores_after(self, at: Int, usual: SentencePause) -> Scores {
   proved require 0 <= at < @held.size
 
   pause = @held.get(at + 1)?.word.pause_before else return Scores {}
-  is_hesitation = pause > 0s and @is_hesitation_after(@held[at].token)
+  is_hesitation = pause > 0s and @held[at].token.leads_on(@model)
   pause_scores(if is_hesitation { 0s } else { pause }, usual)
 }
 
@@ -70,15 +70,15 @@ fn Window.id_at(self, at: Int) -> WordId { @held.get(at)?.token.id else no_word 
 
 // `next` is none after the last word.
 fn choices_between(word: Token, next: Token?) -> Choices {
-  if word.ending is :given(mark) { return :only(mark) }
-  if word.ending == :opener { return :only(:nothing) }
-  if word.ending == :exclamation { return :any_ending }
-  following = next else return :any_ending
-  if following.is_lone_mark {
-    :only(:nothing)
-  } else if word.ending == :bare {
-    :any_mark
-  } else {
-    :ending_or_nothing
+  ending = word.ending() else return :only(:nothing)
+  match ending {
+    :given(mark) => :only(mark)
+    :unfinished => :only(:nothing)
+    :exclamation => :any_ending
+    :bare | :dots => {
+      following = next else return :any_ending
+      if following.belongs_to_word_before() { return :only(:nothing) }
+      if ending == :bare { :any_mark } else { :ending_or_nothing }
+    }
   }
 }

@@ -17,8 +17,8 @@ fn Stream.hold(edit self, take word: Word) -> List<Passage> {
   }
 
   claim @scored_count() == max(@waiting() - min(2, @options.lookahead), 0)
-  claim if @window.model.token(old word.text) returns token {
-    if has_own_end(token) { @waiting() == 0 }
+  claim if @window.model.look_up(old word.text) returns entry {
+    if has_own_end(entry.form) { @waiting() == 0 }
   }
 
   token = @window.push(word)
@@ -26,7 +26,7 @@ fn Stream.hold(edit self, take word: Word) -> List<Passage> {
   // The prover is slow to find this by itself.
   prove @waiting_roles() == roles
 
-  if token.ending is :given(:period | :question) | :exclamation { return @end_sentence() }
+  if token.ending() is some(:given(:period | :question) | :exclamation) { return @end_sentence() }
   @release_settled()
 }
 
@@ -62,7 +62,7 @@ fn size_of_whole_sentences(chosen: [Mark]) -> Size {
 fn Stream.is_ended_by(self, silence: Duration) -> Bool {
   limit = @options.silence_limit else return false
   last = @window.last_token() else return false
-  silence >= limit and last.ending is :bare | :dots and not @window.is_hesitation_after(last)
+  silence >= limit and last.ending() is some(:bare | :dots) and not last.leads_on(@window.model)
 }
 
 // Releases every word, and starts afresh.
@@ -115,7 +115,7 @@ fn Window.passages_with(self, chosen: [Mark], ends_sentence: Bool) -> List<Passa
   claim texts_in(result) == @held[..chosen.size].map(each => each.word.text)
   claim places_in(result).size == chosen.size and every at, place in places_in(result) {
     place.ends_sentence == (chosen[at].ends_sentence or (ends_sentence and at == chosen.size - 1))
-      and place.added == if @held[at].token.ending == :bare { chosen[at] } else { :nothing }
+      and place.added == if is_bare(@held[at].token) { chosen[at] } else { :nothing }
   }
 
   claim every at, passage in result {
@@ -146,10 +146,10 @@ fn Window.passages_with(self, chosen: [Mark], ends_sentence: Bool) -> List<Passa
 
     invariant so_far.size == at and every i in 0..at {
       so_far[i].ends_sentence == chosen[i].ends_sentence
-        and so_far[i].added == if @held[i].token.ending == :bare { chosen[i] } else { :nothing }
+        and so_far[i].added == if is_bare(@held[i].token) { chosen[i] } else { :nothing }
     }
 
-    added: Mark = if @held[at].token.ending == :bare { mark } else { :nothing }
+    added: Mark = if @held[at].token.ending() == :bare { mark } else { :nothing }
     words.push(MarkedWord { text: @held[at].word.text, added })
     if mark.ends_sentence {
       passages.push(Passage { words: replace(edit words, []), ends_sentence: true })

@@ -15,11 +15,20 @@ spec fn Stream.yields_to(self, silence: Duration) -> Bool {
     and silence >= limit
     and (if @window.held.last() is some(held) { held.token } else { @window.previous?.token })
       is some(last)
-    and match last.ending {
-      :bare => last.is_lone_mark or not @window.model.leads_on(last.id)
-      :dots => true
+    and match last.kind {
+      :word(:bare) => not @window.model.leads_on(last.id)
+      :word(:dots) | :lone_mark(:dots) | :stand_in(_) => true
       else => false
     }
+}
+
+// A word that ends its own sentence counts too, since it leaves nothing for a silence to end.
+spec fn shows_more_is_coming(last: Entry, trained: Model) -> Bool {
+  match last.form {
+    :word(:bare) => trained.leads_on(last.id)
+    :word(:dots) | :lone_mark(:dots) | :closer | :straight_quote => false
+    else => true
+  }
 }
 
 spec fn Stream.yields_to_pause(self, word: Word) -> Bool {
@@ -37,8 +46,8 @@ spec fn Window.next_role(self, word: Str) -> Role {
 
 // Whether the last word is bare, and has no mark yet.
 spec fn Window.follows_bare(self) -> Bool {
-  if @held.last() is some(last) { return last.token.ending == :bare }
-  @previous is some(last) and last.token.ending == :bare and last.mark == :nothing
+  if @held.last() is some(last) { return is_bare(last.token) }
+  @previous is some(last) and is_bare(last.token) and last.mark == :nothing
 }
 
 // What a word is taken for, given the words before it. A closer that stands in for a bare word is
@@ -46,12 +55,13 @@ spec fn Window.follows_bare(self) -> Bool {
 internal spec data Role { is_bare: Bool, is_lone_mark: Bool }
 
 spec fn role_after(follows_bare: Bool, is_in_quote: Bool, word: Str, trained: Model) -> Role {
-  if not (trained.token(word) returns _) { return Role { is_bare: false, is_lone_mark: false } }
-  token = trained.token(word)
-  match token.ending {
-    :closer => Role { is_bare: follows_bare, is_lone_mark: token.is_lone_mark }
+  if not (trained.look_up(word) returns _) { return Role { is_bare: false, is_lone_mark: false } }
+  match trained.look_up(word).form {
+    :word(ending) => Role { is_bare: ending == :bare, is_lone_mark: false }
+    :lone_mark(_) => Role { is_bare: false, is_lone_mark: true }
+    :closer => Role { is_bare: follows_bare, is_lone_mark: true }
     :straight_quote => Role { is_bare: is_in_quote and follows_bare, is_lone_mark: is_in_quote }
-    else => Role { is_bare: token.ending == :bare, is_lone_mark: token.is_lone_mark }
+    :opener | :filler => Role { is_bare: false, is_lone_mark: false }
   }
 }
 
@@ -76,7 +86,13 @@ internal spec fn has_odd_quotes(texts: [Text]) -> Bool {
 }
 
 spec fn role_of_token(token: Token) -> Role {
-  Role { is_bare: token.ending == :bare, is_lone_mark: token.is_lone_mark }
+  Role { is_bare: is_bare(token), is_lone_mark: is_lone_mark(token) }
+}
+
+spec fn is_bare(token: Token) -> Bool { token.kind is :word(:bare) | :stand_in(:bare) }
+
+spec fn is_lone_mark(token: Token) -> Bool {
+  token.kind is :lone_mark(_) | :stand_in(_) | :idle_closer
 }
 
 spec fn Window.roles(self) -> [Role] { @held.map(each => role_of_token(each.token)) }
@@ -129,26 +145,41 @@ spec fn is_well_formed(passage: Passage, trained: Model) -> Bool {
   last = passage.words.last() else return false
   (every at in 0..passage.words.size - 1 { goes_on(passage.words[at], trained) })
     and (passage.ends_sentence or goes_on(last, trained))
-    and if trained.token(last.text) returns token {
-      if passage.ends_sentence and token.ending == :bare { last.added is :period | :question }
+    and if trained.look_up(last.text) returns entry {
+      if passage.ends_sentence and entry.form == :word(:bare) { last.added is :period | :question }
     }
 }
 
 // Whether neither the word's own punctuation nor its added mark ends a sentence.
 spec fn goes_on(word: MarkedWord, trained: Model) -> Bool {
   word.added is :nothing | :comma
-    and if trained.token(word.text) returns token { not has_own_end(token) }
+    and if trained.look_up(word.text) returns entry { not has_own_end(entry.form) }
 }
 
 // Whether a held token is right for a word that's read as `own` by itself.
-spec fn stands_for(held: Token, own: Token) -> Bool {
-  if own.ending is not :closer | :straight_quote { return held == own }
-  (own.ending == :straight_quote or held.is_lone_mark == own.is_lone_mark)
-    and held.ending is :bare | :dots | :opener | :given(:nothing)
+spec fn stands_for(held: Token, own: Entry) -> Bool {
+  match own.form {
+    :word(ending) => held.id == own.id and held.kind == :word(ending)
+    :lone_mark(ending) => held.id == own.id and held.kind == :lone_mark(ending)
+    :opener => held.id == own.id and held.kind == :opener
+    :filler => held.id == own.id and held.kind == :filler
+    :closer => held.kind is :stand_in(_) | :idle_closer
+    :straight_quote => held.kind is :stand_in(_) | :idle_closer | :opener
+  }
 }
 
-spec fn has_own_end(token: Token) -> Bool {
-  token.ending is :given(:period | :question) | :exclamation
+spec fn has_own_end(form: Form) -> Bool {
+  form is :word(:given(:period | :question) | :exclamation)
+    or form is :lone_mark(:given(:period | :question) | :exclamation)
+}
+
+// The only mark that can follow a word, if its own spelling decides that.
+spec fn own_mark(kind: Kind) -> Mark? {
+  match kind {
+    :word(:given(own)) | :lone_mark(:given(own)) => own
+    :word(:unfinished) | :idle_closer | :opener | :filler => Mark.nothing
+    else => none
+  }
 }
 
 // Whether the search gives its gaps only marks that may follow these words.
@@ -162,10 +193,13 @@ spec fn suits(found: Search, held: [Held]) -> Bool {
 
 spec fn may_follow(held: [Held], at: Int, mark: Mark) -> Bool {
   if not (0 <= at < held.size) { return false }
-  if held[at].token.ending is :given(own) { return mark == own }
-  if held[at].token.ending == :opener { return mark == :nothing }
-  if at == held.size - 1 or held[at].token.ending == :exclamation { return mark.ends_sentence }
-  mark == :nothing or not held[at + 1].token.is_lone_mark
+  kind = held[at].token.kind
+  if own_mark(kind) is some(own) { return mark == own }
+  if at == held.size - 1 or kind is :word(:exclamation) | :lone_mark(:exclamation) {
+    return mark.ends_sentence
+  }
+
+  mark == :nothing or not is_lone_mark(held[at + 1].token)
 }
 
 internal spec data Run { stream: Stream, passages: List<Passage> }

@@ -16,7 +16,7 @@ type Window {
   // Whether the words since the last `finish` hold an odd number of `"` characters.
   is_in_quote: Bool = false,
 }
-  claim every each in @held { stands_for(each.token, @model.token(each.word.text)) }
+  claim every each in @held { stands_for(each.token, @model.look_up(each.word.text)) }
 
 type Held { word: Word, token: Token }
 
@@ -28,7 +28,7 @@ type Progress = no_words | one_word(WordId) | more(Sentence)
 
 fn Progress.after(self, word: Token, trained: Model) -> Progress {
   match self {
-    :no_words => if word.ending == :opener { :no_words } else { :one_word(word.id) }
+    :no_words => if word.kind == :opener { :no_words } else { :one_word(word.id) }
     :one_word(first) => :more(Sentence { start: trained.start_scores(first, word.id), length: 2 })
     :more(sentence) => :more(sentence.extended())
   }
@@ -60,36 +60,13 @@ fn Window.start_afresh(edit self) {
   (@previous, @progress) = (none, :no_words)
 }
 
-// Reads a word that's about to be held. A closing quote or bracket on its own stands in for the
-// word before it, and takes the mark that would have gone there.
+// Reads a word that's about to be held.
 fn Window.next_token(self, word: Str) -> Token {
-  claim if @model.token(word) returns own { stands_for(result, own) }
+  claim if @model.look_up(word) returns own { stands_for(result, own) }
   claim role_of_token(result) == @next_role(word)
 
-  token = paired(@model.token(word), @is_in_quote)
-  if token.ending != :closer { return token }
-  if @last_token() is some(before) and before.ending is :bare | :dots and not @is_last_marked() {
-    return Token { ..token, id: before.id, ending: before.ending }
-  }
-
-  Token { ..token, ending: :given(:nothing) }
+  is_last_marked = @held.is_empty() and @previous is some(last) and last.mark != :nothing
+  Token.new(@model.look_up(word), if is_last_marked { none } else { @last_token() }, @is_in_quote)
 }
 
 fn Window.last_token(self) -> Token? { @held.last()?.token else @previous?.token }
-
-// Whether the last word has been released with a mark, which a closer mustn't get again.
-fn Window.is_last_marked(self) -> Bool {
-  @held.is_empty() and @previous is some(last) and last.mark != :nothing
-}
-
-// Reads a straight quote on its own as `”` inside a quotation, and as `“` outside one.
-fn paired(token: Token, is_in_quote: Bool) -> Token {
-  if token.ending != :straight_quote { return token }
-  Token { ..token, ending: if is_in_quote { :closer } else { :opener }, is_lone_mark: is_in_quote }
-}
-
-// Whether a speaker who pauses here is only hunting for the next word. A closer has the id of the
-// word that it stands in for, but doesn't lead on as that word does.
-fn Window.is_hesitation_after(self, token: Token) -> Bool {
-  token.ending == :bare and not token.is_lone_mark and @model.leads_on(token.id)
-}
