@@ -1,7 +1,6 @@
 // Tries the rules in NOTES.md on generated streams, and compares them with the plain version.
 import random
 import ./helpers { learned, shown }
-import ./marks { Mark }
 import ./plain { PlainStream, belongs_to_word_before, is_bare, runs_of }
 import ./punctuate { MarkedWord, Options, Passage, Stream, Word }
 import ./trials { Lookahead, Trial, bare, closers, draw_trial, odd, straight_quotes, with_quotes }

@@ -1,6 +1,6 @@
 // Reads a word in the light of those before it, which decide what a quote or bracket does.
 import ./model { Entry, Model, WordId }
-import ./spelling { Ending, MarkEnding }
+import ./spelling/endings { Ending, MarkEnding }
 
 // A word in its place in a stream.
 pub data Token { id: WordId, kind: Kind }
