@@ -87,6 +87,9 @@ pub type Stream { options: Options, window: Window, search: Search }
 
 // The stream keeps the model as it is now, and doesn't see what it learns later.
 pub fn Stream.new(trained: Model, options: Options = Options {}) -> Stream {
+  claim terminates
+  claim never panics except [mark_is_impossible]
+
   Stream { options, window: Window { model: trained }, search: Search.new(trained.length_scores()) }
 }
 
@@ -219,8 +222,9 @@ pub fn Stream.report_silence(edit self, silence: Duration) -> List<Passage> {
   // It starts afresh, apart from an open quotation, or else it changes nothing.
   claim if (old self).yields_to(silence) {
     identical(self, Stream {
-      ..Stream.new(old @window.model, old @options),
+      options: old @options,
       window: Window { model: old @window.model, is_in_quote: old @window.is_in_quote },
+      search: Search.new(old @search.lengths),
     })
   } else {
     result.is_empty() and identical(self, old self)
@@ -244,7 +248,7 @@ pub fn Stream.finish(edit self) -> List<Passage> {
   claim texts_in(result) == (old self).waiting_texts() and @waiting() == 0
   claim marks_suit_roles(result, (old self).waiting_roles())
   claim every passage in result { is_well_formed(passage, @window.model) }
-  claim identical(self, Stream.new(old @window.model, old @options))
+  claim if Stream.new(old @window.model, old @options) returns fresh { identical(self, fresh) }
 
   // Since the marks suit the roles, a bare last word gets a period or a question mark.
   claim every passage in result { passage.ends_sentence }

@@ -1,9 +1,6 @@
 // Scores the gaps between the waiting words, for the search.
 part of punctuate
 
-// How many of the words after a gap are used to score it.
-fn Stream.reach(self) -> Int { min(2, @options.lookahead) }
-
 // Gives the search the gaps after the first `count` held words, apart from those that it has.
 fn Window.score_gaps(self, edit search: Search, count: Int, usual: SentencePause) {
   proved require search.gap_count() <= count <= @held.size and suits(search, @held)

@@ -33,8 +33,9 @@ fn Stream.hold(edit self, take word: Word) -> List<Passage> {
 // Scores the gaps that have enough words after them, and releases the sentences that this settles.
 // If there are none and a word is due, it releases the part of a sentence that's settled.
 fn Stream.release_settled(edit self) -> List<Passage> {
-  waiting = @window.held.size
-  reach = @reach()
+  proved require @search.gap_count() <= max(@waiting() - @reach(), 0)
+
+  (waiting, reach) = (@waiting(), @reach())
   if waiting <= reach { return [] }
 
   @window.score_gaps(edit @search, waiting - reach, @options.sentence_pause)
@@ -52,6 +53,9 @@ fn Stream.release_settled(edit self) -> List<Passage> {
   @search.drop_first(count)
   passages
 }
+
+// How many of the words after a gap are used to score it.
+fn Stream.reach(self) -> Int { min(2, @options.lookahead) }
 
 // How many of these marks come up to and including the last that ends a sentence.
 fn size_of_whole_sentences(chosen: [Mark]) -> Size {
