@@ -75,10 +75,15 @@ pub fn text(trained: Model, bare: Str, options: Options = Options {}) -> Text {
   passages.map(passage => passage.text()).join(" ")
 }
 
-// The search only saves work. It can be cleared at any time, and its gaps scored again from the
-// window.
-pub type Stream { options: Options, window: Window, search: Search }
-  // It has a gap for each of the first waiting words, but not the last.
+// Takes words as they come, and releases them in passages once their marks are settled.
+pub type Stream {
+  options: Options,
+  window: Window,
+
+  // This only saves work. Between calls it can be cleared, and its gaps scored again.
+  search: Search,
+}
+  // The search has a gap for each of the first waiting words, but not the last.
   claim @search.gap_count() < max(@window.held.size, 1) and suits(@search, @window.held)
   claim @search.lengths == @window.model.length_scores()
 

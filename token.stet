@@ -13,7 +13,7 @@ pub type Kind =
   | word(Ending)
   | lone_mark(MarkEnding)
   | stand_in(OpenEnding)  // A closer that has the id, ending and mark of the word before it.
-  | idle_closer           // A closer with no word before it whose mark is still to be chosen.
+  | idle_closer           // A closer that came too late, or after a word that can't get a mark.
   | opener
   | filler
 
@@ -50,7 +50,7 @@ pub fn Token.ending(self) -> Ending? {
   }
 }
 
-// If it does, no mark goes between them, and its pause ends no sentence.
+// No mark goes between such a token and the word before, and its pause ends no sentence.
 pub fn Token.belongs_to_word_before(self) -> Bool {
   @kind is :lone_mark(_) | :stand_in(_) | :idle_closer
 }
