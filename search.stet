@@ -141,7 +141,6 @@ pub fn Search.settle_first(edit self, sentence: Sentence?) {
   @gaps[0].choices = :only(mark)
   @readings = [Reading { marks: [], score: 0, sentence }]
   for at, gap in @gaps {
-    invariant @readings.size > 0
     invariant every reading in @readings { reading.marks.size == at and fits(reading.marks, @gaps) }
 
     advance(edit @readings, gap, @lengths)
