@@ -88,7 +88,8 @@ test "a hyphen or an opening mark hides no mark before it" {
 }
 
 test "invisible characters around a word change nothing" {
-  (unseen, word) = (each("\u{200b}", "\u{200f}", "\u{feff}"), each("so", "so?", "Dr.", ",", ""))
+  (unseen, word) =
+    (each("\u{200b}", "\u{200f}", "\u{feff}"), each("so", "so?", "Dr.", ",", "%", ""))
   expect read_word(unseen + word + unseen) == read_word(word)
 }
 
