@@ -34,6 +34,7 @@ fn Stream.hold(edit self, take word: Word) -> List<Passage> {
 // If there are none and a word is due, it releases the part of a sentence that's settled.
 fn Stream.release_settled(edit self) -> List<Passage> {
   proved require @search.gap_count() <= max(@waiting() - @reach(), 0)
+  claim marks_suit_roles(result, (old self).waiting_roles())
 
   (waiting, reach) = (@waiting(), @reach())
   if waiting <= reach { return [] }
@@ -71,6 +72,9 @@ fn Stream.is_ended_by(self, silence: Duration) -> Bool {
 
 // Releases every word, and starts afresh.
 fn Stream.end_sentence(edit self) -> List<Passage> {
+  claim marks_suit_roles(result, (old self).waiting_roles())
+  claim places_in(result).size == (old self).waiting()
+
   // Words may have been taken back, and left a sentence under way with none waiting.
   var passages = List<Passage>()
   if not @window.held.is_empty() {
